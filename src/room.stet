@@ -1,0 +1,122 @@
+// The state that all connections share: who is here, who has a seat, and what each client has yet
+// to be sent. A change runs on a draft, so one that's refused leaves the room as it was.
+import shared_state { SharedState, Table, Tx, Visitor }
+import tasks
+import ./command { Command, Name }
+
+const max_players = 6
+const max_outbox_size = 256 << 10  // A client that falls further behind is disconnected.
+const output_added = tasks.Notify.new()
+
+const welcome = """
+  PUMP TONIGHT, SELL TOMORROW
+  Type 'join NAME' to take a reservoir, or stay and watch. 'help' explains the game.
+  """
+
+const help = """
+  join NAME          take a seat
+  help               show this again
+  quit               disconnect
+  """
+
+pub shared port Shared = SharedState<Room>
+
+pub type ClientId = distinct Int
+
+// If `is_last` is set, the connection ends once the text has been sent.
+pub data Outbox { text: Text = "", is_last: Bool = false }
+
+data Seat { name: Name, client: ClientId }
+
+pub type Room {
+  outboxes: Table<ClientId, Outbox> = Table(),
+  next_client: Int = 0,
+  seats: List<Seat> = [],
+}
+
+fn Room.visit_tables(edit self, edit visitor: Visitor) { @outboxes.visit(edit visitor) }
+
+pub fn new() -> SharedState<Room> { shared_state.new(Room {}, Room.visit_tables) }
+
+pub type Refusal = already_seated | name_taken | seats_taken
+
+pub Refusal is Shown {
+  fn text(self) -> Text {
+    match self {
+      :already_seated => "You already have a seat."
+      :name_taken => "That name is taken."
+      :seats_taken => "All {max_players} seats are taken, but you can watch."
+    }
+  }
+}
+
+// Output
+
+pub fn output_for(client: ClientId) -> tasks.Notify { output_added.derive(Int(client)) }
+
+pub fn Room.has_output(self, client: ClientId) -> Bool { @outboxes.at(client).text != "" }
+
+pub fn Room.take_outbox(edit self, client: ClientId) -> Outbox {
+  replace(edit @outboxes.at_to_edit(client), Outbox {})
+}
+
+pub fn Room.tell(edit self, edit tx: Tx, client: ClientId, message: Str) {
+  edit outbox = @outboxes.at_to_edit(client)
+  if outbox.is_last { return }
+  outbox.is_last = outbox.text.size + message.size > max_outbox_size
+  outbox.text.add(if outbox.is_last { "You fell too far behind.\n" } else { "{message}\n" })
+  tx.wake_all(output_for(client))
+}
+
+fn Room.tell_everyone(edit self, edit tx: Tx, message: Str) {
+  for client in @outboxes.keys() { @tell(edit tx, client, message) }
+}
+
+fn Room.dismiss(edit self, edit tx: Tx, client: ClientId, message: Str) {
+  @tell(edit tx, client, message)
+  @outboxes.at_to_edit(client).is_last = true
+}
+
+// Coming and going
+
+pub fn Room.connect(edit self, edit tx: Tx) -> ClientId {
+  client = ClientId(@next_client)
+  @next_client += 1
+  @outboxes.put(client, Outbox {})
+  @tell(edit tx, client, "{welcome}\n{@describe_seats()}")
+  client
+}
+
+pub fn Room.disconnect(edit self, edit tx: Tx, client: ClientId) {
+  @outboxes.remove(client)
+  seat = @seat_of(client) else return
+  name = @seats.remove(seat).name
+  @tell_everyone(edit tx, "{name} left. {@describe_seats()}")
+}
+
+fn Room.seat_of(self, client: ClientId) -> Size? {
+  @seats.find_where(seat => seat.client == client)
+}
+
+fn Room.describe_seats(self) -> Text {
+  if @seats.is_empty() { return "Nobody has a seat yet." }
+  "Seated: {@seats.map(seat => seat.name).join(", ")}."
+}
+
+// Commands
+
+pub fn Room.run(edit self, edit tx: Tx, client: ClientId, command: Command) {
+  match command {
+    :join(name) => @join(edit tx, client, name)
+    :help => @tell(edit tx, client, help)
+    :quit => @dismiss(edit tx, client, "Goodbye.")
+  }
+}
+
+fn Room.join(edit self, edit tx: Tx, client: ClientId, name: Name) {
+  if @seat_of(client) is not none { fail Refusal.already_seated }
+  if @seats.size >= max_players { fail Refusal.seats_taken }
+  if @seats.any(seat => seat.name == name) { fail Refusal.name_taken }
+  @seats.push(Seat { name, client })
+  @tell_everyone(edit tx, "{name} joined. {@describe_seats()}")
+}

@@ -1,0 +1,65 @@
+// Handles one connection. Everything that a client is told goes through its outbox in the room, so
+// that replies and news stay in order, and a slow client delays nobody else.
+import net
+import shared_state
+import tasks
+import server/listener
+import ./command
+import ./room { ClientId, Shared }
+
+const max_line_size = 256
+
+pub const options: listener.Options = listener.Options {
+  max_connections: 500,
+  idle_timeout: forever,  // People think, and some only watch. TCP keepalive drops a dead client.
+  files_per_connection: 0,
+  memory_per_connection: 512 << 10,
+  shutdown_timeout: 4s,
+}
+
+// However the connection ends, even in a panic, its Visit is dropped, and that runs the cleanup.
+unique type Visit { client: ClientId } cleanup disconnect(client)
+
+fn disconnect(client: ClientId) {
+  shared_state.change(Shared, (state, tx) => state.disconnect(edit tx, client))
+}
+
+pub fn handle_connection(edit connection: listener.Connection) {
+  visit = Visit { client: shared_state.change(Shared, (state, tx) => state.connect(edit tx)) }
+  loop {
+    outbox = shared_state.change(Shared, (state, _) => state.take_outbox(visit.client))
+    connection.send(outbox.text)
+    if outbox.is_last { return }
+
+    connection.mark_idle()
+    line = connection.read_line_or(
+      max_line_size,
+      room.output_for(visit.client),
+      () => shared_state.read(Shared, state => state.has_output(visit.client)),
+    ) else continue
+
+    if not line.trim().is_empty() { obey(visit.client, line) }
+  }
+}
+
+// A typing mistake doesn't close the connection, since people type these lines by hand. The
+// listener itself turns away a browser's request.
+fn obey(client: ClientId, line: [u8]) {
+  {
+    typed = command.parse(line)
+    shared_state.change(Shared, (state, tx) => state.run(edit tx, client, typed))
+  } catch e {
+    reason = "No: {e}"
+    shared_state.change(Shared, (state, tx) => state.tell(edit tx, client, reason))
+  }
+}
+
+// The listener calls this whenever a connection ends, unless handle_connection returned normally.
+pub fn send_goodbye(socket: net.Conn, reason: listener.EndReason) {
+  match reason {
+    :full => _ = Net.write(socket, "The server is full.\n")
+    :draining => _ = Net.write(socket, "The server is shutting down.\n")
+    :too_long => _ = Net.write(socket, "That line is too long.\n")
+    :idle | :stopped(_) | :closed | :aborted => {}
+  }
+}
