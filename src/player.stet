@@ -1,0 +1,67 @@
+// A reservoir's owner, with their money and their secret offers for the coming period.
+import ./market { Book, Offer, Price, would_buy, would_sell }
+import ./reservoir { Reservoir }
+
+pub type Side = buy | sell
+
+pub type Player {
+  pub readonly name: Text,
+  pub readonly reservoir: Reservoir = Reservoir.new(),
+  pub readonly profit: Int = 0,  // dollars
+  pub readonly book: Book = Book {},
+}
+  // The reservoir can honor every offer, whatever the price turns out to be.
+  claim @book.bids.sum(bid => bid.quantity) <= @reservoir.pump_limit()
+  claim @book.asks.sum(ask => ask.quantity) <= @reservoir.turbine_limit()
+
+pub type BadOffer = too_much(side: Side, limit: Int) | trades_with_self
+
+pub BadOffer is Shown {
+  fn text(self) -> Text {
+    match self {
+      :too_much(:buy, limit) => "You can pump at most {limit} MWh in all this period."
+      :too_much(:sell, limit) => "You can generate at most {limit} MWh in all this period."
+      :trades_with_self => "Each price that you'd buy at must be below each that you'd sell at."
+    }
+  }
+}
+
+pub fn Player.new(name: Str) -> Player { Player { name } }
+
+pub fn Player.place(edit self, side: Side, offer: Offer) {
+  claim if fails { identical(self, old self) }
+  claim @profit == old @profit and @reservoir == old @reservoir
+
+  match side {
+    :buy => {
+      limit = @reservoir.pump_limit()
+      if total(@book.bids) + offer.quantity > limit { fail BadOffer.too_much(side, limit) }
+      if @book.asks.any(ask => ask.price <= offer.price) { fail BadOffer.trades_with_self }
+      @book.bids.push(offer)
+    }
+    :sell => {
+      limit = @reservoir.turbine_limit()
+      if total(@book.asks) + offer.quantity > limit { fail BadOffer.too_much(side, limit) }
+      if @book.bids.any(bid => bid.price >= offer.price) { fail BadOffer.trades_with_self }
+      @book.asks.push(offer)
+    }
+  }
+}
+
+fn total(offers: [Offer]) -> Int { offers.sum(offer => offer.quantity) }
+
+pub fn Player.cancel_offers(edit self) { @book = Book {} }
+
+// Moves the water and the money for what the market filled. The other offers lapse.
+pub fn Player.settle(edit self, price: Price, bought: Int, sold: Int) {
+  proved require 0 <= bought <= would_buy(@book, price)
+  proved require 0 <= sold <= would_sell(@book, price)
+  claim @reservoir.pumped == old @reservoir.pumped + bought
+  claim @reservoir.generated == old @reservoir.generated + sold
+  claim @profit == old @profit + price * (sold - bought)
+  claim @book == Book {}
+
+  @book = Book {}
+  @reservoir.move_water(pumped: bought, generated: sold)
+  @profit += price * (sold - bought)
+}
