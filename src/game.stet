@@ -1,0 +1,122 @@
+// One game, from its first night to its last evening.
+import ./grid
+import ./market { Book, Offer, Price, would_buy, would_sell }
+import ./player { Player, Side }
+import ./weather { Conditions, PlayerCount, Weather, periods_per_day }
+
+pub type Days = Int where 1 <= it <= 1000
+
+pub type Game {
+  pub readonly weather: Weather,
+  pub readonly days: Days,
+  pub readonly players: List<Player>,  // by seat
+  pub readonly period: Size = 0,       // the one that's open for offers
+  pub readonly town_bill: Int = 0,
+  pub readonly town_bill_alone: Int = 0,  // what it would be if no reservoir had traded
+}
+  claim @players.size == @weather.players
+
+// What happened in one period. All of it is public.
+pub data Report {
+  period: Size,
+  conditions: Conditions,
+  price: Price,
+  price_alone: Price,  // what it would have been if no reservoir had traded
+  town_bought: Int,
+  grid_sold: Int,     // by the wind farm and the plants
+  bought: List<Int>,  // by seat
+  sold: List<Int>,
+}
+
+pub fn Game.new(seed: Int, days: Days, names: [Text]) -> Game {
+  require weather.min_players <= names.size <= weather.max_players
+
+  Game {
+    weather: Weather { seed, players: names.size },
+    days,
+    players: names.map(name => Player.new(name)),
+  }
+}
+
+pub fn Game.periods_left(self) -> Int { @days * periods_per_day - @period }
+
+pub fn Game.is_over(self) -> Bool { @periods_left() <= 0 }
+
+// One player's forecast, which stops at the end of the game.
+pub fn Game.forecast(self, seat: Size) -> List<Conditions> {
+  require not @is_over()
+
+  copy @weather.forecast(seat, @period).first_items(@periods_left())
+}
+
+pub fn Game.place(edit self, seat: Size, side: Side, offer: Offer) {
+  @players[seat].place(side, offer)
+}
+
+pub fn Game.cancel_offers(edit self, seat: Size) { @players[seat].cancel_offers() }
+
+// Finds the price, moves the water and the money, and opens the next period.
+pub fn Game.close_market(edit self) -> Report {
+  require not @is_over()
+  claim @players.size == (old @players).size
+  claim result.bought.size == @players.size and result.sold.size == @players.size
+
+  // Power bought equals power sold.
+  claim result.bought.sum() + result.town_bought == result.sold.sum() + result.grid_sold
+
+  claim is_fair(
+    grid.book(@weather.players, result.conditions),
+    result.price,
+    result.town_bought,
+    result.grid_sold,
+  )
+  claim every seat in 0..@players.size {
+    is_fair((old @players)[seat].book, result.price, result.bought[seat], result.sold[seat])
+  }
+
+  claim every seat in 0..@players.size {
+    is_settled(
+      (old @players)[seat],
+      @players[seat],
+      result.price,
+      result.bought[seat],
+      result.sold[seat],
+    )
+  }
+
+  conditions = @weather.actual(@period)
+  clearing = market.clear([grid.book(@weather.players, conditions)] + @players.map(p => p.book))
+  report = Report {
+    period: @period,
+    conditions,
+    price: clearing.price,
+    price_alone: grid.price_alone(@weather.players, conditions),
+    town_bought: clearing.bought[0],
+    grid_sold: clearing.sold[0],
+    bought: copy clearing.bought[1..],
+    sold: copy clearing.sold[1..],
+  }
+
+  for seat in 0..@players.size {
+    @players[seat].settle(report.price, report.bought[seat], report.sold[seat])
+  }
+
+  @town_bill += report.town_bought * report.price
+  @town_bill_alone += report.town_bought * report.price_alone
+  @period += 1
+  report
+}
+
+// A trader trades no more than they agreed to at the price, and all that they offered at a better
+// one.
+spec fn is_fair(book: Book, price: Int, bought: Int, sold: Int) -> Bool {
+  would_buy(book, price + 1) <= bought <= would_buy(book, price)
+    and would_sell(book, price - 1) <= sold <= would_sell(book, price)
+}
+
+// Just what was traded goes through the pump and the turbine, and is paid for at the price.
+spec fn is_settled(before: Player, after: Player, price: Int, bought: Int, sold: Int) -> Bool {
+  after.reservoir.pumped == before.reservoir.pumped + bought
+    and after.reservoir.generated == before.reservoir.generated + sold
+    and after.profit == before.profit + price * (sold - bought)
+}

@@ -1,0 +1,82 @@
+fn new_game(seed: Int, days: Days, players: PlayerCount = 3) -> Game {
+  Game.new(seed, days, List.filled_by(players, seat => "p{seat}"))
+}
+
+// On this seed's first night, the town needs 315 MWh and the wind gives 226. With 100 more for the
+// pumps, the plants have to make 189, and only 180 costs less than $27.
+test "pumping raises the price, and everyone pays the same" {
+  var game = new_game(7, days: 1)
+  game.place(0, :buy, Offer { quantity: 50, price: 100 })
+  game.place(1, :buy, Offer { quantity: 50, price: 30 })
+  game.place(2, :buy, Offer { quantity: 50, price: 26 })
+
+  report = game.close_market()
+  expect report.price_alone == 8 and report.price == 27
+  expect report.bought == [50, 50, 0]
+  expect game.players.map(each => each.profit) == [-1350, -1350, 0]
+  expect game.town_bill == 315 * 27 and game.town_bill_alone == 315 * 8
+}
+
+test "a day has four periods, and forecasts stop with the last" {
+  var game = new_game(7, days: 1)
+  for left in [4, 3, 2, 1] {
+    expect not game.is_over() and game.forecast(0).size == left
+    _ = game.close_market()
+  }
+
+  expect game.is_over()
+}
+
+type Seat = Int where 0 <= it <= 2
+type Lot = Int where 1 <= it <= 60
+type Move = place(Seat, Side, Lot, Price) | cancel(Seat) | close
+
+test "no play changes the weather or leaves the town short" (
+  seed: Int,
+  players: PlayerCount,
+  moves: List<Move>,
+) {
+  var game = new_game(seed, 1000, players), idle = new_game(seed, 1000, players)
+  for move in moves {
+    match move {
+      :place(seat, side, quantity, price) => {
+        game.place(seat, side, Offer { quantity, price }) catch _ {}  // It may be refused.
+      }
+      :cancel(seat) => game.cancel_offers(seat)
+      :close => {
+        report = game.close_market()
+        unplayed = idle.close_market()
+        expect report.conditions == unplayed.conditions and game.forecast(0) == idle.forecast(0)
+        expect report.price_alone == unplayed.price
+        expect report.town_bought == report.conditions.demand
+      }
+    }
+  }
+}
+
+// The total profit of a long game in which everyone pumps this much each night, and sells all that
+// they can each evening.
+fn profit_of_habit(players: PlayerCount, nightly: Lot) -> Int {
+  var game = new_game(1, 50, players)
+  while not game.is_over() {
+    for seat in 0..players {
+      match weather.part_of(game.period) {
+        :night => game.place(seat, :buy, Offer { quantity: nightly, price: 300 })
+        :morning | :afternoon => {}
+        :evening => {
+          quantity = game.players[seat].reservoir.turbine_limit()
+          game.place(seat, :sell, Offer { quantity, price: 0 })
+        }
+      }
+    }
+
+    _ = game.close_market()
+  }
+
+  game.players.sum(each => each.profit)
+}
+
+test "storage pays, but less when everyone piles in" {
+  players = each(3, 6)
+  expect profit_of_habit(players, 25) > max(profit_of_habit(players, 50), 0)
+}
