@@ -10,7 +10,7 @@ fn is_name(text: Str) -> Bool {
   1 <= text.size <= max_name_size and text.bytes.all(byte => name_bytes.has(byte))
 }
 
-pub type Command = join(Name) | help | quit
+pub type Command = join(Name) | start | status | help | quit
 
 pub type Mistake = unknown_command | bad_name
 
@@ -28,6 +28,8 @@ pub fn parse(line: [u8]) -> Command {
   match text.words().list() {
     ["join", name] => :join(Name.of(name) else fail Mistake.bad_name)
     ["join", ..] => fail Mistake.bad_name
+    ["start"] => :start
+    ["status"] => :status
     ["help"] => :help
     ["quit"] => :quit
     else => fail Mistake.unknown_command

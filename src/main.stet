@@ -3,18 +3,21 @@ import cli
 import net
 import tasks
 import server/listener
-import ./room { Shared }
+import ./game { Days }
+import ./room { Settings, Shared }
 import ./talk
 
 // Runs a sealed-bid power market for three to six reservoir owners.
 data Options is cli.Cli {
   listen: net.Address,  // where players connect
+  days: Days = 3,       // how long a game lasts, at four periods a day
+  seed: Int?,           // gives every game the same weather, which is otherwise new each time
 }
 
 // The exit code is 2 for a bad option, and 1 for any other failure.
 fn main() {
-  Options { listen: address } = cli.read<Options>("pump")
-  with Shared = room.new() {
+  Options { listen: address, days, seed } = cli.read<Options>("pump")
+  with Shared = room.new(Settings { days, seed }) {
     has_listened = listener.serve(
       address.host,
       address.port,

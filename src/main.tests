@@ -4,7 +4,11 @@ import tasks
 import server/scenarios { checkpoint, close, send_sigterm, write_bytes }
 
 fn with_server(scenario: fn()) {
-  scenarios.run(main, settings: ["--listen", "127.0.0.1:8090"], scenario)
+  scenarios.run(
+    main,
+    settings: ["--listen", "127.0.0.1:8090", "--seed", "7", "--days", "1"],
+    scenario,
+  )
 }
 
 // Sends text on the named connection, which stays open, and returns what arrives within a second.
@@ -21,6 +25,17 @@ fn seat_players(names: [Str]) {
   }
 
   for name in names { _ = receive(name) }
+}
+
+// Discards what the players and the teacher, who only watches, have been told.
+fn skip_news() {
+  for name in ["ann", "bob", "cat", "teacher"] { _ = receive(name) }
+}
+
+fn start_game() {
+  seat_players(["ann", "bob", "cat"])
+  expect send("ann", "start\n").starts_with("ann started the game.")
+  skip_news()
 }
 
 test "everyone hears who takes a seat and who gives one up" with scenarios {
@@ -74,5 +89,42 @@ test "a shutdown doesn't wait for an idle client" with scenarios {
     expect since.exit_codes() == [0]
     expect checkpoint().at - since.at < 1000
     expect receive("ann") == "The server is shutting down.\n"
+  })
+}
+
+test "a player starts the game once three have a seat, and then the seats are fixed"
+    with scenarios {
+  with_server(() => {
+    seat_players(["ann", "bob"])
+    expect send("ann", "start\n") == "No: A game needs at least 3 players.\n"
+    seat_players(["cat"])
+    skip_news()
+    expect send("teacher", "start\n") == "No: Only a player can do that, and you have no seat.\n"
+
+    expect send("cat", "start\nstart\n").ends_with("No: A game is under way.\n")
+    close("bob")
+    expect receive("teacher").ends_with("bob has gone away.\n")
+    expect send("teacher", "join bob\n") == "No: A game is under way.\n"
+  })
+}
+
+test "each player is shown their own forecast, and asking again doesn't sharpen it" with scenarios {
+  with_server(() => {
+    start_game()
+    briefing = """
+
+      === Day 1, night (period 1 of 4) ===
+      Your forecast  Town MWh  Wind MWh  Price without reservoirs
+        night (now)       307       240                        $8
+        morning           532       222                       $44
+        afternoon         421       263                       $20
+        evening           663       251                       $84
+      Your reservoir [                    ] 0.0 of 80 MWh, profit $0
+      You can buy up to 50 MWh, or sell up to 0.
+
+      """
+    expect send("ann", "status\nstatus\n") == briefing + briefing
+    expect send("bob", "status\n").contains("night (now)       319       253")
+    expect send("teacher", "status\n") == "\n=== Day 1, night (period 1 of 4) ===\n"
   })
 }

@@ -1,10 +1,13 @@
-// The state that all connections share: who is here, who has a seat, and what each client has yet
-// to be sent. A change runs on a draft, so one that's refused leaves the room as it was.
+// The state that all connections share: who is here, who has a seat, the game, and what each client
+// has yet to be sent. A change runs on a draft, so one that's refused leaves the room as it was.
 import shared_state { SharedState, Table, Tx, Visitor }
 import tasks
 import ./command { Command, Name }
+import ./display
+import ./game { Days, Game }
+import ./weather { max_players, min_players }
 
-const max_players = 6
+const seed_count = 1 << 62  // too many for a player to search for the one that fits the weather
 const max_outbox_size = 256 << 10  // A client that falls further behind is disconnected.
 const output_added = tasks.Notify.new()
 
@@ -15,6 +18,8 @@ const welcome = """
 
 const help = """
   join NAME          take a seat
+  start              begin the game, once {min_players} to {max_players} have a seat
+  status             show where things stand
   help               show this again
   quit               disconnect
   """
@@ -26,19 +31,32 @@ pub type ClientId = distinct Int
 // If `is_last` is set, the connection ends once the text has been sent.
 pub data Outbox { text: Text = "", is_last: Bool = false }
 
-data Seat { name: Name, client: ClientId }
+pub data Settings { days: Days, seed: Int? }
+
+// During a game, a seat is kept for a player who has gone away, and has no client.
+data Seat { name: Name, client: ClientId? }
 
 pub type Room {
+  settings: Settings,
   outboxes: Table<ClientId, Outbox> = Table(),
   next_client: Int = 0,
-  seats: List<Seat> = [],
+  seats: List<Seat> = [],  // during a game, in the order of its players
+  game: Game? = none,
 }
 
 fn Room.visit_tables(edit self, edit visitor: Visitor) { @outboxes.visit(edit visitor) }
 
-pub fn new() -> SharedState<Room> { shared_state.new(Room {}, Room.visit_tables) }
+pub fn new(settings: Settings) -> SharedState<Room> {
+  shared_state.new(Room { settings }, Room.visit_tables)
+}
 
-pub type Refusal = already_seated | name_taken | seats_taken
+pub type Refusal =
+  | already_seated
+  | name_taken
+  | seats_taken
+  | not_seated
+  | too_few_players
+  | game_under_way
 
 pub Refusal is Shown {
   fn text(self) -> Text {
@@ -46,6 +64,9 @@ pub Refusal is Shown {
       :already_seated => "You already have a seat."
       :name_taken => "That name is taken."
       :seats_taken => "All {max_players} seats are taken, but you can watch."
+      :not_seated => "Only a player can do that, and you have no seat."
+      :too_few_players => "A game needs at least {min_players} players."
+      :game_under_way => "A game is under way."
     }
   }
 }
@@ -83,15 +104,21 @@ pub fn Room.connect(edit self, edit tx: Tx) -> ClientId {
   client = ClientId(@next_client)
   @next_client += 1
   @outboxes.put(client, Outbox {})
-  @tell(edit tx, client, "{welcome}\n{@describe_seats()}")
+  @tell(edit tx, client, "{welcome}\n{@status(client)}")
   client
 }
 
 pub fn Room.disconnect(edit self, edit tx: Tx, client: ClientId) {
   @outboxes.remove(client)
   seat = @seat_of(client) else return
-  name = @seats.remove(seat).name
-  @tell_everyone(edit tx, "{name} left. {@describe_seats()}")
+  name = @seats[seat].name
+  if @game is none {
+    _ = @seats.remove(seat)
+    return @tell_everyone(edit tx, "{name} left. {@describe_seats()}")
+  }
+
+  @seats[seat].client = none
+  @tell_everyone(edit tx, "{name} has gone away.")
 }
 
 fn Room.seat_of(self, client: ClientId) -> Size? {
@@ -103,11 +130,20 @@ fn Room.describe_seats(self) -> Text {
   "Seated: {@seats.map(seat => seat.name).join(", ")}."
 }
 
+// All that this client may know of where things stand.
+fn Room.status(self, client: ClientId) -> Text {
+  current = @game else return @describe_seats()
+  seat = @seat_of(client) else return display.heading(current)
+  "{display.heading(current)}\n{display.briefing(current, seat)}"
+}
+
 // Commands
 
 pub fn Room.run(edit self, edit tx: Tx, client: ClientId, command: Command) {
   match command {
     :join(name) => @join(edit tx, client, name)
+    :start => @start(edit tx, client)
+    :status => @tell(edit tx, client, @status(client))
     :help => @tell(edit tx, client, help)
     :quit => @dismiss(edit tx, client, "Goodbye.")
   }
@@ -115,8 +151,26 @@ pub fn Room.run(edit self, edit tx: Tx, client: ClientId, command: Command) {
 
 fn Room.join(edit self, edit tx: Tx, client: ClientId, name: Name) {
   if @seat_of(client) is not none { fail Refusal.already_seated }
+  if @game is not none { fail Refusal.game_under_way }
   if @seats.size >= max_players { fail Refusal.seats_taken }
   if @seats.any(seat => seat.name == name) { fail Refusal.name_taken }
   @seats.push(Seat { name, client })
   @tell_everyone(edit tx, "{name} joined. {@describe_seats()}")
+}
+
+fn Room.start(edit self, edit tx: Tx, client: ClientId) {
+  seat = @seat_of(client) else fail Refusal.not_seated
+  if @game is not none { fail Refusal.game_under_way }
+  if @seats.size < min_players { fail Refusal.too_few_players }
+
+  seed = @settings.seed else Random.below(seed_count)
+  @game = Game.new(seed, @settings.days, @seats.map(each => Text(each.name)))
+  @tell_everyone(edit tx, "{@seats[seat].name} started the game.")
+  @open_period(edit tx)
+}
+
+// Periods
+
+fn Room.open_period(edit self, edit tx: Tx) {
+  for client in @outboxes.keys() { @tell(edit tx, client, @status(client)) }
 }
