@@ -1,8 +1,9 @@
-// The game as text. It's all ASCII and under 80 columns, so that any client can show it. No text
+// The game as text. It's all ASCII, so that any client can show it. No text
 // here ends with a newline.
 import unicode
 import ./game { Game }
 import ./grid
+import ./market { Book }
 import ./player { Player }
 import ./reservoir { Reservoir, capacity_mwh, water_per_mwh }
 import ./weather { periods_per_day }
@@ -38,7 +39,8 @@ pub fn heading(current: Game) -> Text {
 
 // What one player, and nobody else, is told before they make their offers.
 pub fn briefing(current: Game, seat: Size) -> Text {
-  [forecast(current, seat), position(current.players[seat])].join("\n")
+  owner = current.players[seat]
+  [forecast(current, seat), position(owner), offers(owner.book)].join("\n")
 }
 
 fn forecast(current: Game, seat: Size) -> Text {
@@ -63,6 +65,12 @@ fn position(owner: Player) -> Text {
     Your reservoir {gauge(lake)} {stored_mwh(lake)} of {capacity_mwh} MWh, profit {dollars(owner.profit)}
     You can buy up to {lake.pump_limit()} MWh, or sell up to {lake.turbine_limit()}.
     """
+}
+
+pub fn offers(book: Book) -> Text {
+  all = book.bids.map(bid => "buy {bid.quantity} at {dollars(bid.price)}")
+    + book.asks.map(ask => "sell {ask.quantity} at {dollars(ask.price)}")
+  if all.is_empty() { "You have no offers." } else { "Your offers: {all.join(", ")}." }
 }
 
 expect dollars(-1350) == "-$1,350" and dollars(0) == "$0"

@@ -121,10 +121,42 @@ test "each player is shown their own forecast, and asking again doesn't sharpen 
         evening           663       251                       $84
       Your reservoir [                    ] 0.0 of 80 MWh, profit $0
       You can buy up to 50 MWh, or sell up to 0.
+      You have no offers.
 
       """
     expect send("ann", "status\nstatus\n") == briefing + briefing
     expect send("bob", "status\n").contains("night (now)       319       253")
     expect send("teacher", "status\n") == "\n=== Day 1, night (period 1 of 4) ===\n"
+  })
+}
+
+test "a player builds up offers, and may withdraw them" with scenarios {
+  with_server(() => {
+    start_game()
+    expect send("ann", "buy 30 at 25\n") == "Your offers: buy 30 at $25.\n"
+    expect send("ann", "buy 21 at 9\n") == "No: You can pump at most 50 MWh in all this period.\n"
+    expect send("ann", "sell 1 at 90\n").starts_with("No: You can generate at most 0 MWh")
+    expect send("ann", "buy 20 at 9\n") == "Your offers: buy 30 at $25, buy 20 at $9.\n"
+    expect send("ann", "cancel\n") == "You have no offers.\n"
+  })
+}
+
+test "nobody else can tell that an offer was made" with scenarios {
+  with_server(() => {
+    start_game()
+    other = each("bob", "teacher")
+    before = send(other, "status\n")
+    _ = send("ann", "buy 30 at 25\n")
+    expect send(other, "status\n") == before
+  })
+}
+
+test "only a player in a game can trade" with scenarios {
+  with_server(() => {
+    line = each("buy 1 at 1\n", "cancel\n")
+    seat_players(["ann", "bob", "cat"])
+    expect send("ann", line) == "No: The game hasn't started.\n"
+    _ = send("ann", "start\n")
+    expect send("teacher", line).ends_with("No: Only a player can do that, and you have no seat.\n")
   })
 }

@@ -5,6 +5,8 @@ import tasks
 import ./command { Command, Name }
 import ./display
 import ./game { Days, Game }
+import ./market { Offer }
+import ./player { Side }
 import ./weather { max_players, min_players }
 
 const seed_count = 1 << 62  // too many for a player to search for the one that fits the weather
@@ -19,6 +21,9 @@ const welcome = """
 const help = """
   join NAME          take a seat
   start              begin the game, once {min_players} to {max_players} have a seat
+  buy 30 at 25       pump up to 30 MWh, if the price is $25 or less
+  sell 30 at 90      generate up to 30 MWh, if the price is $90 or more
+  cancel             withdraw all your offers
   status             show where things stand
   help               show this again
   quit               disconnect
@@ -57,6 +62,7 @@ pub type Refusal =
   | not_seated
   | too_few_players
   | game_under_way
+  | no_game
 
 pub Refusal is Shown {
   fn text(self) -> Text {
@@ -67,6 +73,7 @@ pub Refusal is Shown {
       :not_seated => "Only a player can do that, and you have no seat."
       :too_few_players => "A game needs at least {min_players} players."
       :game_under_way => "A game is under way."
+      :no_game => "The game hasn't started."
     }
   }
 }
@@ -143,6 +150,8 @@ pub fn Room.run(edit self, edit tx: Tx, client: ClientId, command: Command) {
   match command {
     :join(name) => @join(edit tx, client, name)
     :start => @start(edit tx, client)
+    :offer(side, offer) => @place(edit tx, client, side, offer)
+    :cancel => @cancel(edit tx, client)
     :status => @tell(edit tx, client, @status(client))
     :help => @tell(edit tx, client, help)
     :quit => @dismiss(edit tx, client, "Goodbye.")
@@ -167,6 +176,20 @@ fn Room.start(edit self, edit tx: Tx, client: ClientId) {
   @game = Game.new(seed, @settings.days, @seats.map(each => Text(each.name)))
   @tell_everyone(edit tx, "{@seats[seat].name} started the game.")
   @open_period(edit tx)
+}
+
+fn Room.place(edit self, edit tx: Tx, client: ClientId, side: Side, offer: Offer) {
+  seat = @seat_of(client) else fail Refusal.not_seated
+  edit current = @game else fail Refusal.no_game
+  current.place(seat, side, offer)
+  @tell(edit tx, client, display.offers(current.players[seat].book))
+}
+
+fn Room.cancel(edit self, edit tx: Tx, client: ClientId) {
+  seat = @seat_of(client) else fail Refusal.not_seated
+  edit current = @game else fail Refusal.no_game
+  current.cancel_offers(seat)
+  @tell(edit tx, client, display.offers(current.players[seat].book))
 }
 
 // Periods
