@@ -12,7 +12,7 @@ fn is_name(text: Str) -> Bool {
   1 <= text.size <= max_name_size and text.bytes.all(byte => name_bytes.has(byte))
 }
 
-pub type Command = join(Name) | start | offer(Side, Offer) | cancel | status | help | quit
+pub type Command = join(Name) | start | offer(Side, Offer) | cancel | ready | status | help | quit
 
 pub type Mistake = unknown_command | bad_name | bad_offer
 
@@ -36,6 +36,7 @@ pub fn parse(line: [u8]) -> Command {
     ["buy", ..] => :offer(:buy, parse_offer(words[1..]) else fail Mistake.bad_offer)
     ["sell", ..] => :offer(:sell, parse_offer(words[1..]) else fail Mistake.bad_offer)
     ["cancel"] => :cancel
+    ["ready"] => :ready
     ["status"] => :status
     ["help"] => :help
     ["quit"] => :quit

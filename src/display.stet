@@ -1,7 +1,7 @@
 // The game as text. It's all ASCII, so that any client can show it. No text
 // here ends with a newline.
 import unicode
-import ./game { Game }
+import ./game { Game, Report }
 import ./grid
 import ./market { Book }
 import ./player { Player }
@@ -71,6 +71,56 @@ pub fn offers(book: Book) -> Text {
   all = book.bids.map(bid => "buy {bid.quantity} at {dollars(bid.price)}")
     + book.asks.map(ask => "sell {ask.quantity} at {dollars(ask.price)}")
   if all.is_empty() { "You have no offers." } else { "Your offers: {all.join(", ")}." }
+}
+
+// What everyone is told when a market has closed. `after` is the game once it has been settled.
+pub fn results(after: Game, report: Report) -> Text {
+  [
+    "\n--- {period_name(report.period)}: the price is {dollars(report.price)} ---",
+    "The town took {report.town_bought} MWh, and the wind could give {report.conditions.wind}.",
+    price_effect(report),
+    trades(after, report),
+  ].join("\n")
+}
+
+fn price_effect(report: Report) -> Text {
+  if report.price == report.price_alone { return "The reservoirs didn't move the price." }
+  direction = if report.price > report.price_alone { "up" } else { "down" }
+  "The reservoirs moved the price {direction} from {dollars(report.price_alone)}."
+}
+
+fn trades(after: Game, report: Report) -> Text {
+  var rows: List<List<Text>> = [["Player", "Bought", "Sold", "Earned", "Profit", "Stored MWh"]]
+  for seat, owner in after.players {
+    rows.push([
+      "  {owner.name}",
+      "{report.bought[seat]}",
+      "{report.sold[seat]}",
+      dollars(report.price * (report.sold[seat] - report.bought[seat])),
+      dollars(owner.profit),
+      "{stored_mwh(owner.reservoir)} {gauge(owner.reservoir)}",
+    ])
+  }
+
+  columns(rows)
+}
+
+// The seed is told only now, since it gives away the weather.
+pub fn standings(finished: Game) -> Text {
+  var rows: List<List<Text>> = [["Player", "Profit", "MWh bought", "MWh sold"]]
+  for owner in finished.players.sorted_by(each => -each.profit) {
+    rank = 1 + finished.players.count(other => other.profit > owner.profit)
+    lake = owner.reservoir
+    rows.push(["{rank}. {owner.name}", dollars(owner.profit), "{lake.pumped}", "{lake.generated}"])
+  }
+
+  """
+
+    === The game is over ===
+    {columns(rows)}
+    The town paid {dollars(finished.town_bill)}. Without reservoirs it would have paid {dollars(finished.town_bill_alone)}.
+    The weather came from seed {finished.weather.seed}.
+    """
 }
 
 expect dollars(-1350) == "-$1,350" and dollars(0) == "$0"

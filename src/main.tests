@@ -38,6 +38,14 @@ fn start_game() {
   skip_news()
 }
 
+// Each player sends their line and then `ready`. Returns all that the teacher is told.
+fn play_period(ann: Str = "", bob: Str = "", cat: Str = "") -> Text {
+  _ = send("ann", "{ann}\nready\n")
+  _ = send("bob", "{bob}\nready\n")
+  _ = send("cat", "{cat}\nready\n")
+  receive("teacher")
+}
+
 test "everyone hears who takes a seat and who gives one up" with scenarios {
   with_server(() => {
     expect receive("teacher").ends_with("Nobody has a seat yet.\n")
@@ -122,11 +130,13 @@ test "each player is shown their own forecast, and asking again doesn't sharpen 
       Your reservoir [                    ] 0.0 of 80 MWh, profit $0
       You can buy up to 50 MWh, or sell up to 0.
       You have no offers.
+      Waiting for 'ready' from ann, bob, cat.
 
       """
     expect send("ann", "status\nstatus\n") == briefing + briefing
     expect send("bob", "status\n").contains("night (now)       319       253")
-    expect send("teacher", "status\n") == "\n=== Day 1, night (period 1 of 4) ===\n"
+    expect send("teacher", "status\n")
+      == "\n=== Day 1, night (period 1 of 4) ===\nWaiting for 'ready' from ann, bob, cat.\n"
   })
 }
 
@@ -153,10 +163,94 @@ test "nobody else can tell that an offer was made" with scenarios {
 
 test "only a player in a game can trade" with scenarios {
   with_server(() => {
-    line = each("buy 1 at 1\n", "cancel\n")
+    line = each("buy 1 at 1\n", "cancel\n", "ready\n")
     seat_players(["ann", "bob", "cat"])
     expect send("ann", line) == "No: The game hasn't started.\n"
     _ = send("ann", "start\n")
     expect send("teacher", line).ends_with("No: Only a player can do that, and you have no seat.\n")
+  })
+}
+
+test "a day of trading, from the first pump to the standings and a new game" with scenarios {
+  with_server(() => {
+    start_game()
+    night = play_period(ann: "buy 50 at 100", bob: "buy 50 at 30", cat: "buy 50 at 26")
+    expect night.contains("""
+      --- Day 1, night: the price is $27 ---
+      The town took 315 MWh, and the wind could give 226.
+      The reservoirs moved the price up from $8.
+      """)
+    expect night.contains("""
+      Player  Bought  Sold   Earned   Profit                   Stored MWh
+        ann       50     0  -$1,350  -$1,350  40.0 [~~~~~~~~~~          ]
+        bob       50     0  -$1,350  -$1,350  40.0 [~~~~~~~~~~          ]
+        cat        0     0       $0       $0   0.0 [                    ]
+      """)
+
+    // Cat's unfilled bid has lapsed, or it would be filled in the afternoon, at $20.
+    expect play_period().contains("The reservoirs didn't move the price.")
+    expect play_period().contains("afternoon: the price is $20")
+
+    evening = play_period(ann: "sell 40 at 50", bob: "sell 40 at 90")
+    expect evening.contains("the price is $68")
+    expect evening.contains("The reservoirs moved the price down from $84.")
+    expect evening.contains("""
+      === The game is over ===
+      Player   Profit  MWh bought  MWh sold
+      1. ann   $1,370          50        40
+      2. cat       $0           0         0
+      3. bob  -$1,350          50         0
+      The town paid $82,761. Without reservoirs it would have paid $86,888.
+      The weather came from seed 7.
+      """)
+
+    skip_news()
+    again = send("ann", "start\n")
+    expect again.contains("0.0 of 80 MWh, profit $0")
+    expect again.contains("Waiting for 'ready' from ann, bob, cat.")
+  })
+}
+
+test "changing an offer after 'ready' holds the market open" with scenarios {
+  with_server(() => {
+    start_game()
+    expect send("ann", "ready\n{each("cancel", "buy 5 at 5")}\n").contains("Type 'ready' again")
+    _ = send("bob", "ready\n")
+    expect send("cat", "ready\n").ends_with("cat is ready. Waiting for 'ready' from ann.\n")
+    expect send("cat", "ready\n") == "Waiting for 'ready' from ann.\n"
+  })
+}
+
+test "players who trade at once all see the market close once, the same way" with scenarios {
+  with_server(() => {
+    start_game()
+    names = ["ann", "bob", "cat"]
+    replies =
+      simulate(only: [], () => tasks.map(names, name => send(name, "buy 50 at 20\nready\n")))
+    for at, name in names {
+      told = replies[at] + receive(name)
+      expect told.count("the price is") == 1 and told.contains("night: the price is $20")
+      expect told.contains("ann       30") and told.contains("cat       31")
+    }
+  })
+}
+
+test "nobody waits for a player who has gone, whose offers stand" with scenarios {
+  with_server(() => {
+    start_game()
+    _ = send("ann", "ready\n")
+    _ = send("bob", "ready\n")
+    _ = send("cat", "buy 10 at 50\nquit\n")
+    close("cat")
+    expect receive("teacher").contains("cat       10")
+
+    for _ in 0..3 {
+      _ = send("ann", "ready\n")
+      _ = send("bob", "ready\n")
+    }
+
+    told = receive("teacher")
+    expect told.contains("1. ann") and told.contains("1. bob") and told.contains("3. cat")
+    expect told.contains("Seated: ann, bob. ")
   })
 }

@@ -24,6 +24,7 @@ const help = """
   buy 30 at 25       pump up to 30 MWh, if the price is $25 or less
   sell 30 at 90      generate up to 30 MWh, if the price is $90 or more
   cancel             withdraw all your offers
+  ready              seal your offers, or pass if you have none
   status             show where things stand
   help               show this again
   quit               disconnect
@@ -39,7 +40,7 @@ pub data Outbox { text: Text = "", is_last: Bool = false }
 pub data Settings { days: Days, seed: Int? }
 
 // During a game, a seat is kept for a player who has gone away, and has no client.
-data Seat { name: Name, client: ClientId? }
+data Seat { name: Name, client: ClientId?, is_ready: Bool = false }
 
 pub type Room {
   settings: Settings,
@@ -126,6 +127,7 @@ pub fn Room.disconnect(edit self, edit tx: Tx, client: ClientId) {
 
   @seats[seat].client = none
   @tell_everyone(edit tx, "{name} has gone away.")
+  @close_if_all_ready(edit tx)
 }
 
 fn Room.seat_of(self, client: ClientId) -> Size? {
@@ -140,8 +142,21 @@ fn Room.describe_seats(self) -> Text {
 // All that this client may know of where things stand.
 fn Room.status(self, client: ClientId) -> Text {
   current = @game else return @describe_seats()
-  seat = @seat_of(client) else return display.heading(current)
-  "{display.heading(current)}\n{display.briefing(current, seat)}"
+  var lines: List<Text> = [display.heading(current)]
+  if @seat_of(client) is some(seat) { lines.push(display.briefing(current, seat)) }
+  lines.push(@describe_wait())
+  lines.join("\n")
+}
+
+// Nobody waits for a player who has gone away.
+fn Room.awaited(self) -> List<Name> {
+  @seats.filter(seat => seat.client is not none and not seat.is_ready).map(seat => seat.name)
+}
+
+fn Room.describe_wait(self) -> Text {
+  names = @awaited()
+  if names.is_empty() { return "Every player has gone away." }
+  "Waiting for 'ready' from {names.join(", ")}."
 }
 
 // Commands
@@ -152,6 +167,7 @@ pub fn Room.run(edit self, edit tx: Tx, client: ClientId, command: Command) {
     :start => @start(edit tx, client)
     :offer(side, offer) => @place(edit tx, client, side, offer)
     :cancel => @cancel(edit tx, client)
+    :ready => @seal(edit tx, client)
     :status => @tell(edit tx, client, @status(client))
     :help => @tell(edit tx, client, help)
     :quit => @dismiss(edit tx, client, "Goodbye.")
@@ -182,18 +198,59 @@ fn Room.place(edit self, edit tx: Tx, client: ClientId, side: Side, offer: Offer
   seat = @seat_of(client) else fail Refusal.not_seated
   edit current = @game else fail Refusal.no_game
   current.place(seat, side, offer)
-  @tell(edit tx, client, display.offers(current.players[seat].book))
+  @confirm_change(edit tx, client, seat, display.offers(current.players[seat].book))
 }
 
 fn Room.cancel(edit self, edit tx: Tx, client: ClientId) {
   seat = @seat_of(client) else fail Refusal.not_seated
   edit current = @game else fail Refusal.no_game
   current.cancel_offers(seat)
-  @tell(edit tx, client, display.offers(current.players[seat].book))
+  @confirm_change(edit tx, client, seat, display.offers(current.players[seat].book))
+}
+
+// A change unseals the offers, so that the others can't close the market halfway through it.
+fn Room.confirm_change(edit self, edit tx: Tx, client: ClientId, seat: Size, offers: Str) {
+  was_ready = replace(edit @seats[seat].is_ready, false)
+  @tell(edit tx, client, offers)
+  if was_ready {
+    @tell(edit tx, client, "Type 'ready' again when you're done.")
+  }
+}
+
+fn Room.seal(edit self, edit tx: Tx, client: ClientId) {
+  seat = @seat_of(client) else fail Refusal.not_seated
+  if @game is none { fail Refusal.no_game }
+  if @seats[seat].is_ready { return @tell(edit tx, client, @describe_wait()) }
+
+  @seats[seat].is_ready = true
+  wait = if @awaited().is_empty() { "" } else { " {@describe_wait()}" }
+  @tell_everyone(edit tx, "{@seats[seat].name} is ready.{wait}")
+  @close_if_all_ready(edit tx)
 }
 
 // Periods
 
 fn Room.open_period(edit self, edit tx: Tx) {
+  for edit seat in @seats { seat.is_ready = false }
   for client in @outboxes.keys() { @tell(edit tx, client, @status(client)) }
+}
+
+fn Room.close_if_all_ready(edit self, edit tx: Tx) {
+  if @awaited().is_empty() and @seats.any(seat => seat.is_ready) { @close_period(edit tx) }
+}
+
+fn Room.close_period(edit self, edit tx: Tx) {
+  var current = @game.take() else panic("a period is only open during a game")
+  report = current.close_market()
+  @tell_everyone(edit tx, display.results(current, report))
+  if current.is_over() { return @end_game(edit tx, current) }
+
+  @game = current
+  @open_period(edit tx)
+}
+
+fn Room.end_game(edit self, edit tx: Tx, finished: Game) {
+  @seats.retain(seat => seat.client is not none)
+  @tell_everyone(edit tx, display.standings(finished))
+  @tell_everyone(edit tx, "{@describe_seats()} A player can type 'start' for another game.")
 }
