@@ -3,12 +3,13 @@
 import unicode
 import ./game { Game, Report }
 import ./grid
-import ./market { Book }
+import ./market { Book, Offer }
 import ./player { Player }
 import ./reservoir { Reservoir, capacity_mwh, water_per_mwh }
 import ./weather { periods_per_day }
 
 const gauge_width = 20
+const dollars_per_mark = 8  // in the supply curve's bars
 
 fn dollars(amount: Int) -> Text {
   "{if amount < 0 { "-" } else { "" }}${amount.abs().with_commas()}"
@@ -79,6 +80,9 @@ pub fn results(after: Game, report: Report) -> Text {
     "\n--- {period_name(report.period)}: the price is {dollars(report.price)} ---",
     "The town took {report.town_bought} MWh, and the wind could give {report.conditions.wind}.",
     price_effect(report),
+    "",
+    supply_curve(report),
+    "",
     trades(after, report),
   ].join("\n")
 }
@@ -87,6 +91,27 @@ fn price_effect(report: Report) -> Text {
   if report.price == report.price_alone { return "The reservoirs didn't move the price." }
   direction = if report.price > report.price_alone { "up" } else { "down" }
   "The reservoirs moved the price {direction} from {dollars(report.price_alone)}."
+}
+
+// A staircase on its side, with a line drawn across it at the market's price.
+fn supply_curve(report: Report) -> Text {
+  var rows: List<List<Text>> = [["Supply curve", "MWh", "Total", "Offer"]], total = 0
+  for source in report.supply_curve {
+    Offer { quantity, price } = source.ask
+    total += quantity
+    mark = if price <= report.price { "#" } else { "." }
+    bar = mark.repeat(price.ceil_div(dollars_per_mark))
+    rows.push(["  {source.title}", "{quantity}", "{total}", dollars(price), bar])
+  }
+
+  layout = unicode.format_table(rows, [:left, :right, :right, :right, :left])
+  var lines = layout.lines().map(line => Text(line.trim_end()))
+  traded = report.grid_sold + report.sold.sum()
+  lines.insert(
+    1 + report.supply_curve.count(source => source.ask.price <= report.price),
+    "  ======== {traded} MWh traded at {dollars(report.price)} ========",
+  )
+  lines.join("\n")
 }
 
 fn trades(after: Game, report: Report) -> Text {

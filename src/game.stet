@@ -1,5 +1,5 @@
 // One game, from its first night to its last evening.
-import ./grid
+import ./grid { Source }
 import ./market { Book, Offer, Price, would_buy, would_sell }
 import ./player { Player, Side }
 import ./weather { Conditions, PlayerCount, Weather, periods_per_day }
@@ -26,6 +26,7 @@ pub data Report {
   grid_sold: Int,     // by the wind farm and the plants
   bought: List<Int>,  // by seat
   sold: List<Int>,
+  supply_curve: List<Source>,
 }
 
 pub fn Game.new(seed: Int, days: Days, names: [Text]) -> Game {
@@ -95,6 +96,7 @@ pub fn Game.close_market(edit self) -> Report {
     grid_sold: clearing.sold[0],
     bought: copy clearing.bought[1..],
     sold: copy clearing.sold[1..],
+    supply_curve: @supply_curve(conditions),
   }
 
   for seat in 0..@players.size {
@@ -105,6 +107,23 @@ pub fn Game.close_market(edit self) -> Report {
   @town_bill_alone += report.town_bought * report.price_alone
   @period += 1
   report
+}
+
+// All that's on offer, cheapest first. The players' offers at each price are pooled and unnamed.
+fn Game.supply_curve(self, conditions: Conditions) -> List<Source> {
+  var pooled = Map<Price, Int>()
+  for owner in @players {
+    for ask in owner.book.asks { pooled.get_or_insert(ask.price, 0) += ask.quantity }
+  }
+
+  var curve = grid.sources(@weather.players, conditions)
+  for price, quantity in pooled {
+    curve.push(Source { title: "RESERVOIRS", ask: Offer { quantity, price } })
+  }
+
+  curve.retain(source => source.ask.quantity > 0)
+  curve.sort_by(source => source.ask.price)
+  curve
 }
 
 // A trader trades no more than they agreed to at the price, and all that they offered at a better

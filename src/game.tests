@@ -27,6 +27,22 @@ test "a day has four periods, and forecasts stop with the last" {
   expect game.is_over()
 }
 
+fn Report.offered_up_to(self, price: Int) -> Int {
+  @supply_curve.filter(source => source.ask.price <= price).sum(source => source.ask.quantity)
+}
+
+test "the supply curve pools the players' offers, and so doesn't say whose they are" {
+  var game = new_game(7, days: 1)
+  for seat in 0..2 { game.place(seat, :buy, Offer { quantity: 50, price: 300 }) }
+  _ = game.close_market()
+  for seat in 0..2 {
+    game.place(seat, :sell, Offer { quantity: 10 + seat, price: 60 })
+  }
+
+  expect game.close_market().supply_curve.filter(source => source.ask.price == 60)
+    == [Source { title: "RESERVOIRS", ask: Offer { quantity: 21, price: 60 } }]
+}
+
 type Seat = Int where 0 <= it <= 2
 type Lot = Int where 1 <= it <= 60
 type Move = place(Seat, Side, Lot, Price) | cancel(Seat) | close
@@ -49,6 +65,11 @@ test "no play changes the weather or leaves the town short" (
         expect report.conditions == unplayed.conditions and game.forecast(0) == idle.forecast(0)
         expect report.price_alone == unplayed.price
         expect report.town_bought == report.conditions.demand
+
+        // What was traded lies on the curve's step at the price.
+        traded = report.grid_sold + report.sold.sum()
+        expect report.offered_up_to(report.price - 1) <= traded
+        expect traded <= report.offered_up_to(report.price)
       }
     }
   }

@@ -195,6 +195,22 @@ test "a day of trading, from the first pump to the standings and a new game" wit
     expect evening.contains("the price is $68")
     expect evening.contains("The reservoirs moved the price down from $84.")
     expect evening.contains("""
+      Supply curve  MWh  Total  Offer
+        wind        190    190     $0
+        nuclear      90    280     $8  #
+        river dam    45    325    $14  ##
+        new coal     45    370    $20  ###
+        coal         45    415    $27  ####
+        old coal     45    460    $35  #####
+        new gas      45    505    $44  ######
+        RESERVOIRS   40    545    $50  #######
+        gas          45    590    $55  #######
+        old gas      45    635    $68  #########
+        ======== 632 MWh traded at $68 ========
+        biomass      45    680    $84  ...........
+        RESERVOIRS   40    720    $90  ............
+      """)
+    expect evening.contains("""
       === The game is over ===
       Player   Profit  MWh bought  MWh sold
       1. ann   $1,370          50        40
