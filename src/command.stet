@@ -12,7 +12,16 @@ fn is_name(text: Str) -> Bool {
   1 <= text.size <= max_name_size and text.bytes.all(byte => name_bytes.has(byte))
 }
 
-pub type Command = join(Name) | start | offer(Side, Offer) | cancel | ready | status | help | quit
+pub type Command =
+  | join(Name)
+  | rejoin(key: Text)
+  | start
+  | offer(Side, Offer)
+  | cancel
+  | ready
+  | status
+  | help
+  | quit
 
 pub type Mistake = unknown_command | bad_name | bad_offer
 
@@ -32,6 +41,7 @@ pub fn parse(line: [u8]) -> Command {
   match words {
     ["join", name] => :join(Name.of(name) else fail Mistake.bad_name)
     ["join", ..] => fail Mistake.bad_name
+    ["rejoin", key] => :rejoin(key)
     ["start"] => :start
     ["buy", ..] => :offer(:buy, parse_offer(words[1..]) else fail Mistake.bad_offer)
     ["sell", ..] => :offer(:sell, parse_offer(words[1..]) else fail Mistake.bad_offer)

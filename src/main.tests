@@ -109,10 +109,11 @@ test "a player starts the game once three have a seat, and then the seats are fi
     skip_news()
     expect send("teacher", "start\n") == "No: Only a player can do that, and you have no seat.\n"
 
-    expect send("cat", "start\nstart\n").ends_with("No: A game is under way.\n")
+    expect send("cat", "start\nstart\n").ends_with("No: The game has already started.\n")
     close("bob")
     expect receive("teacher").ends_with("bob has gone away.\n")
-    expect send("teacher", "join bob\n") == "No: A game is under way.\n"
+    expect send("teacher", "join bob\n")
+      == "No: A game is under way. If you were cut off from it, type 'rejoin KEY'.\n"
   })
 }
 
@@ -268,5 +269,47 @@ test "nobody waits for a player who has gone, whose offers stand" with scenarios
     told = receive("teacher")
     expect told.contains("1. ann") and told.contains("1. bob") and told.contains("3. cat")
     expect told.contains("Seated: ann, bob. ")
+  })
+}
+
+// Starts a game in which dan has made an offer, and returns the line that takes his seat back.
+fn start_game_with_dan() -> Text {
+  (_, rest) = send("dan", "join dan\n").cut_text("type: ")
+  line = (rest else panic("dan wasn't given a key")).lines()[0]
+  start_game()
+  _ = send("dan", "buy 7 at 33\n")
+  "{line}\n"
+}
+
+test "a player who is cut off comes back to the same offers" with scenarios {
+  with_server(() => {
+    rejoin = start_game_with_dan()
+    close("dan")
+    expect send("phone", rejoin).contains("Your offers: buy 7 at $33.")
+    expect receive("teacher") == "dan has gone away.\ndan is back.\n"
+    expect play_period().ends_with("Waiting for 'ready' from dan.\n")
+    expect send("phone", "ready\n").contains("dan        7")
+  })
+}
+
+test "a wrong key closes the connection, and nobody can hold two seats" with scenarios {
+  with_server(() => {
+    rejoin = start_game_with_dan()
+    reply = write_bytes("thief", "rejoin {"0".repeat(32)}\n{rejoin}", 1s)
+    expect reply.bytes().ends_with("No seat has that key.\n") and reply.is_closed()
+    expect send("ann", rejoin) == "No: You already have a seat.\n"
+  })
+}
+
+test "of the connections that use one key at once, just one keeps the seat" with scenarios {
+  with_server(() => {
+    rejoin = start_game_with_dan()
+    replies = simulate(only: [], () => tasks.map_index(3, i => send("phone-{i}", rejoin)))
+    expect replies.count(reply => reply.contains("Your seat has moved")) == 2
+
+    previous = write_bytes("dan", "", 1s)
+    expect previous.bytes() == "Your seat has moved to another connection.\n"
+    expect previous.is_closed()
+    expect receive("teacher") == "dan is back.\n".repeat(3)
   })
 }

@@ -1,5 +1,7 @@
 // The state that all connections share: who is here, who has a seat, the game, and what each client
 // has yet to be sent. A change runs on a draft, so one that's refused leaves the room as it was.
+import codec
+import sha256
 import shared_state { SharedState, Table, Tx, Visitor }
 import tasks
 import ./command { Command, Name }
@@ -20,6 +22,7 @@ const welcome = """
 
 const help = """
   join NAME          take a seat
+  rejoin KEY         take your seat back after losing the connection
   start              begin the game, once {min_players} to {max_players} have a seat
   buy 30 at 25       pump up to 30 MWh, if the price is $25 or less
   sell 30 at 90      generate up to 30 MWh, if the price is $90 or more
@@ -39,8 +42,9 @@ pub data Outbox { text: Text = "", is_last: Bool = false }
 
 pub data Settings { days: Days, seed: Int? }
 
-// During a game, a seat is kept for a player who has gone away, and has no client.
-data Seat { name: Name, client: ClientId?, is_ready: Bool = false }
+// During a game, a seat is kept for a player who has gone away, and has no client. Whoever
+// knows its key may take it.
+data Seat { name: Name, key: Text, client: ClientId?, is_ready: Bool = false }
 
 pub type Room {
   settings: Settings,
@@ -63,6 +67,7 @@ pub type Refusal =
   | not_seated
   | too_few_players
   | game_under_way
+  | already_started
   | no_game
 
 pub Refusal is Shown {
@@ -73,7 +78,8 @@ pub Refusal is Shown {
       :seats_taken => "All {max_players} seats are taken, but you can watch."
       :not_seated => "Only a player can do that, and you have no seat."
       :too_few_players => "A game needs at least {min_players} players."
-      :game_under_way => "A game is under way."
+      :game_under_way => "A game is under way. If you were cut off from it, type 'rejoin KEY'."
+      :already_started => "The game has already started."
       :no_game => "The game hasn't started."
     }
   }
@@ -164,6 +170,7 @@ fn Room.describe_wait(self) -> Text {
 pub fn Room.run(edit self, edit tx: Tx, client: ClientId, command: Command) {
   match command {
     :join(name) => @join(edit tx, client, name)
+    :rejoin(key) => @rejoin(edit tx, client, key)
     :start => @start(edit tx, client)
     :offer(side, offer) => @place(edit tx, client, side, offer)
     :cancel => @cancel(edit tx, client)
@@ -179,13 +186,30 @@ fn Room.join(edit self, edit tx: Tx, client: ClientId, name: Name) {
   if @game is not none { fail Refusal.game_under_way }
   if @seats.size >= max_players { fail Refusal.seats_taken }
   if @seats.any(seat => seat.name == name) { fail Refusal.name_taken }
-  @seats.push(Seat { name, client })
+
+  key = codec.hex(Random.bytes(16))
+  @seats.push(Seat { name, key, client })
+  @tell(edit tx, client, "If you're cut off in a game, connect again and type: rejoin {key}")
   @tell_everyone(edit tx, "{name} joined. {@describe_seats()}")
+}
+
+fn Room.rejoin(edit self, edit tx: Tx, client: ClientId, key: Str) {
+  if @seat_of(client) is not none { fail Refusal.already_seated }
+  seat = @seats.find_where(each => sha256.constant_time_eq(each.key, key))
+    else return @dismiss(edit tx, client, "No seat has that key.")
+
+  // The server may not have noticed yet that the old connection is dead.
+  if replace(edit @seats[seat].client, client) is some(previous) {
+    @dismiss(edit tx, previous, "Your seat has moved to another connection.")
+  }
+
+  @tell_everyone(edit tx, "{@seats[seat].name} is back.")
+  @tell(edit tx, client, @status(client))
 }
 
 fn Room.start(edit self, edit tx: Tx, client: ClientId) {
   seat = @seat_of(client) else fail Refusal.not_seated
-  if @game is not none { fail Refusal.game_under_way }
+  if @game is not none { fail Refusal.already_started }
   if @seats.size < min_players { fail Refusal.too_few_players }
 
   seed = @settings.seed else Random.below(seed_count)
