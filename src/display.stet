@@ -38,6 +38,15 @@ pub fn heading(current: Game) -> Text {
   "\n=== {period_name(current.period)} (period {current.period + 1} of {total}) ==="
 }
 
+pub fn time_left(left: Duration) -> Text {
+  seconds = max(left.ms().ceil_div(1000), 1)  // A market that's overdue is about to close.
+  if seconds < 120 {
+    return "The market closes within {seconds.with_noun("second", "seconds")}."
+  }
+
+  "The market closes within {seconds.ceil_div(60)} minutes."
+}
+
 // What one player, and nobody else, is told before they make their offers.
 pub fn briefing(current: Game, seat: Size) -> Text {
   owner = current.players[seat]

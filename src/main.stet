@@ -9,15 +9,20 @@ import ./talk
 
 // Runs a sealed-bid power market for three to six reservoir owners.
 data Options is cli.Cli {
-  listen: net.Address,  // where players connect
-  days: Days = 3,       // how long a game lasts, at four periods a day
-  seed: Int?,           // gives every game the same weather, which is otherwise new each time
+  listen: net.Address,       // where players connect
+  days: Days = 3,            // how long a game lasts, at four periods a day
+  seed: Int?,                // gives every game the same weather, which is otherwise new each time
+  turn_time: Duration = 3m,  // how long a market waits for players who aren't ready
 }
 
 // The exit code is 2 for a bad option, and 1 for any other failure.
 fn main() {
-  Options { listen: address, days, seed } = cli.read<Options>("pump")
-  with Shared = room.new(Settings { days, seed }) {
+  Options { listen: address, days, seed, turn_time } = cli.read<Options>("pump")
+  if turn_time < 1s {
+    fail cli.invalid("pump", "--turn-time has to be at least 1s")
+  }
+
+  with Shared = room.new(Settings { days, seed, turn_time }) {
     has_listened = listener.serve(
       address.host,
       address.port,
@@ -25,6 +30,7 @@ fn main() {
       port => Console.line("listening on {address.line_with_port(port)}"),
       connection => talk.handle_connection(edit connection),
       talk.send_goodbye,
+      background: room.keep_time,
     )
     if not has_listened { tasks.quit(1) }
   }

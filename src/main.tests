@@ -1,7 +1,7 @@
 // These tests run the real main on a simulated network and clock, so a wait takes no time and a
 // race can be repeated.
 import tasks
-import server/scenarios { checkpoint, close, send_sigterm, write_bytes }
+import server/scenarios { checkpoint, close, send_sigterm, wait, write_bytes }
 
 fn with_server(scenario: fn()) {
   scenarios.run(
@@ -131,13 +131,19 @@ test "each player is shown their own forecast, and asking again doesn't sharpen 
       Your reservoir [                    ] 0.0 of 80 MWh, profit $0
       You can buy up to 50 MWh, or sell up to 0.
       You have no offers.
+      The market closes within 3 minutes.
       Waiting for 'ready' from ann, bob, cat.
 
       """
     expect send("ann", "status\nstatus\n") == briefing + briefing
     expect send("bob", "status\n").contains("night (now)       319       253")
-    expect send("teacher", "status\n")
-      == "\n=== Day 1, night (period 1 of 4) ===\nWaiting for 'ready' from ann, bob, cat.\n"
+    expect send("teacher", "status\n") == """
+
+      === Day 1, night (period 1 of 4) ===
+      The market closes within 3 minutes.
+      Waiting for 'ready' from ann, bob, cat.
+
+      """
   })
 }
 
@@ -311,5 +317,51 @@ test "of the connections that use one key at once, just one keeps the seat" with
     expect previous.bytes() == "Your seat has moved to another connection.\n"
     expect previous.is_closed()
     expect receive("teacher") == "dan is back.\n".repeat(3)
+  })
+}
+
+test "after a reminder, the market closes on time with the offers as they stand" with scenarios {
+  with_server(() => {
+    start_game()
+    _ = send("ann", "buy 10 at 50\n")
+    wait(140s)
+    expect receive("teacher") == ""
+    wait(10s)
+    expect receive("teacher")
+      == "The market closes within 30 seconds. Waiting for 'ready' from ann, bob, cat.\n"
+
+    wait(20s)
+    expect receive("teacher") == ""
+    wait(10s)
+    told = receive("teacher")
+    expect told.starts_with("Time is up.") and told.contains("ann       10")
+  })
+}
+
+test "a market that closes early leaves the next one its full time" with scenarios {
+  with_server(() => {
+    start_game()
+    wait(100s)
+    expect play_period().contains("period 2 of 4")
+    wait(140s)
+    expect receive("teacher") == ""
+    wait(45s)
+    expect receive("teacher").count("the price is") == 1
+  })
+}
+
+test "a game ends once no player has been there for a whole period" with scenarios {
+  with_server(() => {
+    rejoin = start_game_with_dan()
+    for name in ["ann", "bob", "cat", "dan"] { close(name) }
+    wait(200s)
+    expect send("phone", rejoin).contains("period 2 of 4")
+    close("phone")
+    wait(200s)
+    expect receive("teacher").contains("period 3 of 4")
+
+    wait(200s)
+    expect receive("teacher").contains("No player came back, so the game ends here.")
+    expect send("eve", "join eve\n").ends_with("eve joined. Seated: eve.\n")
   })
 }

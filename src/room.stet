@@ -13,7 +13,9 @@ import ./weather { max_players, min_players }
 
 const seed_count = 1 << 62  // too many for a player to search for the one that fits the weather
 const max_outbox_size = 256 << 10  // A client that falls further behind is disconnected.
+const reminder_time = 30s  // before the market closes
 const output_added = tasks.Notify.new()
+const alarm_set = tasks.Notify.new()
 
 const welcome = """
   PUMP TONIGHT, SELL TOMORROW
@@ -40,11 +42,18 @@ pub type ClientId = distinct Int
 // If `is_last` is set, the connection ends once the text has been sent.
 pub data Outbox { text: Text = "", is_last: Bool = false }
 
-pub data Settings { days: Days, seed: Int? }
+pub data Settings { days: Days, seed: Int?, turn_time: Duration }
 
 // During a game, a seat is kept for a player who has gone away, and has no client. Whoever
 // knows its key may take it.
 data Seat { name: Name, key: Text, client: ClientId?, is_ready: Bool = false }
+
+// The clock of the period that's open.
+data Timer {
+  closes_at: MonotonicTime,
+  alarm: MonotonicTime,  // when the reminder is due, and after that when the market closes
+  is_deserted: Bool,     // No player has been connected since the period opened.
+}
 
 pub type Room {
   settings: Settings,
@@ -52,6 +61,7 @@ pub type Room {
   next_client: Int = 0,
   seats: List<Seat> = [],  // during a game, in the order of its players
   game: Game? = none,
+  timer: Timer? = none,
 }
 
 fn Room.visit_tables(edit self, edit visitor: Visitor) { @outboxes.visit(edit visitor) }
@@ -150,6 +160,10 @@ fn Room.status(self, client: ClientId) -> Text {
   current = @game else return @describe_seats()
   var lines: List<Text> = [display.heading(current)]
   if @seat_of(client) is some(seat) { lines.push(display.briefing(current, seat)) }
+  if @timer is some(timer) {
+    lines.push(display.time_left(timer.closes_at - Clock.monotonic()))
+  }
+
   lines.push(@describe_wait())
   lines.join("\n")
 }
@@ -203,6 +217,7 @@ fn Room.rejoin(edit self, edit tx: Tx, client: ClientId, key: Str) {
     @dismiss(edit tx, previous, "Your seat has moved to another connection.")
   }
 
+  if edit @timer is some(timer) { timer.is_deserted = false }
   @tell_everyone(edit tx, "{@seats[seat].name} is back.")
   @tell(edit tx, client, @status(client))
 }
@@ -256,6 +271,16 @@ fn Room.seal(edit self, edit tx: Tx, client: ClientId) {
 
 fn Room.open_period(edit self, edit tx: Tx) {
   for edit seat in @seats { seat.is_ready = false }
+
+  closes_at = Clock.monotonic() + @settings.turn_time
+  @timer = Timer {
+    closes_at,
+    alarm: if @settings.turn_time > reminder_time { closes_at - reminder_time } else { closes_at },
+    is_deserted: @seats.all(seat => seat.client is none),
+  }
+
+  tx.wake_all(alarm_set)
+
   for client in @outboxes.keys() { @tell(edit tx, client, @status(client)) }
 }
 
@@ -264,17 +289,49 @@ fn Room.close_if_all_ready(edit self, edit tx: Tx) {
 }
 
 fn Room.close_period(edit self, edit tx: Tx) {
-  var current = @game.take() else panic("a period is only open during a game")
+  edit current = @game else panic("a period is only open during a game")
   report = current.close_market()
+  is_over = current.is_over()
   @tell_everyone(edit tx, display.results(current, report))
-  if current.is_over() { return @end_game(edit tx, current) }
-
-  @game = current
-  @open_period(edit tx)
+  if is_over { @end_game(edit tx) } else { @open_period(edit tx) }
 }
 
-fn Room.end_game(edit self, edit tx: Tx, finished: Game) {
+fn Room.end_game(edit self, edit tx: Tx) {
+  finished = @game.take() else panic("only a game that has started can end")
+  @timer = none
   @seats.retain(seat => seat.client is not none)
   @tell_everyone(edit tx, display.standings(finished))
   @tell_everyone(edit tx, "{@describe_seats()} A player can type 'start' for another game.")
+}
+
+// Time
+
+// Runs until the server stops, so that a player who doesn't answer can't hold up the others.
+pub fn keep_time() {
+  while not tasks.is_canceled() {
+    alarm = next_alarm()
+    timeout = if alarm is some(due) { due - Clock.monotonic() } else { forever }
+    _ = alarm_set.wait_until(timeout, () => next_alarm() != alarm)
+    shared_state.change(Shared, (state, tx) => state.check_time(edit tx))
+  }
+}
+
+fn next_alarm() -> MonotonicTime? { shared_state.read(Shared, state => state.timer?.alarm) }
+
+fn Room.check_time(edit self, edit tx: Tx) {
+  edit timer = @timer else return
+  now = Clock.monotonic()
+  if now < timer.alarm { return }
+
+  if now < timer.closes_at {
+    timer.alarm = timer.closes_at
+    reminder = display.time_left(timer.closes_at - now)
+    @tell_everyone(edit tx, "{reminder} {@describe_wait()}")
+  } else if timer.is_deserted {
+    @tell_everyone(edit tx, "No player came back, so the game ends here.")
+    @end_game(edit tx)
+  } else {
+    @tell_everyone(edit tx, "Time is up. The offers stand as they are.")
+    @close_period(edit tx)
+  }
 }
