@@ -5,11 +5,37 @@ import ./game { Game, Report }
 import ./grid
 import ./market { Book, Offer }
 import ./player { Player }
-import ./reservoir { Reservoir, capacity_mwh, water_per_mwh }
-import ./weather { periods_per_day }
+import ./reservoir { Reservoir, capacity_mwh, max_flow, water_per_mwh, water_per_mwh_pumped }
+import ./weather { max_players, min_players, periods_per_day }
 
 const gauge_width = 20
 const dollars_per_mark = 8  // in the supply curve's bars
+
+pub const welcome = """
+  PUMP TONIGHT, SELL TOMORROW
+  Type 'join NAME' to take a reservoir, or stay and watch. 'help' has the rules.
+  """
+
+pub const first_steps = "Make offers such as 'buy 30 at 25' or 'sell 30 at 90', then type 'ready'."
+
+pub const help = """
+  Buy power when it's cheap to pump water uphill, and sell it when it's dear.
+  Your reservoir holds {capacity_mwh} MWh, and you can trade up to {max_flow} MWh in a period.
+  Each {water_per_mwh} MWh that you pump gives back {water_per_mwh_pumped}. Water left at the end earns nothing.
+  Offers are secret, and last for one period. You can make several.
+  Everyone trades at the one price where supply meets demand, so pumping raises
+  the price and selling lowers it. The highest profit wins.
+
+    join NAME       take a seat
+    rejoin KEY      take your seat back after losing the connection
+    start           begin the game, once {min_players} to {max_players} have a seat
+    buy 30 at 25    pump up to 30 MWh, if the price is $25 or less
+    sell 30 at 90   generate up to 30 MWh, if the price is $90 or more
+    cancel          withdraw all your offers
+    ready           seal your offers, or pass if you have none
+    status          show where things stand
+    quit            disconnect
+  """
 
 fn dollars(amount: Int) -> Text {
   "{if amount < 0 { "-" } else { "" }}${amount.abs().with_commas()}"

@@ -17,24 +17,6 @@ const reminder_time = 30s  // before the market closes
 const output_added = tasks.Notify.new()
 const alarm_set = tasks.Notify.new()
 
-const welcome = """
-  PUMP TONIGHT, SELL TOMORROW
-  Type 'join NAME' to take a reservoir, or stay and watch. 'help' explains the game.
-  """
-
-const help = """
-  join NAME          take a seat
-  rejoin KEY         take your seat back after losing the connection
-  start              begin the game, once {min_players} to {max_players} have a seat
-  buy 30 at 25       pump up to 30 MWh, if the price is $25 or less
-  sell 30 at 90      generate up to 30 MWh, if the price is $90 or more
-  cancel             withdraw all your offers
-  ready              seal your offers, or pass if you have none
-  status             show where things stand
-  help               show this again
-  quit               disconnect
-  """
-
 pub shared port Shared = SharedState<Room>
 
 pub type ClientId = distinct Int
@@ -128,7 +110,7 @@ pub fn Room.connect(edit self, edit tx: Tx) -> ClientId {
   client = ClientId(@next_client)
   @next_client += 1
   @outboxes.put(client, Outbox {})
-  @tell(edit tx, client, "{welcome}\n{@status(client)}")
+  @tell(edit tx, client, "{display.welcome}\n{@status(client)}")
   client
 }
 
@@ -190,7 +172,7 @@ pub fn Room.run(edit self, edit tx: Tx, client: ClientId, command: Command) {
     :cancel => @cancel(edit tx, client)
     :ready => @seal(edit tx, client)
     :status => @tell(edit tx, client, @status(client))
-    :help => @tell(edit tx, client, help)
+    :help => @tell(edit tx, client, display.help)
     :quit => @dismiss(edit tx, client, "Goodbye.")
   }
 }
@@ -229,7 +211,7 @@ fn Room.start(edit self, edit tx: Tx, client: ClientId) {
 
   seed = @settings.seed else Random.below(seed_count)
   @game = Game.new(seed, @settings.days, @seats.map(each => Text(each.name)))
-  @tell_everyone(edit tx, "{@seats[seat].name} started the game.")
+  @tell_everyone(edit tx, "{@seats[seat].name} started the game.\n{display.first_steps}")
   @open_period(edit tx)
 }
 
