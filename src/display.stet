@@ -113,19 +113,19 @@ pub fn offers(book: Book) -> Text {
 pub fn results(after: Game, report: Report) -> Text {
   [
     "\n--- {period_name(report.period)}: the price is {dollars(report.price)} ---",
-    "The town took {report.town_bought} MWh, and the wind could give {report.conditions.wind}.",
-    price_effect(report),
-    "",
     supply_curve(report),
     "",
+    "The town took {report.town_bought} MWh, and the wind could give {report.conditions.wind}.",
+    price_effect(report),
     trades(after, report),
   ].join("\n")
 }
 
 fn price_effect(report: Report) -> Text {
-  if report.price == report.price_alone { return "The reservoirs didn't move the price." }
+  before = dollars(report.price_alone)
+  if report.price == report.price_alone { return "The reservoirs left the price at {before}." }
   direction = if report.price > report.price_alone { "up" } else { "down" }
-  "The reservoirs moved the price {direction} from {dollars(report.price_alone)}."
+  "The reservoirs moved the price {direction} from {before} to {dollars(report.price)}."
 }
 
 // A staircase on its side, with a line drawn across it at the market's price.

@@ -182,12 +182,10 @@ test "a day of trading, from the first pump to the standings and a new game" wit
   with_server(() => {
     start_game()
     night = play_period(ann: "buy 50 at 100", bob: "buy 50 at 30", cat: "buy 50 at 26")
+    expect night.contains("--- Day 1, night: the price is $27 ---\nSupply curve")
     expect night.contains("""
-      --- Day 1, night: the price is $27 ---
       The town took 315 MWh, and the wind could give 226.
-      The reservoirs moved the price up from $8.
-      """)
-    expect night.contains("""
+      The reservoirs moved the price up from $8 to $27.
       Player  Bought  Sold   Earned   Profit                   Stored MWh
         ann       50     0  -$1,350  -$1,350  40.0 [~~~~~~~~~~          ]
         bob       50     0  -$1,350  -$1,350  40.0 [~~~~~~~~~~          ]
@@ -195,12 +193,12 @@ test "a day of trading, from the first pump to the standings and a new game" wit
       """)
 
     // Cat's unfilled bid has lapsed, or it would be filled in the afternoon, at $20.
-    expect play_period().contains("The reservoirs didn't move the price.")
+    expect play_period().contains("The reservoirs left the price at $44.")
     expect play_period().contains("afternoon: the price is $20")
 
     evening = play_period(ann: "sell 40 at 50", bob: "sell 40 at 90")
     expect evening.contains("the price is $68")
-    expect evening.contains("The reservoirs moved the price down from $84.")
+    expect evening.contains("The reservoirs moved the price down from $84 to $68.")
     expect evening.contains("""
       Supply curve  MWh  Total  Offer
         wind        190    190     $0
