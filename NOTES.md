@@ -13,5 +13,22 @@ SPEC.md is a short brief, so these were decided here. The owner may want them ot
 3. A reservoir never overflows or goes below empty.
 4. Pumping always costs more energy than the water gives back.
 5. Nobody is passed over: a bid above the price, or an offer below it, is filled in full.
-6. Until the market closes, nobody else learns anything of my offers, and nobody ever sees my forecast or trades in my name.
-7. The same seed brings the same wind, demand and forecasts.
+6. Until the market closes, nobody else learns what I've offered. Nobody ever sees my forecast, or trades in my name without my key.
+7. The same seed and number of players bring the same wind, demand and forecasts, whatever anyone trades.
+
+## Other rules
+- If several prices would clear the market, the lowest is taken.
+- Traders who tie at the price share in proportion to what they offered at it. A fraction of a MWh passes on to the next in seat order, so a later seat may get 1 MWh more.
+- The town bids $300 for all that it needs, and the wind farm offers at $0. Imports at $300 cover any shortfall.
+- The town, the wind farm and the plants grow with the number of players.
+- An offer is refused if the reservoir couldn't honor it along with the player's others, or if the player could end up buying from themselves.
+- Changing offers after `ready` takes back the `ready`. Others can see that the player is awaited again.
+- An offer or a `ready` counts for the period that's open when it arrives.
+- Everyone gets a reminder 30 seconds before time is up, if a turn is longer than that. When it's up, offers count even without `ready`.
+- A player who disconnects before a game loses the seat. During one, the seat and its offers are kept, but nobody waits for that player.
+- Using a key moves the seat from any connection that still holds it. A wrong key closes the connection.
+- A game ends early once no player has been connected for a whole period.
+- After a game, the players who are connected keep their seats for the next. Equal profits share a rank.
+- A name is up to 16 letters, digits or underscores. Names and commands are read in lower case.
+- A mistyped command is answered with a line that begins `No:`, and the connection stays open. A line over 256 bytes closes it, and so does falling 256 KB behind in reading.
+- At most 500 clients can be connected.
