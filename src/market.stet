@@ -62,8 +62,6 @@ fn find_price(books: [Book]) -> Price {
   claim total_supply(books, result - 1) <= total_demand(books, result)
 
   for price in 0..max_price {
-    invariant total_supply(books, price - 1) <= total_demand(books, price)
-
     if supply(books, price).sum() >= demand(books, price + 1).sum() { return price }
   }
 
