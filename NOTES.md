@@ -31,4 +31,4 @@ SPEC.md is a short brief, so these were decided here. The owner may want them ot
 - After a game, the players who are connected keep their seats for the next. Equal profits share a rank.
 - A name is up to 16 letters, digits or underscores. Names and commands are read in lower case.
 - A mistyped command is answered with a line that begins `No:`, and the connection stays open. A line over 256 bytes closes it, and so does falling 256 KB behind in reading.
-- At most 500 clients can be connected.
+- At most 500 clients can be connected. When that many are, a newcomer may displace a watcher who has never typed anything.
