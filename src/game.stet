@@ -1,7 +1,7 @@
 // One game, from its first night to its last evening.
 import ./grid { Source }
 import ./market { Book, Offer, Price, would_buy, would_sell }
-import ./player { Player, Side }
+import ./player { Player, Side, has_added, may_offer }
 import ./weather { Conditions, PlayerCount, Weather, periods_per_day }
 
 pub type Days = Int where 1 <= it <= 1000
@@ -31,6 +31,13 @@ pub data Report {
 
 pub fn Game.new(seed: Int, days: Days, names: [Text]) -> Game {
   require weather.min_players <= names.size <= weather.max_players
+  claim result.players.size == names.size
+  claim every seat, owner in result.players {
+    owner.name == names[seat]
+      and owner.book == Book {}
+      and owner.profit == 0
+      and owner.reservoir.pumped == 0
+  }
 
   Game {
     weather: Weather { seed, players: names.size },
@@ -51,10 +58,25 @@ pub fn Game.forecast(self, seat: Size) -> List<Conditions> {
 }
 
 pub fn Game.place(edit self, seat: Size, side: Side, offer: Offer) {
+  require seat < @players.size
+  claim succeeds == may_offer((old @players)[seat], side, offer)
+  claim if fails { identical(self, old self) }
+  claim if succeeds {
+    has_added((old @players)[seat].book, @players[seat].book, side, offer)
+  }
+
+  claim differs_only_in_book(old self, self, seat)
+
   @players[seat].place(side, offer)
 }
 
-pub fn Game.cancel_offers(edit self, seat: Size) { @players[seat].cancel_offers() }
+pub fn Game.cancel_offers(edit self, seat: Size) {
+  require seat < @players.size
+  claim @players[seat].book == Book {}
+  claim differs_only_in_book(old self, self, seat)
+
+  @players[seat].cancel_offers()
+}
 
 // Finds the price, moves the water and the money, and opens the next period.
 pub fn Game.close_market(edit self) -> Report {
@@ -84,6 +106,9 @@ pub fn Game.close_market(edit self) -> Report {
       result.sold[seat],
     )
   }
+
+  // No offer outlasts its period.
+  claim every owner in @players { owner.book == Book {} }
 
   conditions = @weather.actual(@period)
   clearing = market.clear([grid.book(@weather.players, conditions)] + @players.map(p => p.book))
@@ -138,4 +163,17 @@ spec fn is_settled(before: Player, after: Player, price: Int, bought: Int, sold:
   after.reservoir.pumped == before.reservoir.pumped + bought
     and after.reservoir.generated == before.reservoir.generated + sold
     and after.profit == before.profit + price * (sold - bought)
+}
+
+// The two games are the same, except perhaps for this seat's offers.
+pub spec fn differs_only_in_book(one: Game, other: Game, seat: Int) -> Bool {
+  one.players.size == other.players.size
+    and identical(other, Game { ..one, players: other.players })
+    and every at, owner in one.players {
+      twin = other.players[at]
+      twin.name == owner.name
+        and twin.profit == owner.profit
+        and twin.reservoir == owner.reservoir
+        and (at == seat or twin.book == owner.book)
+    }
 }

@@ -158,6 +158,21 @@ test "a player builds up offers, and may withdraw them" with scenarios {
   })
 }
 
+test "an offer that was withdrawn doesn't trade, and the others' offers still do" with scenarios {
+  with_server(() => {
+    start_game()
+    names = ["ann", "bob", "cat"]
+    for name in names { _ = send(name, "buy 10 at 300\n") }
+    withdrew = names[each(0..3)]
+    expect send(withdrew, "cancel\n") == "You have no offers.\n"
+
+    night = play_period()
+    for name in names {
+      expect night.contains("{name}       {if name == withdrew { " 0" } else { "10" }}")
+    }
+  })
+}
+
 test "nobody else can tell that an offer was made" with scenarios {
   with_server(() => {
     start_game()

@@ -1,5 +1,5 @@
 // A reservoir's owner, with their money and their secret offers for the coming period.
-import ./market { Book, Offer, Price, would_buy, would_sell }
+import ./market { Book, Offer, Price, max_price, would_buy, would_sell }
 import ./reservoir { Reservoir }
 
 pub type Side = buy | sell
@@ -13,6 +13,11 @@ pub type Player {
   // The reservoir can honor every offer, whatever the price turns out to be.
   claim @book.bids.sum(bid => bid.quantity) <= @reservoir.pump_limit()
   claim @book.asks.sum(ask => ask.quantity) <= @reservoir.turbine_limit()
+
+  // At no price would the player buy from themselves.
+  claim every bid in @book.bids {
+    every ask in @book.asks { bid.price < ask.price }
+  }
 
 pub type BadOffer = too_much(side: Side, limit: Int) | trades_with_self
 
@@ -29,8 +34,10 @@ pub BadOffer is Shown {
 pub fn Player.new(name: Str) -> Player { Player { name } }
 
 pub fn Player.place(edit self, side: Side, offer: Offer) {
+  claim succeeds == may_offer(old self, side, offer)
   claim if fails { identical(self, old self) }
-  claim @profit == old @profit and @reservoir == old @reservoir
+  claim if succeeds { has_added(old @book, @book, side, offer) }
+  claim identical(self, Player { ..old self, book: @book })
 
   match side {
     :buy => {
@@ -50,7 +57,11 @@ pub fn Player.place(edit self, side: Side, offer: Offer) {
 
 fn total(offers: [Offer]) -> Int { offers.sum(offer => offer.quantity) }
 
-pub fn Player.cancel_offers(edit self) { @book = Book {} }
+pub fn Player.cancel_offers(edit self) {
+  claim identical(self, Player { ..old self, book: Book {} })
+
+  @book = Book {}
+}
 
 // Moves the water and the money for what the market filled. The other offers lapse.
 pub fn Player.settle(edit self, price: Price, bought: Int, sold: Int) {
@@ -64,4 +75,22 @@ pub fn Player.settle(edit self, price: Price, bought: Int, sold: Int) {
   @book = Book {}
   @reservoir.move_water(pumped: bought, generated: sold)
   @profit += price * (sold - bought)
+}
+
+// The reservoir could honor this offer along with the others, and it crosses none of them.
+pub spec fn may_offer(owner: Player, side: Side, offer: Offer) -> Bool {
+  match side {
+    :buy => would_buy(owner.book, 0) + offer.quantity <= owner.reservoir.pump_limit()
+      and every ask in owner.book.asks { offer.price < ask.price }
+    :sell => would_sell(owner.book, max_price) + offer.quantity <= owner.reservoir.turbine_limit()
+      and every bid in owner.book.bids { bid.price < offer.price }
+  }
+}
+
+// The book has gained just this offer, on the side that was asked for.
+pub spec fn has_added(before: Book, after: Book, side: Side, offer: Offer) -> Bool {
+  match side {
+    :buy => after.bids == before.bids + [offer] and after.asks == before.asks
+    :sell => after.asks == before.asks + [offer] and after.bids == before.bids
+  }
 }
