@@ -16,6 +16,9 @@ pub type Game {
 }
   claim @players.size == @weather.players
 
+  // Nothing that happens in a game changes its weather.
+  claim every method { @weather == old @weather and @days == old @days }
+
 // What happened in one period. All of it is public.
 pub data Report {
   period: Size,
@@ -31,6 +34,8 @@ pub data Report {
 
 pub fn Game.new(seed: Int, days: Days, names: [Text]) -> Game {
   require weather.min_players <= names.size <= weather.max_players
+  claim result.weather == Weather { seed, players: names.size }
+  claim result.days == days and result.period == 0
   claim result.players.size == names.size
   claim every seat, owner in result.players {
     owner.name == names[seat]
@@ -53,6 +58,7 @@ pub fn Game.is_over(self) -> Bool { @periods_left() <= 0 }
 // One player's forecast, which stops at the end of the game.
 pub fn Game.forecast(self, seat: Size) -> List<Conditions> {
   require not @is_over()
+  claim result == @weather.forecast(seat, @period).first_items(@periods_left())
 
   copy @weather.forecast(seat, @period).first_items(@periods_left())
 }
@@ -83,6 +89,10 @@ pub fn Game.close_market(edit self) -> Report {
   require not @is_over()
   claim @players.size == (old @players).size
   claim result.bought.size == @players.size and result.sold.size == @players.size
+
+  // The market uses this period's weather, whatever anyone has traded.
+  claim result.conditions == @weather.actual(old @period)
+  claim result.period == old @period and @period == old @period + 1
 
   // Power bought equals power sold.
   claim result.bought.sum() + result.town_bought == result.sold.sum() + result.grid_sold

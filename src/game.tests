@@ -62,7 +62,8 @@ test "no play changes the weather or leaves the town short" (
       :close => {
         report = game.close_market()
         unplayed = idle.close_market()
-        expect report.conditions == unplayed.conditions and game.forecast(0) == idle.forecast(0)
+        expect report.conditions == unplayed.conditions
+        for seat in 0..players { expect game.forecast(seat) == idle.forecast(seat) }
         expect report.price_alone == unplayed.price
         expect report.town_bought == report.conditions.demand
 

@@ -36,7 +36,7 @@ fn Weather.stream(self, period: Size, stream: Int) -> random.Rng {
   random.stream(@seed, period * streams_per_period + stream)
 }
 
-pub fn Weather.actual(self, period: Size) -> Conditions {
+pub fn Weather.actual(self, period: Size) -> Conditions uses nothing {
   // Neighboring periods share a gust, so that windy and calm spells last. Squaring the speed makes
   // gales rare.
   speed = @gust(period) + @gust(period + 1)
@@ -54,7 +54,7 @@ fn Weather.gust(self, period: Size) -> Int {
 
 // What one player expects of the day that begins with this period. It's rougher further ahead.
 // The errors are drawn afresh each period, or two forecasts could be solved for the truth.
-pub fn Weather.forecast(self, seat: Size, period: Size) -> List<Conditions> {
+pub fn Weather.forecast(self, seat: Size, period: Size) -> List<Conditions> uses nothing {
   require seat < @players
 
   var rng = @stream(period, first_forecast_stream + seat), day = List<Conditions>()

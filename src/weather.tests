@@ -2,6 +2,15 @@ test "another seed brings other weather" {
   expect Weather { seed: 1, players: 3 }.actual(0) != Weather { seed: 2, players: 3 }.actual(0)
 }
 
+// A teacher may have written a lesson around a seed, so a later version has to bring the same day.
+test "a seed keeps its weather and its forecasts" {
+  sky = Weather { seed: 7, players: 6 }
+  expect List.filled_by(4, period => sky.actual(period)).map(each => (each.wind, each.demand))
+    == [(453, 630), (479, 1050), (533, 818), (380, 1264)]
+  expect sky.forecast(5, 9).map(each => (each.wind, each.demand))
+    == [(130, 1012), (277, 773), (191, 1283), (191, 514)]
+}
+
 test "each player gets a different forecast" (weather: Weather, period: u16) {
   forecasts = List.filled_by(weather.players, seat => weather.forecast(seat, period))
   for forecast in forecasts { expect forecasts.count(other => other == forecast) == 1 }
