@@ -1,7 +1,8 @@
 // One game, from its first night to its last evening.
 import ./grid { Source }
-import ./market { Book, Offer, Price, would_buy, would_sell }
+import ./market { Book, Offer, Price, max_price, total_demand, total_supply, would_buy, would_sell }
 import ./player { Player, Side, has_added, may_offer }
+import ./reservoir
 import ./weather { Conditions, PlayerCount, Weather, periods_per_day }
 
 pub type Days = Int where 1 <= it <= 1000
@@ -117,11 +118,23 @@ pub fn Game.close_market(edit self) -> Report {
     )
   }
 
+  // However hard the players pump, the town's lights stay on.
+  claim result.town_bought == result.conditions.demand
+
   // No offer outlasts its period.
   claim every owner in @players { owner.book == Book {} }
 
   conditions = @weather.actual(@period)
-  clearing = market.clear([grid.book(@weather.players, conditions)] + @players.map(p => p.book))
+  books = [grid.book(@weather.players, conditions)] + @players.map(p => p.book)
+  clearing = market.clear(books)
+
+  // Even at the highest price, where a pump ties with the town, the grid can cover them all.
+  prove every owner in @players { would_buy(owner.book, max_price) <= reservoir.max_flow }
+  prove total_demand(books[1..], max_price) <= @players.size * reservoir.max_flow
+  prove total_demand(books, max_price) <= would_sell(books[0], max_price)
+  prove would_sell(books[0], max_price) <= total_supply(books, max_price)
+  prove clearing.bought[0] == conditions.demand
+
   report = Report {
     period: @period,
     conditions,

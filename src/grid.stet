@@ -1,5 +1,6 @@
 // Everyone in the market who isn't a player: the town, the wind farm and the power plants.
 import ./market { Book, Offer, Price, Quantity, max_price }
+import ./reservoir
 import ./weather { Conditions, PlayerCount }
 
 // Each plant offers its whole capacity at its running cost. Capacity is in MWh for each player, and
@@ -39,6 +40,9 @@ pub fn sources(players: PlayerCount, conditions: Conditions) -> List<Source> {
 
 // The grid's offers. The town buys what it needs at any price.
 pub fn book(players: PlayerCount, conditions: Conditions) -> Book {
+  claim result.bids == [Offer { quantity: conditions.demand, price: max_price }]
+  claim market.would_sell(result, max_price) >= players * (weather.max_demand + reservoir.max_flow)
+
   Book {
     bids: [Offer { quantity: conditions.demand, price: max_price }],
     asks: sources(players, conditions).map(source => source.ask),

@@ -40,6 +40,16 @@ pub fn clear(books: [Book]) -> Clearing {
   claim result.bought.sum() == total_demand(books, result.price)
     or result.sold.sum() == total_supply(books, result.price)
 
+  // At any lower price, a bid above it would have gone short.
+  claim every lower in 0..result.price {
+    total_supply(books, lower) < total_demand(books, lower + 1)
+  }
+
+  // If there's enough for everyone at the price, no bid at it goes short.
+  claim if total_supply(books, result.price) >= total_demand(books, result.price) {
+    every i in 0..books.size { result.bought[i] == would_buy(books[i], result.price) }
+  }
+
   price = find_price(books)
   wanted = demand(books, price)
   offered = supply(books, price)
@@ -51,15 +61,18 @@ pub fn clear(books: [Book]) -> Clearing {
   }
 }
 
-spec fn total_demand(books: [Book], price: Int) -> Int { books.sum(book => would_buy(book, price)) }
+pub spec fn total_demand(books: [Book], price: Int) -> Int {
+  books.sum(book => would_buy(book, price))
+}
 
-spec fn total_supply(books: [Book], price: Int) -> Int {
+pub spec fn total_supply(books: [Book], price: Int) -> Int {
   books.sum(book => would_sell(book, price))
 }
 
 fn find_price(books: [Book]) -> Price {
   claim total_supply(books, result) >= total_demand(books, result + 1)
   claim total_supply(books, result - 1) <= total_demand(books, result)
+  claim every lower in 0..result { total_supply(books, lower) < total_demand(books, lower + 1) }
 
   for price in 0..max_price {
     if supply(books, price).sum() >= demand(books, price + 1).sum() { return price }
@@ -90,6 +103,9 @@ fn allocate(volume: Int, least: [Int], most: [Int]) -> List<Int> {
   proved require least.sum() <= volume <= most.sum()
   claim result.size == least.size and result.sum() == volume
   claim every i in 0..least.size { least[i] <= result[i] <= most[i] }
+  claim if volume == most.sum() {
+    every i in 0..least.size { result[i] == most[i] }
+  }
 
   spare = volume - least.sum()
   tied = most.sum() - least.sum()

@@ -17,7 +17,8 @@ pub table Part | usual_demand: Int {
 }
 
 pub const periods_per_day = 4
-const max_wind = 150  // MWh for each player
+pub const max_demand = 237  // MWh for each player
+const max_wind = 150        // MWh for each player
 
 // Periods count from 0, which is the first night.
 pub fn part_of(period: Size) -> Part { Part.all[period % periods_per_day] }
@@ -37,6 +38,8 @@ fn Weather.stream(self, period: Size, stream: Int) -> random.Rng {
 }
 
 pub fn Weather.actual(self, period: Size) -> Conditions uses nothing {
+  claim result.demand <= @players * max_demand
+
   // Neighboring periods share a gust, so that windy and calm spells last. Squaring the speed makes
   // gales rare.
   speed = @gust(period) + @gust(period + 1)
