@@ -53,3 +53,32 @@ test "the market agrees with pairing off one MWh at a time" (offers: [(Bool, Few
   expect clearing.bought.sum() == pairs
   expect clearing.price == max(asks.get(pairs - 1) else 0, bids.get(pairs) else 0)
 }
+
+test "ties share in proportion to within 1 MWh, once the better offers are filled" (
+  traders: [(Few, Few)],
+  spare: Few,
+) {
+  is_buying = each(true, false)
+  better = traders.sum(((firm, _)) => firm)
+  tied = traders.sum(((_, at_price)) => at_price)
+  if not 0 < spare < tied { return }
+
+  // Each trader has one offer that beats $20 and one at it. The last book is the other side.
+  var books = List<Book>()
+  for (firm, at_price) in traders {
+    offers: List<Offer> = [
+      Offer { quantity: firm, price: if is_buying { 21 } else { 19 } },
+      Offer { quantity: at_price, price: 20 },
+    ]
+    books.push(if is_buying { Book { bids: offers } } else { Book { asks: offers } })
+  }
+
+  books.push(if is_buying { seller(better + spare, 0) } else { buyer(better + spare, 300) })
+  clearing = clear(books)
+  expect clearing.price == 20
+
+  filled = if is_buying { clearing.bought } else { clearing.sold }
+  for at, (firm, at_price) in traders {
+    expect ((filled[at] - firm) * tied - spare * at_price).abs() < tied
+  }
+}
