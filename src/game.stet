@@ -121,6 +121,8 @@ pub fn Game.close_market(edit self) -> Report {
   // However hard the players pump, the town's lights stay on.
   claim result.town_bought == result.conditions.demand
 
+  claim every seat, owner in @players { owner.name == (old @players)[seat].name }
+
   // No offer outlasts its period.
   claim every owner in @players { owner.book == Book {} }
 

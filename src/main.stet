@@ -7,6 +7,10 @@ import ./game { Days }
 import ./room { Settings, Shared }
 import ./talk
 
+// Offers only change by a client's command, whose claims say who may change which.
+claim never uses game.Game.place except [room.Room.run]
+claim never uses game.Game.cancel_offers except [room.Room.run]
+
 // Runs a sealed-bid power market for three to six reservoir owners.
 data Options is cli.Cli {
   listen: net.Address,       // where players connect

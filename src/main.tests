@@ -291,13 +291,18 @@ test "nobody waits for a player who has gone, whose offers stand" with scenarios
   })
 }
 
+// Seats a player on a connection of the same name, and returns their key.
+fn join(name: Str) -> Text {
+  (_, rest) = send(name, "join {name}\n").cut_text("type: rejoin ")
+  (rest else panic("{name} wasn't given a key")).lines()[0]
+}
+
 // Starts a game in which dan has made an offer, and returns the line that takes his seat back.
 fn start_game_with_dan() -> Text {
-  (_, rest) = send("dan", "join dan\n").cut_text("type: ")
-  line = (rest else panic("dan wasn't given a key")).lines()[0]
+  key = join("dan")
   start_game()
   _ = send("dan", "buy 7 at 33\n")
-  "{line}\n"
+  "rejoin {key}\n"
 }
 
 test "a player who is cut off comes back to the same offers" with scenarios {
@@ -317,6 +322,29 @@ test "a wrong key closes the connection, and nobody can hold two seats" with sce
     reply = write_bytes("thief", "rejoin {"0".repeat(32)}\n{rejoin}", 1s)
     expect reply.bytes().ends_with("No seat has that key.\n") and reply.is_closed()
     expect send("ann", rejoin) == "No: You already have a seat.\n"
+  })
+}
+
+test "a key is new each time, and is no good once its seat has been given up" with scenarios {
+  with_server(() => {
+    old_key = join("ann")
+    close("ann")
+    key = join("ann")
+    expect key.size == 32 and key != old_key
+    expect send("thief", "rejoin {old_key}\n").ends_with("No seat has that key.\n")
+  })
+}
+
+test "nothing short of the whole key takes a seat" with scenarios {
+  with_server(() => {
+    key = join("ann")
+    near_misses: List<Text> = ["ann", key[..31], key[1..], "{key}0", "{key[..31]}x", "x{key[1..]}"]
+    for at, guess in near_misses {
+      expect send("thief-{at}", "rejoin {guess}\n").ends_with("No seat has that key.\n")
+    }
+
+    expect receive("ann") == ""
+    expect send("phone", "rejoin {key}\n").contains("ann is back.")
   })
 }
 

@@ -6,9 +6,9 @@ import shared_state { SharedState, Table, Tx, Visitor }
 import tasks
 import ./command { Command, Name }
 import ./display
-import ./game { Days, Game }
-import ./market { Offer }
-import ./player { Side }
+import ./game { Days, Game, differs_only_in_book }
+import ./market { Book, Offer }
+import ./player { Side, has_added }
 import ./weather { max_players, min_players }
 
 const seed_count = 1 << 62  // too many for a player to search for the one that fits the weather
@@ -45,6 +45,20 @@ pub type Room {
   game: Game? = none,
   timer: Timer? = none,
 }
+  // During a game, each seat belongs to the reservoir that has its name.
+  claim if @game is some(current) {
+    current.players.size == @seats.size
+      and every at, seat in @seats { current.players[at].name == seat.name }
+  }
+
+  // Only these methods hand out a seat or mark it ready, and `run` says for whom.
+  claim every method except [run, join, rejoin] {
+    every seat in @seats { is_held_as_before(old @seats, seat) }
+  }
+
+  claim every method except [run, seal] {
+    every seat in @seats { is_no_readier(old @seats, seat) }
+  }
 
 fn Room.visit_tables(edit self, edit visitor: Visitor) { @outboxes.visit(edit visitor) }
 
@@ -164,6 +178,46 @@ fn Room.describe_wait(self) -> Text {
 // Commands
 
 pub fn Room.run(edit self, edit tx: Tx, client: ClientId, command: Command) {
+  // Only a seat's holder changes its offers, and only in the way that they asked.
+  claim before Game.place(_, seat, side, offer) {
+    holds(old self, client, seat) and command == :offer(side, offer)
+  }
+
+  claim before Game.cancel_offers(_, seat) { holds(old self, client, seat) and command == :cancel }
+
+  // What's accepted is in that seat's book afterwards, and nothing else in the game has changed.
+  claim if succeeds and command is :offer(side, offer) {
+    any seat in 0..(old @seats).size {
+      holds(old self, client, seat)
+        and old @game is some(was)
+        and @game is some(now)
+        and differs_only_in_book(was, now, seat)
+        and has_added(was.players[seat].book, now.players[seat].book, side, offer)
+    }
+  }
+
+  claim if succeeds and command is :cancel {
+    any seat in 0..(old @seats).size {
+      holds(old self, client, seat)
+        and old @game is some(was)
+        and @game is some(now)
+        and differs_only_in_book(was, now, seat)
+        and now.players[seat].book == Book {}
+    }
+  }
+
+  // Nobody comes to hold a seat except by joining, or by giving its key.
+  claim every seat in @seats {
+    is_held_as_before(old @seats, seat)
+      or (seat.client == client and command == :join(seat.name) and old @game is none)
+      or (seat.client == client and command == :rejoin(seat.key) and was_there(old @seats, seat))
+  }
+
+  // Nobody says `ready` for another.
+  claim every seat in @seats {
+    is_no_readier(old @seats, seat) or (seat.client == client and command == :ready)
+  }
+
   match command {
     :join(name) => @join(edit tx, client, name)
     :rejoin(key) => @rejoin(edit tx, client, key)
@@ -178,6 +232,13 @@ pub fn Room.run(edit self, edit tx: Tx, client: ClientId, command: Command) {
 }
 
 fn Room.join(edit self, edit tx: Tx, client: ClientId, name: Name) {
+  // The new seat's key is 16 random bytes, so nobody can work it out.
+  claim if succeeds {
+    any Random.bytes(count) returned secret {
+      count == 16 and @seats == old @seats + [Seat { name, key: codec.hex(secret), client }]
+    }
+  }
+
   if @seat_of(client) is not none { fail Refusal.already_seated }
   if @game is not none { fail Refusal.game_under_way }
   if @seats.size >= max_players { fail Refusal.seats_taken }
@@ -239,11 +300,14 @@ fn Room.confirm_change(edit self, edit tx: Tx, client: ClientId, seat: Size, off
 }
 
 fn Room.seal(edit self, edit tx: Tx, client: ClientId) {
+  claim every seat in @seats { is_no_readier(old @seats, seat) or seat.client == client }
+
   seat = @seat_of(client) else fail Refusal.not_seated
   if @game is none { fail Refusal.no_game }
   if @seats[seat].is_ready { return @tell(edit tx, client, @describe_wait()) }
 
   @seats[seat].is_ready = true
+  prove every each in @seats { is_no_readier(old @seats, each) or each.client == client }
   wait = if @awaited().is_empty() { "" } else { " {@describe_wait()}" }
   @tell_everyone(edit tx, "{@seats[seat].name} is ready.{wait}")
   @close_if_all_ready(edit tx)
@@ -252,6 +316,8 @@ fn Room.seal(edit self, edit tx: Tx, client: ClientId) {
 // Periods
 
 fn Room.open_period(edit self, edit tx: Tx) {
+  claim every seat in @seats { not seat.is_ready }
+
   for edit seat in @seats { seat.is_ready = false }
 
   closes_at = Clock.monotonic() + @settings.turn_time
@@ -267,10 +333,14 @@ fn Room.open_period(edit self, edit tx: Tx) {
 }
 
 fn Room.close_if_all_ready(edit self, edit tx: Tx) {
+  claim every seat in @seats { not seat.is_ready or (old @seats).has(seat) }
+
   if @awaited().is_empty() and @seats.any(seat => seat.is_ready) { @close_period(edit tx) }
 }
 
 fn Room.close_period(edit self, edit tx: Tx) {
+  claim every seat in @seats { not seat.is_ready or (old @seats).has(seat) }
+
   edit current = @game else panic("a period is only open during a game")
   report = current.close_market()
   is_over = current.is_over()
@@ -316,4 +386,27 @@ fn Room.check_time(edit self, edit tx: Tx) {
     @tell_everyone(edit tx, "Time is up. The offers stand as they are.")
     @close_period(edit tx)
   }
+}
+
+// Terms for the claims
+
+spec fn holds(room: Room, client: ClientId, seat: Int) -> Bool {
+  0 <= seat < room.seats.size and room.seats[seat].client == client
+}
+
+spec fn was_there(before: [Seat], seat: Seat) -> Bool {
+  any was in before { was.name == seat.name and was.key == seat.key }
+}
+
+// Nobody holds the seat, or its holder already did, under the same name and key.
+spec fn is_held_as_before(before: [Seat], seat: Seat) -> Bool {
+  any was in before {
+    was.name == seat.name
+      and was.key == seat.key
+      and (seat.client is none or seat.client == was.client)
+  }
+}
+
+spec fn is_no_readier(before: [Seat], seat: Seat) -> Bool {
+  not seat.is_ready or any was in before { was.name == seat.name and was.is_ready }
 }
