@@ -183,6 +183,20 @@ test "nobody else can tell that an offer was made" with scenarios {
   })
 }
 
+test "nobody else hears of an offer to sell, a withdrawal or a refusal" with scenarios {
+  with_server(() => {
+    start_game()
+    _ = play_period(ann: "buy 50 at 100")
+    skip_news()
+    other = each("bob", "teacher")
+    before = send(other, "status\n")
+    for line in ["sell 30 at 90", "sell 30 at 91", "buy 5 at 95", "sell 5 at 9x", "cancel"] {
+      expect send("ann", "{line}\n") != ""
+      expect send(other, "status\n") == before
+    }
+  })
+}
+
 test "only a player in a game can trade" with scenarios {
   with_server(() => {
     line = each("buy 1 at 1\n", "cancel\n", "ready\n")

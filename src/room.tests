@@ -1,3 +1,6 @@
+import ./market { Price }
+import ./weather { Weather }
+
 fn empty_room(seed: Int?) -> Room { Room { settings: Settings { days: 1, seed, turn_time: 3m } } }
 
 test "a client that stops reading is dropped, and the others miss nothing" {
@@ -30,5 +33,211 @@ test "unless a seed is given, each game has its own, which is told only at the e
     }
 
     expect room.take_outbox(ann).text.contains("seed {seed}.")
+  }
+}
+
+// Secrecy. Most of these tests play in two worlds that differ in a secret, and expect everyone else
+// to be told the same in both. The keys always differ, so that tries them too.
+
+type Person = ann | bob | cat | teacher  // The first three play, in that order of seats.
+type Lot = Int where 1 <= it <= 30
+
+type Step =
+  | offer(Person, Side, Lot, Price)
+  | cancel(Person)
+  | ready(Person)
+  | status(Person)
+  | help(Person)
+  | start(Person)
+  | hang_up(Person)
+  | come_back(Person)  // on a new connection, even if the old one is still open
+  | wait
+
+type World {
+  room: Room,
+  connections: List<(Person, ClientId)> = [],
+  keys: List<Text> = [],                // by seat
+  told: List<Text> = ["", "", "", ""],  // by person, with their own key blanked out
+}
+
+// A game that has just started.
+fn World.new(seed: Int, days: Days) -> World {
+  var world = World { room: Room { settings: Settings { days, seed, turn_time: 3m } } }
+  for person in Person.all { world.connect(person) }
+  for person in [Person.ann, :bob, :cat] { world.send(person, :join(person.name)) }
+  world.send(:ann, :start)
+  world
+}
+
+// A game's first morning, when every player has 40 MWh to sell.
+fn World.with_water(seed: Int) -> World {
+  var world = World.new(seed, days: 1)
+  for person in [Person.ann, :bob, :cat] {
+    world.send(person, :offer(:buy, Offer { quantity: 50, price: 300 }))
+  }
+
+  world.close_market()
+  world
+}
+
+fn World.close_market(edit self) {
+  for person in [Person.ann, :bob, :cat] { @send(person, :ready) }
+}
+
+fn World.period(self) -> Size? { @room.game?.period }
+
+fn World.connect(edit self, person: Person) {
+  var tx = Tx.for_test()
+  @connections.push((person, @room.connect(edit tx)))
+}
+
+fn World.disconnect(edit self, client: ClientId) {
+  var tx = Tx.for_test()
+  @room.disconnect(edit tx, client)
+  @connections.retain(((_, open)) => open != client)
+}
+
+fn World.client_of(self, person: Person) -> ClientId? {
+  @connections.last_where(((whose, _)) => whose == person)?.1
+}
+
+fn World.send(edit self, person: Person, typed: Command) {
+  client = @client_of(person) else return
+  var tx = Tx.for_test()
+  @room.run(edit tx, client, typed) catch e { @room.tell(edit tx, client, "No: {e}") }
+  if typed is :join(_) { @keys = @room.seats.map(seat => seat.key) }
+  @deliver()
+}
+
+fn World.deliver(edit self) {
+  for (person, client) in copy @connections {
+    outbox = @room.take_outbox(client)
+    own_key = @keys.get(Int(person)) else "KEY"
+    @told[Int(person)].add(outbox.text.replace(own_key, "KEY"))
+    if outbox.is_last {
+      @disconnect(client)
+      return @deliver()
+    }
+  }
+}
+
+// Both worlds share one clock, so it's the test that sleeps for a `wait`.
+fn World.play(edit self, step: Step) {
+  match step {
+    :offer(person, side, quantity, price) => @send(person, :offer(side, Offer { quantity, price }))
+    :cancel(person) => @send(person, :cancel)
+    :ready(person) => @send(person, :ready)
+    :status(person) => @send(person, :status)
+    :help(person) => @send(person, :help)
+    :start(person) => @send(person, :start)
+    :hang_up(person) => if @client_of(person) is some(client) { @disconnect(client) }
+    :come_back(person) => {
+      @connect(person)
+      if @keys.get(Int(person)) is some(key) { @send(person, :rejoin(key)) }
+    }
+    :wait => {
+      var tx = Tx.for_test()
+      @room.check_time(edit tx)
+    }
+  }
+
+  @deliver()
+}
+
+fn World.told_to_all_but(self, people: [Person]) -> List<Text> {
+  Person.all.filter(person => not people.has(person)).map(person => @told[Int(person)])
+}
+
+test "until the market closes, nobody can tell what another player has offered" (
+  first: (Side, Lot, Price),
+  steps: List<Step>,
+) {
+  trader = each(Person.ann, :bob, :cat)
+  seat = Int(trader)
+  var real = World.with_water(7), idle = World.with_water(7)
+  for step in [Step.offer(trader, first.0, first.1, first.2)] + steps {
+    if step is :wait { _ = tasks.sleep(80s) }
+    real.play(step)
+    if real.period() != 1 { return }
+
+    if step is :offer(person, _, _, _) and person == trader {
+      // In the idle world the trader offers nothing, and only takes back a `ready` as they did.
+      if real.room.seats[seat].is_ready != idle.room.seats[seat].is_ready {
+        idle.send(trader, :cancel)
+      }
+    } else {
+      idle.play(step)
+    }
+
+    expect real.told_to_all_but([trader]) == idle.told_to_all_but([trader])
+  }
+}
+
+test "a bid is never shown, and nor is who made an offer that didn't sell" {
+  var one = World.with_water(7), other = World.with_water(7)
+  one.play(:offer(:ann, :buy, 10, 100))
+  one.play(:offer(:ann, :buy, 30, 5))
+  other.play(:offer(:ann, :buy, 10, 200))
+
+  one.play(:offer(:ann, :sell, 20, 250))
+  one.play(:offer(:bob, :sell, 9, 240))
+  other.play(:offer(:ann, :sell, 9, 240))
+  other.play(:offer(:ann, :sell, 5, 250))
+  other.play(:offer(:bob, :sell, 15, 250))
+
+  for _ in 0..3 {
+    one.close_market()
+    other.close_market()
+  }
+
+  expect one.told[Int(Person.teacher)].contains("The game is over")
+  expect one.told_to_all_but([:ann, :bob]) == other.told_to_all_but([:ann, :bob])
+}
+
+test "a watcher learns nothing of the weather before the first market closes" (steps: List<Step>) {
+  var one = World.new(7, days: 1), other = World.new(8, days: 1)
+  for step in [Step.status(:teacher)] + steps {
+    if step is :wait { _ = tasks.sleep(80s) }
+    one.play(step)
+    other.play(step)
+    if one.period() != 0 { return }
+    expect one.told[Int(Person.teacher)] == other.told[Int(Person.teacher)]
+  }
+}
+
+// The town's demand and the wind in each row of each forecast in the text.
+fn forecasts_in(text: Str) -> List<List<Text>> {
+  lines = text.lines()
+  var found = List<List<Text>>()
+  for at, line in lines {
+    if line.starts_with("Your forecast") {
+      found.push(lines[at + 1..at + 5].map(row => {
+        words = row.words().list()
+        words[words.size - 3..words.size - 1].join(" ")
+      }))
+    }
+  }
+
+  found
+}
+
+test "whatever happens, a player is shown their own forecast and no other" (
+  seed: Int,
+  steps: List<Step>,
+) {
+  sky = Weather { seed, players: 3 }
+  var world = World.new(seed, days: 1000)
+  for seat in 0..3 { expect forecasts_in(world.told[seat]).size == 1 }
+
+  for step in [Step.status(:teacher)] + steps {
+    if step is :wait { _ = tasks.sleep(80s) }
+    world.play(step)
+    period = world.period() else return
+    for seat in 0..3 {
+      own = sky.forecast(seat, period).map(row => "{row.demand} {row.wind}")
+      expect forecasts_in(replace(edit world.told[seat], "")).all(shown => shown == own)
+    }
+
+    expect forecasts_in(replace(edit world.told[Int(Person.teacher)], "")).is_empty()
   }
 }
