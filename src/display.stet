@@ -6,7 +6,7 @@ import ./grid
 import ./market { Book, Offer }
 import ./player { Player }
 import ./reservoir { Reservoir, capacity_mwh, max_flow, water_per_mwh, water_per_mwh_pumped }
-import ./weather { max_players, min_players, periods_per_day }
+import ./weather { Conditions, PlayerCount, max_players, min_players, periods_per_day }
 
 const gauge_width = 20
 const dollars_per_mark = 8  // in the supply curve's bars
@@ -74,21 +74,21 @@ pub fn time_left(left: Duration) -> Text {
 }
 
 // What one player, and nobody else, is told before they make their offers.
-pub fn briefing(current: Game, seat: Size) -> Text {
-  owner = current.players[seat]
-  [forecast(current, seat), position(owner), offers(owner.book)].join("\n")
+// It isn't given the game, so it can't show anything of the other players'.
+pub fn briefing(owner: Player, period: Size, players: PlayerCount, day: [Conditions]) -> Text {
+  [forecast(period, players, day), position(owner), offers(owner.book)].join("\n")
 }
 
-fn forecast(current: Game, seat: Size) -> Text {
+fn forecast(period: Size, players: PlayerCount, day: [Conditions]) -> Text {
   var rows: List<List<Text>> = [
     ["Your forecast", "Town MWh", "Wind MWh", "Price without reservoirs"],
   ]
-  for ahead, expected in current.forecast(seat) {
+  for ahead, expected in day {
     rows.push([
-      "  {weather.part_of(current.period + ahead).name}{if ahead == 0 { " (now)" } else { "" }}",
+      "  {weather.part_of(period + ahead).name}{if ahead == 0 { " (now)" } else { "" }}",
       "{expected.demand}",
       "{expected.wind}",
-      dollars(grid.price_alone(current.weather.players, expected)),
+      dollars(grid.price_alone(players, expected)),
     ])
   }
 

@@ -6,10 +6,18 @@ import server/listener
 import ./game { Days }
 import ./room { Settings, Shared }
 import ./talk
+import ./weather
 
 // Offers only change by a client's command, whose claims say who may change which.
 claim never uses game.Game.place except [room.Room.run]
 claim never uses game.Game.cancel_offers except [room.Room.run]
+
+// A forecast is only worked out for a status, which only goes to the seat's holder. The true
+// weather is only looked at for a forecast, or to close a market.
+claim never uses weather.Weather.actual except [weather.Weather.forecast, game.Game.close_market]
+claim never uses weather.Weather.forecast except [game.Game.forecast]
+claim never uses game.Game.forecast except [room.Room.status]
+claim never uses room.Room.status except [room.Room.tell_status]
 
 // Runs a sealed-bid power market for three to six reservoir owners.
 data Options is cli.Cli {

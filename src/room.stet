@@ -8,7 +8,7 @@ import ./command { Command, Name }
 import ./display
 import ./game { Days, Game, differs_only_in_book }
 import ./market { Book, Offer }
-import ./player { Side, has_added }
+import ./player { Side, has_added, may_offer }
 import ./weather { max_players, min_players }
 
 const seed_count = 1 << 62  // too many for a player to search for the one that fits the weather
@@ -102,6 +102,8 @@ pub fn Room.take_outbox(edit self, client: ClientId) -> Outbox {
 }
 
 pub fn Room.tell(edit self, edit tx: Tx, client: ClientId, message: Str) {
+  claim tells_only(old self, self, client)
+
   edit outbox = @outboxes.at_to_edit(client)
   if outbox.is_last { return }
   outbox.is_last = outbox.text.size + message.size > max_outbox_size
@@ -124,7 +126,8 @@ pub fn Room.connect(edit self, edit tx: Tx) -> ClientId {
   client = ClientId(@next_client)
   @next_client += 1
   @outboxes.put(client, Outbox {})
-  @tell(edit tx, client, "{display.welcome}\n{@status(client)}")
+  @tell(edit tx, client, display.welcome)
+  @tell_status(edit tx, client)
   client
 }
 
@@ -151,14 +154,29 @@ fn Room.describe_seats(self) -> Text {
   "Seated: {@seats.map(seat => seat.name).join(", ")}."
 }
 
+// A status holds secrets, so this is the only way to send one.
+fn Room.tell_status(edit self, edit tx: Tx, client: ClientId) {
+  claim before Room.status(_, reader, _) { reader == client }
+  claim tells_only(old self, self, client)
+  claim identical(self, Room { ..old self, outboxes: @outboxes })
+
+  @tell(edit tx, client, @status(client, Clock.monotonic()))
+}
+
 // All that this client may know of where things stand.
-fn Room.status(self, client: ClientId) -> Text {
+fn Room.status(self, client: ClientId, now: MonotonicTime) -> Text {
+  claim before Game.forecast(_, seat) { holds(self, client, seat) }
+
   current = @game else return @describe_seats()
   var lines: List<Text> = [display.heading(current)]
-  if @seat_of(client) is some(seat) { lines.push(display.briefing(current, seat)) }
-  if @timer is some(timer) {
-    lines.push(display.time_left(timer.closes_at - Clock.monotonic()))
+  if @seat_of(client) is some(seat) {
+    day = current.forecast(seat)
+    lines.push(
+      display.briefing(current.players[seat], current.period, current.weather.players, day)
+    )
   }
+
+  if @timer is some(timer) { lines.push(display.time_left(timer.closes_at - now)) }
 
   lines.push(@describe_wait())
   lines.join("\n")
@@ -206,6 +224,9 @@ pub fn Room.run(edit self, edit tx: Tx, client: ClientId, command: Command) {
     }
   }
 
+  // Nobody else is sent anything about an offer or a withdrawal, whether or not it's accepted.
+  claim if command is :offer(_, _) | :cancel { tells_only(old self, self, client) }
+
   // Nobody comes to hold a seat except by joining, or by giving its key.
   claim every seat in @seats {
     is_held_as_before(old @seats, seat)
@@ -225,7 +246,7 @@ pub fn Room.run(edit self, edit tx: Tx, client: ClientId, command: Command) {
     :offer(side, offer) => @place(edit tx, client, side, offer)
     :cancel => @cancel(edit tx, client)
     :ready => @seal(edit tx, client)
-    :status => @tell(edit tx, client, @status(client))
+    :status => @tell_status(edit tx, client)
     :help => @tell(edit tx, client, display.help)
     :quit => @dismiss(edit tx, client, "Goodbye.")
   }
@@ -262,7 +283,7 @@ fn Room.rejoin(edit self, edit tx: Tx, client: ClientId, key: Str) {
 
   if edit @timer is some(timer) { timer.is_deserted = false }
   @tell_everyone(edit tx, "{@seats[seat].name} is back.")
-  @tell(edit tx, client, @status(client))
+  @tell_status(edit tx, client)
 }
 
 fn Room.start(edit self, edit tx: Tx, client: ClientId) {
@@ -277,6 +298,14 @@ fn Room.start(edit self, edit tx: Tx, client: ClientId) {
 }
 
 fn Room.place(edit self, edit tx: Tx, client: ClientId, side: Side, offer: Offer) {
+  claim tells_only(old self, self, client)
+
+  // Whether it's accepted depends on nobody else's offers.
+  claim succeeds
+    == ((old self).seat_of(client) is some(own)
+      and old @game is some(was)
+      and may_offer(was.players[own], side, offer))
+
   seat = @seat_of(client) else fail Refusal.not_seated
   edit current = @game else fail Refusal.no_game
   current.place(seat, side, offer)
@@ -284,6 +313,9 @@ fn Room.place(edit self, edit tx: Tx, client: ClientId, side: Side, offer: Offer
 }
 
 fn Room.cancel(edit self, edit tx: Tx, client: ClientId) {
+  claim tells_only(old self, self, client)
+  claim succeeds == ((old self).seat_of(client) is not none and old @game is not none)
+
   seat = @seat_of(client) else fail Refusal.not_seated
   edit current = @game else fail Refusal.no_game
   current.cancel_offers(seat)
@@ -329,7 +361,7 @@ fn Room.open_period(edit self, edit tx: Tx) {
 
   tx.wake_all(alarm_set)
 
-  for client in @outboxes.keys() { @tell(edit tx, client, @status(client)) }
+  for client in @outboxes.keys() { @tell_status(edit tx, client) }
 }
 
 fn Room.close_if_all_ready(edit self, edit tx: Tx) {
@@ -388,7 +420,29 @@ fn Room.check_time(edit self, edit tx: Tx) {
   }
 }
 
+// Asking doesn't help either: what a seat has offered makes no difference to anyone else's status.
+pub proof fn status_hides_offers(
+  one: Room,
+  other: Room,
+  seat: Size,
+  client: ClientId,
+  now: MonotonicTime,
+) {
+  require identical(other, Room { ..one, game: other.game, outboxes: other.outboxes })
+  require one.game is some(real)
+    and other.game is some(changed)
+    and differs_only_in_book(real, changed, seat)
+  require not holds(one, client, seat)
+  claim one.status(client, now) == other.status(client, now)
+}
+
 // Terms for the claims
+
+spec fn tells_only(before: Room, after: Room, client: ClientId) -> Bool {
+  every other: ClientId {
+    other == client or identical(after.outboxes.get(other), before.outboxes.get(other))
+  }
+}
 
 spec fn holds(room: Room, client: ClientId, seat: Int) -> Bool {
   0 <= seat < room.seats.size and room.seats[seat].client == client
