@@ -73,3 +73,12 @@ expect parse("buy 30 at 0") == :offer(:buy, Offer { quantity: 30, price: 0 })
 expect parse("Sell 1 at $300") == :offer(:sell, Offer { quantity: 1, price: 300 })
 expect parse("buy {each("0", "-1", "1.5", "99999999999999999999")} at 9") fails :bad_offer
 expect parse("sell 5 {each("", "9", "at", "at -1", "at 301", "at 9 now")}") fails :bad_offer
+
+test "every offer that a reservoir could make is read as it was typed" {
+  side = each(Side.all)
+  for quantity in 1..=50 {
+    for price in 0..=300 {
+      expect parse("{side.name} {quantity} at {price}") == :offer(side, Offer { quantity, price })
+    }
+  }
+}

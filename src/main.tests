@@ -2,14 +2,13 @@
 // race can be repeated.
 import tasks
 import server/scenarios { checkpoint, close, send_sigterm, wait, write_bytes }
+import ./audit { Audit, Order }
 
-fn with_server(scenario: fn()) {
-  scenarios.run(
-    main,
-    settings: ["--listen", "127.0.0.1:8090", "--seed", "7", "--days", "1"],
-    scenario,
-  )
+fn with_options(options: [Text], scenario: fn()) {
+  scenarios.run(main, settings: ["--listen", "127.0.0.1:8090"] + options, scenario)
 }
+
+fn with_server(scenario: fn()) { with_options(["--seed", "7", "--days", "1"], scenario) }
 
 // Sends text on the named connection, which stays open, and returns what arrives within a second.
 fn send(connection: Str, text: Str) -> Text {
@@ -259,6 +258,73 @@ test "a day of trading, from the first pump to the standings and a new game" wit
     expect again.contains("0.0 of 80 MWh, profit $0")
     expect again.contains("Waiting for 'ready' from ann, bob, cat.")
   })
+}
+
+type Period = Int where 0 <= it <= 7
+type Seat = Int where 0 <= it <= 5
+type Lot = Int where 1 <= it <= 55
+type Dollars = Int where 0 <= it <= 300
+type Move = buy(Lot, Dollars) | sell(Lot, Dollars) | cancel
+
+// Everyone begins by pumping, so that there's soon water to sell and a reservoir can fill up.
+fn audit_game(seed: Int, players: weather.PlayerCount, moves: [(Period, Seat, Move)]) {
+  names = List.filled_by(players, seat => "p{seat}")
+  opening = List.filled_by(players, seat => (Period(0), Seat(seat), Move.buy(44 + seat, 300)))
+  with_options(["--seed", "{seed}", "--days", "2"], () => {
+    var audit = Audit(names)
+    for name in names { _ = send(name, "join {name}\n") }
+    _ = send(names[0], "start\n")
+    _ = receive("teacher")
+    for period in 0..8 {
+      for (_, seat, move) in (opening + moves).filter(each => each.0 == period) {
+        type_move(edit audit, seat % players, move)
+      }
+
+      for name in names { _ = send(name, "ready\n") }
+      told = receive("teacher")
+      audit.check_results(told)
+      if period == 7 { audit.check_standings(told) }
+    }
+  })
+}
+
+fn type_move(edit audit: Audit, seat: Int, move: Move) {
+  (line, is_allowed) = match move {
+    :buy(quantity, price) =>
+      ("buy {quantity} at {price}", audit.place(seat, Order { is_buy: true, quantity, price }))
+    :sell(quantity, price) =>
+      ("sell {quantity} at {price}", audit.place(seat, Order { is_buy: false, quantity, price }))
+    :cancel => {
+      audit.cancel(seat)
+      ("cancel", true)
+    }
+  }
+
+  expect send("p{seat}", "{line}\n").contains("No:") == not is_allowed
+}
+
+test "what's printed keeps the rules, given what was typed" (
+  seed: u16,
+  players: weather.PlayerCount,
+  moves: List<(Period, Seat, Move)>,
+) with scenarios {
+  audit_game(seed, players, moves)
+}
+
+test "six players fill up, tie and sell out, and what's printed keeps the rules" with scenarios {
+  var moves = List<(Period, Seat, Move)>()
+  for seat in 0..6 {
+    moves.extend([
+      (1, seat, :buy(50, 300)),
+      (2, seat, :buy(7 - seat, 300)),
+      (2, seat, :buy(1, 300)),
+      (3, seat, :sell(45 + seat, 84)),
+      (4, seat, :buy(30, 20)),
+      (7, seat, :sell(50 - 5 * seat, 0)),
+    ])
+  }
+
+  audit_game(7, 6, moves)
 }
 
 test "changing an offer after 'ready' holds the market open" with scenarios {
