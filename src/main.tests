@@ -88,6 +88,29 @@ test "a browser's request or an endless line is turned away" with scenarios {
   })
 }
 
+test "a line may have 256 bytes, and no more" with scenarios {
+  with_server(() => {
+    expect send("ann", "{"join ann".pad_end(256)}\n").contains("ann joined.")
+    expect write_bytes("bob", "{"join bob".pad_end(257)}\n", 1s).is_closed()
+    expect receive("ann") == ""
+  })
+}
+
+test "a crowd fills the server at 500, and displaces only a watcher who never typed"
+    with scenarios {
+  with_server(() => {
+    start_game()
+    replies = tasks.map_index(496, i => send("fan-{i}", "status\n"))
+    expect replies.all(reply => reply.contains("period 1 of 4"))
+    wait(10s)
+
+    expect send("late", "status\n").contains("period 1 of 4")
+    expect write_bytes("teacher", "", 1s).is_closed()
+    expect send("later", "status\n") == "The server is full.\n"
+    expect send("ann", "ready\n") == "ann is ready. Waiting for 'ready' from bob, cat.\n"
+  })
+}
+
 test "a shutdown doesn't wait for an idle client" with scenarios {
   with_server(() => {
     seat_players(["ann"])
@@ -351,6 +374,27 @@ test "players who trade at once all see the market close once, the same way" wit
   })
 }
 
+test "an offer that races the last 'ready' is filled once, in the period that took it"
+    with scenarios {
+  with_server(() => {
+    start_game()
+    _ = send("ann", "ready\n")
+    _ = send("bob", "ready\n")
+    skip_news()
+    (reply, _) = simulate(
+      only: [],
+      () => tasks.all(() => send("ann", "buy 10 at 300\n"), () => send("cat", "ready\n")),
+    )
+
+    // Either it held the night open, or it's for the morning.
+    held_open = reply.contains("Type 'ready' again")
+    expect receive("teacher").contains("night: the price is") == not held_open
+    next = play_period()
+    expect next.contains(if held_open { "night: the price is" } else { "morning: the price is" })
+    expect next.contains("ann       10") and play_period().contains("ann        0")
+  })
+}
+
 test "nobody waits for a player who has gone, whose offers stand" with scenarios {
   with_server(() => {
     start_game()
@@ -456,6 +500,27 @@ test "after a reminder, the market closes on time with the offers as they stand"
     wait(10s)
     told = receive("teacher")
     expect told.starts_with("Time is up.") and told.contains("ann       10")
+  })
+}
+
+test "a turn of 30 seconds or less has no reminder" with scenarios {
+  seconds = each(10, 30)
+  with_options(["--turn-time", "{seconds}s"], () => {
+    seat_players(["ann", "bob", "cat"])
+    expect send("ann", "start\n").ends_with(
+      "The market closes within {seconds} seconds.\nWaiting for 'ready' from ann, bob, cat.\n"
+    )
+    wait(1s * (seconds - 2))
+    expect receive("ann") == ""
+    wait(2s)
+    expect receive("ann").starts_with("Time is up.")
+  })
+}
+
+test "the server refuses a turn or a game of a length that it can't run" with scenarios {
+  scenarios.run(main, autostart: false, () => {
+    option = each("--turn-time 999ms", "--days 0", "--days 1001")
+    expect scenarios.run_command("--listen 127.0.0.1:8090 {option}").exit_code == 2
   })
 }
 
