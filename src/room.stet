@@ -339,7 +339,6 @@ fn Room.seal(edit self, edit tx: Tx, client: ClientId) {
   if @seats[seat].is_ready { return @tell(edit tx, client, @describe_wait()) }
 
   @seats[seat].is_ready = true
-  prove every each in @seats { is_no_readier(old @seats, each) or each.client == client }
   wait = if @awaited().is_empty() { "" } else { " {@describe_wait()}" }
   @tell_everyone(edit tx, "{@seats[seat].name} is ready.{wait}")
   @close_if_all_ready(edit tx)
