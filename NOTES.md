@@ -4,6 +4,7 @@
 SPEC.md is a short brief, so these were decided here. The owner may want them otherwise.
 
 - **Do offers stay secret after the market closes?** The supply curve has to show the prices at which power was offered, so it shows them without names. What each player traded is public. Bids to buy are never shown.
+- **May the seed give away forecasts?** Rule 6 says that nobody ever sees my forecast, and the server never sends it to anyone else. But whoever knows the seed can replay the game and read every seat's. The seed is printed when a game ends, and with `--seed` the next game repeats it, so only a game with a fresh seed keeps its forecasts secret, and only until it ends.
 - **Does a teacher need several games at once?** A server runs one game at a time, which anyone may watch. A larger class needs a server for each group.
 - **Should a game survive a restart of the server?** It doesn't. Nothing is saved.
 

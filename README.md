@@ -53,22 +53,39 @@ Before each period you get your own rough forecast of the next four. When everyo
 
 ## What's proved
 
-For any offers and any weather:
+**The market,** for any offers and any weather:
 
 - Power bought equals power sold in every period, counting the town, the wind and the plants.
 - Nobody buys above their bid or sells below their offer, and an offer that beats the price is filled in full.
+- The town gets all that it needs, however hard the players pump.
 - When a market closes, just what a player traded goes through their pump or turbine, and is paid for at the one price.
 - A reservoir never overflows or goes below empty.
 - Pumping always costs more energy than the water gives back, even counting what's still stored.
+- The auction takes the lowest price that clears the offers that it's given.
+- A game's wind, demand and forecasts follow from its seed and number of players, whatever anyone trades.
 
-These are about the offers that the game holds and the results that it works out. Turning typed lines into offers, and results into text, is only tested.
+**Your offers:**
+
+- Your offer is accepted just when it's within your reservoir's limit, along with your others, and couldn't have you buy from yourself. It's then held as you gave it.
+- `cancel` withdraws all your offers and nobody else's. No offer outlasts its period.
+- Only whoever holds a seat can place or withdraw its offers, or say `ready` for it.
+- Nobody gets a seat except by joining before a game, or by giving that seat's key. A key is made from 16 random bytes.
+
+**Your secrets:**
+
+- Placing or withdrawing an offer sends nothing to anyone else. What you've offered makes no difference to anyone else's `status`, or to whether their offers are accepted.
+- A seat's forecast is only worked out for its holder's status, which is addressed to nobody else.
+
+These proofs begin at a command that has been parsed. They end at the numbers in a market's results, and at the queue of text for each client. They say nothing of how long a reply takes, or of whether the seed could be worked out from the weather.
 
 ## What's only tested
 
-- The lowest clearing price is chosen, ties are shared in proportion, and the town is always served.
-- Offers and forecasts stay secret, and a seat can only be taken over with its key.
-- The weather follows from the seed, and each player's forecast is different.
-- The supply curve, the price without reservoirs and the town's bill.
-- Seats, timers, lost connections, slow clients, and players who act at the same time.
+- Reading typed lines, printing the results, and carrying text over the right connection. Generated games of three to six are audited from the typed and printed text alone, which also checks the reservoir's limits, the supply curve, the standings and the town's bill.
+- That no other message gives away an offer, a forecast or a key. Generated play runs in two worlds that differ in a secret, and everyone else has to be told the same in both.
+- That the results show no bids, and don't say who made an offer that didn't sell.
+- That ties are shared in proportion.
+- That a game uses `--seed` or else a fresh one, and that each player's forecast is different and near the truth.
+- The plants' offers, and the price without reservoirs.
+- That the right key is accepted, and the rest of seats, timers, limits, lost connections, slow clients, and players who act at the same time.
 
 Overflow and indexes that aren't proved safe are checked at run time.
