@@ -415,6 +415,18 @@ test "nobody waits for a player who has gone, whose offers stand" with scenarios
   })
 }
 
+test "a player who floods the room can't knock the others off and play on alone" with scenarios {
+  with_server(() => {
+    start_game()
+
+    // Bob and cat are on slow links, and read nothing for these few seconds.
+    for _ in 0..16 { _ = send("ann", "ready\ncancel\n".repeat(500)) }
+    for name in ["bob", "cat"] { expect not write_bytes(name, "", 1s).is_closed() }
+
+    expect send("ann", "ready\n") == "ann is ready. Waiting for 'ready' from bob, cat.\n"
+  })
+}
+
 // Seats a player on a connection of the same name, and returns their key.
 fn join(name: Str) -> Text {
   (_, rest) = send(name, "join {name}\n").cut_text("type: rejoin ")
