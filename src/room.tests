@@ -43,6 +43,7 @@ type Person = ann | bob | cat | teacher  // The first three play, in that order 
 type Lot = Int where 1 <= it <= 30
 
 type Step =
+  | join(Person)
   | offer(Person, Side, Lot, Price)
   | cancel(Person)
   | ready(Person)
@@ -56,15 +57,21 @@ type Step =
 type World {
   room: Room,
   connections: List<(Person, ClientId)> = [],
-  keys: List<Text> = [],                // by seat
+  keys: Map<Person, Text> = Map(),
   told: List<Text> = ["", "", "", ""],  // by person, with their own key blanked out
+}
+
+// The three players have seats, but haven't started.
+fn World.in_lobby(seed: Int, days: Days) -> World {
+  var world = World { room: Room { settings: Settings { days, seed, turn_time: 3m } } }
+  for person in Person.all { world.connect(person) }
+  for person in [Person.ann, :bob, :cat] { world.play(:join(person)) }
+  world
 }
 
 // A game that has just started.
 fn World.new(seed: Int, days: Days) -> World {
-  var world = World { room: Room { settings: Settings { days, seed, turn_time: 3m } } }
-  for person in Person.all { world.connect(person) }
-  for person in [Person.ann, :bob, :cat] { world.send(person, :join(person.name)) }
+  var world = World.in_lobby(seed, days)
   world.send(:ann, :start)
   world
 }
@@ -105,14 +112,14 @@ fn World.send(edit self, person: Person, typed: Command) {
   client = @client_of(person) else return
   var tx = Tx.for_test()
   @room.run(edit tx, client, typed) catch e { @room.tell(edit tx, client, "No: {e}") }
-  if typed is :join(_) { @keys = @room.seats.map(seat => seat.key) }
+  if @room.seat_of(client) is some(seat) { @keys[person] = @room.seats[seat].key }
   @deliver()
 }
 
 fn World.deliver(edit self) {
   for (person, client) in copy @connections {
     outbox = @room.take_outbox(client)
-    own_key = @keys.get(Int(person)) else "KEY"
+    own_key = @keys.get(person) else "KEY"
     @told[Int(person)].add(outbox.text.replace(own_key, "KEY"))
     if outbox.is_last {
       @disconnect(client)
@@ -124,6 +131,7 @@ fn World.deliver(edit self) {
 // Both worlds share one clock, so it's the test that sleeps for a `wait`.
 fn World.play(edit self, step: Step) {
   match step {
+    :join(person) => @send(person, :join(person.name))
     :offer(person, side, quantity, price) => @send(person, :offer(side, Offer { quantity, price }))
     :cancel(person) => @send(person, :cancel)
     :ready(person) => @send(person, :ready)
@@ -133,7 +141,7 @@ fn World.play(edit self, step: Step) {
     :hang_up(person) => if @client_of(person) is some(client) { @disconnect(client) }
     :come_back(person) => {
       @connect(person)
-      if @keys.get(Int(person)) is some(key) { @send(person, :rejoin(key)) }
+      if @keys.get(person) is some(key) { @send(person, :rejoin(key)) }
     }
     :wait => {
       var tx = Tx.for_test()
@@ -240,4 +248,20 @@ test "whatever happens, a player is shown their own forecast and no other" (
 
     expect forecasts_in(replace(edit world.told[Int(Person.teacher)], "")).is_empty()
   }
+}
+
+// Floods. A player who is sent too much is disconnected, and then nobody waits for them.
+
+test "whatever the others repeat, and however fast, a player who is thinking is sent little" (
+  routine: List<Step>,
+) {
+  if routine.is_empty() { return }
+
+  var world = World.in_lobby(7, days: 1), tx = Tx.for_test()
+  thinker = world.room.connect(edit tx)
+  world.room.join(edit tx, thinker, "dan")
+  if each(false, true) { world.send(:ann, :start) }
+
+  for at in 0..500 { world.play(routine[at % routine.size]) }
+  expect world.room.take_outbox(thinker).text.count("\n") <= 100
 }
