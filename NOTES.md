@@ -16,6 +16,7 @@ SPEC.md is a short brief, so these were decided here. The owner may want them ot
 5. Nobody is passed over: a bid above the price, or an offer below it, is filled in full.
 6. Until the market closes, nobody else learns what I've offered. Nobody ever sees my forecast, or trades in my name without my key.
 7. The same seed and number of players bring the same wind, demand and forecasts, whatever anyone trades.
+8. Nobody can get a seated player disconnected by flooding them with messages.
 
 ## Other rules
 - If several prices would clear the market, the lowest is taken.
@@ -32,4 +33,5 @@ SPEC.md is a short brief, so these were decided here. The owner may want them ot
 - After a game, the players who are connected keep their seats for the next. Equal profits share a rank.
 - A name is up to 16 letters, digits or underscores. Names and commands are read in lower case.
 - A mistyped command is answered with a line that begins `No:`, and the connection stays open. A line over 256 bytes closes it, and so does falling 256 KB behind in reading.
+- Joining, leaving, coming back and `ready` are announced at most 60 times a minute, counted afresh each period. Past that they still take effect, and `status` shows them, but only whoever did it is told.
 - At most 500 clients can be connected. When that many are, a newcomer may displace a watcher who has never typed anything.

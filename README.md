@@ -83,6 +83,7 @@ These proofs begin at a command that has been parsed. They end at the numbers in
 - Reading typed lines, printing the results, and carrying text over the right connection. Generated games of three to six are audited from the typed and printed text alone, which also checks the reservoir's limits, the supply curve, the standings and the town's bill.
 - That no other message gives away an offer, a forecast or a key. Generated play runs in two worlds that differ in a secret, and everyone else has to be told the same in both.
 - That the results show no bids, and don't say who made an offer that didn't sell.
+- That nobody can flood a player with messages.
 - That ties are shared in proportion.
 - That a game uses `--seed` or else a fresh one, and that each player's forecast is different and near the truth.
 - The plants' offers, and the price without reservoirs.

@@ -19,10 +19,14 @@ claim never uses weather.Weather.forecast except [game.Game.forecast]
 claim never uses game.Game.forecast except [room.Room.status]
 claim never uses room.Room.status except [room.Room.tell_status]
 
-// Everyone is told when the game moves on, which no one client can make it do at will. Any other
-// message to everyone could be repeated until the slower readers were disconnected.
-claim never uses room.Room.tell_everyone
-  except [room.Room.start, room.Room.close_period, room.Room.check_time]
+// Everyone is told when the game moves on, which it can't do at will while a player is thinking.
+// Any other message to everyone is an announcement, and those have a limit.
+claim never uses room.Room.tell_everyone except [
+  room.Room.start,
+  room.Room.close_period,
+  room.Room.check_time,
+  room.Room.announce,
+]
 
 // Runs a sealed-bid power market for three to six reservoir owners.
 data Options is cli.Cli {

@@ -427,6 +427,32 @@ test "a player who floods the room can't knock the others off and play on alone"
   })
 }
 
+test "a stranger who keeps joining and leaving is announced 60 times a minute" with scenarios {
+  with_server(() => {
+    seat_players(["ann"])
+    for _ in 0..2 {
+      wait(1m)
+      for _ in 0..40 {
+        expect send("eve", "join eve\nquit\n").contains("eve joined.")
+        close("eve")
+      }
+
+      expect receive("ann") == "eve joined. Seated: ann, eve.\neve left. Seated: ann.\n".repeat(30)
+    }
+  })
+}
+
+test "a flood ends with its period, and holds back no results" with scenarios {
+  with_server(() => {
+    start_game()
+    _ = send("ann", "ready\ncancel\n".repeat(100))
+    expect receive("teacher").count("ann is ready.") == 60
+
+    expect play_period().starts_with("\n--- Day 1, night: the price is")
+    expect play_period().count(" is ready.") == 3
+  })
+}
+
 // Seats a player on a connection of the same name, and returns their key.
 fn join(name: Str) -> Text {
   (_, rest) = send(name, "join {name}\n").cut_text("type: rejoin ")

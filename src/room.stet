@@ -1,6 +1,7 @@
 // The state that all connections share: who is here, who has a seat, the game, and what each client
 // has yet to be sent. A change runs on a draft, so one that's refused leaves the room as it was.
 import codec
+import rate_limit { Window, WindowLimit }
 import sha256
 import shared_state { SharedState, Table, Tx, Visitor }
 import tasks
@@ -13,6 +14,7 @@ import ./weather { max_players, min_players }
 
 const seed_count = 1 << 62  // too many for a player to search for the one that fits the weather
 const max_outbox_size = 256 << 10  // A client that falls further behind is disconnected.
+const announcement_limit = WindowLimit { n: 60, per: 1m }  // far more than six people cause
 const reminder_time = 30s  // before the market closes
 const output_added = tasks.Notify.new()
 const alarm_set = tasks.Notify.new()
@@ -44,6 +46,7 @@ pub type Room {
   seats: List<Seat> = [],  // during a game, in the order of its players
   game: Game? = none,
   timer: Timer? = none,
+  announcements: Window = Window.new(),
 }
   // During a game, each seat belongs to the reservoir that has its name.
   claim if @game is some(current) {
@@ -115,6 +118,16 @@ fn Room.tell_everyone(edit self, edit tx: Tx, message: Str) {
   for client in @outboxes.keys() { @tell(edit tx, client, message) }
 }
 
+// Tells everyone what a client did. A client can do such things as fast as it likes, so past a
+// limit only that client is told, or it could flood the others until they were disconnected.
+fn Room.announce(edit self, edit tx: Tx, client: ClientId, news: Str) {
+  if @announcements.try_take(announcement_limit, Clock.monotonic()) is :allowed {
+    @tell_everyone(edit tx, news)
+  } else if @outboxes.has(client) {
+    @tell(edit tx, client, news)
+  }
+}
+
 fn Room.dismiss(edit self, edit tx: Tx, client: ClientId, message: Str) {
   @tell(edit tx, client, message)
   @outboxes.at_to_edit(client).is_last = true
@@ -137,11 +150,11 @@ pub fn Room.disconnect(edit self, edit tx: Tx, client: ClientId) {
   name = @seats[seat].name
   if @game is none {
     _ = @seats.remove(seat)
-    return @tell_everyone(edit tx, "{name} left. {@describe_seats()}")
+    return @announce(edit tx, client, "{name} left. {@describe_seats()}")
   }
 
   @seats[seat].client = none
-  @tell_everyone(edit tx, "{name} has gone away.")
+  @announce(edit tx, client, "{name} has gone away.")
   @close_if_all_ready(edit tx)
 }
 
@@ -268,7 +281,7 @@ fn Room.join(edit self, edit tx: Tx, client: ClientId, name: Name) {
   key = codec.hex(Random.bytes(16))
   @seats.push(Seat { name, key, client })
   @tell(edit tx, client, "If you're cut off in a game, connect again and type: rejoin {key}")
-  @tell_everyone(edit tx, "{name} joined. {@describe_seats()}")
+  @announce(edit tx, client, "{name} joined. {@describe_seats()}")
 }
 
 fn Room.rejoin(edit self, edit tx: Tx, client: ClientId, key: Str) {
@@ -282,7 +295,7 @@ fn Room.rejoin(edit self, edit tx: Tx, client: ClientId, key: Str) {
   }
 
   if edit @timer is some(timer) { timer.is_deserted = false }
-  @tell_everyone(edit tx, "{@seats[seat].name} is back.")
+  @announce(edit tx, client, "{@seats[seat].name} is back.")
   @tell_status(edit tx, client)
 }
 
@@ -340,7 +353,7 @@ fn Room.seal(edit self, edit tx: Tx, client: ClientId) {
 
   @seats[seat].is_ready = true
   wait = if @awaited().is_empty() { "" } else { " {@describe_wait()}" }
-  @tell_everyone(edit tx, "{@seats[seat].name} is ready.{wait}")
+  @announce(edit tx, client, "{@seats[seat].name} is ready.{wait}")
   @close_if_all_ready(edit tx)
 }
 
@@ -350,6 +363,7 @@ fn Room.open_period(edit self, edit tx: Tx) {
   claim every seat in @seats { not seat.is_ready }
 
   for edit seat in @seats { seat.is_ready = false }
+  @announcements = Window.new()  // Fast play isn't a flood.
 
   closes_at = Clock.monotonic() + @settings.turn_time
   @timer = Timer {
