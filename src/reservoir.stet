@@ -22,13 +22,21 @@ pub type Reservoir {
 
 pub fn Reservoir.new() -> Reservoir { Reservoir {} }
 
-// The most MWh that can be pumped in one period.
+// The most MWh that can be pumped in one period. Any more would be too fast, or would overflow.
 pub fn Reservoir.pump_limit(self) -> Int {
+  claim result <= max_flow
+  claim result == max_flow or @water + (result + 1) * water_per_mwh_pumped > capacity
+
   min(max_flow, (capacity - @water) / water_per_mwh_pumped)
 }
 
-// The most MWh that can be generated in one period.
-pub fn Reservoir.turbine_limit(self) -> Int { min(max_flow, @water / water_per_mwh) }
+// The most MWh that can be generated in one period. Any more would be too fast, or isn't there.
+pub fn Reservoir.turbine_limit(self) -> Int {
+  claim result <= max_flow
+  claim result == max_flow or @water - (result + 1) * water_per_mwh < 0
+
+  min(max_flow, @water / water_per_mwh)
+}
 
 pub fn Reservoir.move_water(edit self, pumped: Int, generated: Int) {
   proved require 0 <= pumped <= @pump_limit()

@@ -159,6 +159,9 @@ pub fn Room.disconnect(edit self, edit tx: Tx, client: ClientId) {
 }
 
 fn Room.seat_of(self, client: ClientId) -> Size? {
+  claim (result is none) == every seat in @seats { seat.client != client }
+  claim if result is some(seat) { holds(self, client, seat) }
+
   @seats.find_where(seat => seat.client == client)
 }
 
@@ -215,6 +218,10 @@ pub fn Room.run(edit self, edit tx: Tx, client: ClientId, command: Command) {
   }
 
   claim before Game.cancel_offers(_, seat) { holds(old self, client, seat) and command == :cancel }
+
+  // Nothing that's allowed is refused, and whether it's allowed depends on nobody else's offers.
+  claim if command is :offer(side, offer) { succeeds == may_place(old self, client, side, offer) }
+  claim if command is :cancel { succeeds == is_playing(old self, client) }
 
   // What's accepted is in that seat's book afterwards, and nothing else in the game has changed.
   claim if succeeds and command is :offer(side, offer) {
@@ -312,12 +319,7 @@ fn Room.start(edit self, edit tx: Tx, client: ClientId) {
 
 fn Room.place(edit self, edit tx: Tx, client: ClientId, side: Side, offer: Offer) {
   claim tells_only(old self, self, client)
-
-  // Whether it's accepted depends on nobody else's offers.
-  claim succeeds
-    == ((old self).seat_of(client) is some(own)
-      and old @game is some(was)
-      and may_offer(was.players[own], side, offer))
+  claim succeeds == may_place(old self, client, side, offer)
 
   seat = @seat_of(client) else fail Refusal.not_seated
   edit current = @game else fail Refusal.no_game
@@ -327,7 +329,7 @@ fn Room.place(edit self, edit tx: Tx, client: ClientId, side: Side, offer: Offer
 
 fn Room.cancel(edit self, edit tx: Tx, client: ClientId) {
   claim tells_only(old self, self, client)
-  claim succeeds == ((old self).seat_of(client) is not none and old @game is not none)
+  claim succeeds == is_playing(old self, client)
 
   seat = @seat_of(client) else fail Refusal.not_seated
   edit current = @game else fail Refusal.no_game
@@ -459,6 +461,16 @@ spec fn tells_only(before: Room, after: Room, client: ClientId) -> Bool {
 
 spec fn holds(room: Room, client: ClientId, seat: Int) -> Bool {
   0 <= seat < room.seats.size and room.seats[seat].client == client
+}
+
+spec fn is_playing(room: Room, client: ClientId) -> Bool {
+  room.game is not none and any seat in room.seats { seat.client == client }
+}
+
+spec fn may_place(room: Room, client: ClientId, side: Side, offer: Offer) -> Bool {
+  room.seat_of(client) is some(own)
+    and room.game is some(current)
+    and may_offer(current.players[own], side, offer)
 }
 
 spec fn was_there(before: [Seat], seat: Seat) -> Bool {
