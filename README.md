@@ -73,7 +73,7 @@ Before each period you get your own rough forecast of the next four. When everyo
 
 **Your secrets:**
 
-- Placing or withdrawing an offer sends nothing to anyone else. What you've offered makes no difference to anyone else's `status`, or to whether their offers are accepted.
+- Placing or withdrawing an offer sends nothing to anyone else. What you've offered makes no difference to anyone else's `status`, or to whether their offers are accepted. But any change takes back your `ready`, and others can see that.
 - A seat's forecast is only worked out for its holder's status, which is addressed to nobody else.
 
 These proofs begin at a command that has been parsed. They end at the numbers in a market's results, and at the queue of text for each client. They say nothing of how long a reply takes, or of whether the seed could be worked out from the weather.

@@ -247,6 +247,11 @@ pub fn Room.run(edit self, edit tx: Tx, client: ClientId, command: Command) {
   // Nobody else is sent anything about an offer or a withdrawal, whether or not it's accepted.
   claim if command is :offer(_, _) | :cancel { tells_only(old self, self, client) }
 
+  // Others can see who is awaited, so an offer does the same to that whatever its terms are.
+  claim if succeeds and command is :offer(_, _) | :cancel {
+    (old self).seat_of(client) is some(own) and only_unseals(old self, self, own)
+  }
+
   // Nobody comes to hold a seat except by joining, or by giving its key.
   claim every seat in @seats {
     is_held_as_before(old @seats, seat)
@@ -457,6 +462,20 @@ spec fn tells_only(before: Room, after: Room, client: ClientId) -> Bool {
   every other: ClientId {
     other == client or identical(after.outboxes.get(other), before.outboxes.get(other))
   }
+}
+
+// Apart from the game and the outboxes, all that has changed is that this seat isn't ready.
+spec fn only_unseals(before: Room, after: Room, seat: Int) -> Bool {
+  identical(after, Room {
+    ..before,
+    game: after.game,
+    outboxes: after.outboxes,
+    seats: after.seats,
+  })
+    and after.seats.size == before.seats.size
+    and every at, was in before.seats {
+      after.seats[at] == Seat { ..was, is_ready: was.is_ready and at != seat }
+    }
 }
 
 spec fn holds(room: Room, client: ClientId, seat: Int) -> Bool {
