@@ -86,6 +86,7 @@ These proofs begin at a command that has been parsed. They end at the numbers in
 - That nobody can flood a player with messages.
 - That ties are shared in proportion.
 - That a game uses `--seed` or else a fresh one, and that each player's forecast is different and near the truth.
+- That a market closes only when everyone who is connected is ready, or time is up.
 - The plants' offers, and the price without reservoirs.
 - That the right key is accepted, and the rest of seats, timers, limits, lost connections, slow clients, and players who act at the same time.
 
