@@ -1,7 +1,7 @@
 // These tests run the real main on a simulated network and clock, so a wait takes no time and a
 // race can be repeated.
 import tasks
-import server/scenarios { checkpoint, close, send_sigterm, wait, write_bytes }
+import server/scenarios { Checkpoint, checkpoint, close, send_sigterm, wait, write_bytes }
 import ./audit { Audit, Order }
 
 fn with_options(options: [Text], scenario: fn()) {
@@ -587,5 +587,79 @@ test "a game ends once no player has been there for a whole period" with scenari
     wait(200s)
     expect receive("teacher").contains("No player came back, so the game ends here.")
     expect send("eve", "join eve\n").ends_with("eve joined. Seated: eve.\n")
+  })
+}
+
+// Late offers and lost connections
+
+const too_late = "No: Time ran out on the last period, so that didn't count. "
+  + "If you mean it for this one, type it again in a moment.\n"
+
+// Times count from `start`.
+data TimedGame { started: Checkpoint }
+
+fn with_timed_game(turn_time: Duration, scenario: fn(TimedGame)) {
+  with_options(["--seed", "7", "--days", "1", "--turn-time", "{turn_time}"], () => {
+    seat_players(["ann", "bob", "cat"])
+    _ = receive("teacher")
+    timed = TimedGame { started: checkpoint() }
+    expect send("ann", "start\n").starts_with("ann started the game.")
+    for name in ["bob", "cat", "teacher"] { _ = receive(name) }
+    scenario(timed)
+  })
+}
+
+fn TimedGame.elapsed(self) -> Duration { Duration.from_ms(checkpoint().at - @started.at) }
+
+fn TimedGame.wait_until(self, time: Duration) {
+  expect @elapsed() <= time
+  wait(time - @elapsed())
+}
+
+// Expects the teacher to see the next results at that time, and returns all that they're told.
+fn TimedGame.results_at(self, time: Duration) -> Text {
+  reply = scenarios.write_bytes_until("teacher", "", 2m, told => told.contains("the price is"))
+  expect time <= @elapsed() <= time + 200ms  // A read returns 100 ms after its text has arrived.
+  reply.bytes().utf8_lossy()
+}
+
+test "a bid and a 'ready' that come just too late are refused, and nobody else hears"
+    with scenarios {
+  with_timed_game(1m, timed => {
+    _ = timed.results_at(60s)
+    for name in ["ann", "bob", "cat"] { _ = receive(name) }
+    timed.wait_until(61s)
+    expect send("ann", "buy 50 at 100\nready\n") == too_late + too_late
+    expect receive("bob") == "" and receive("cat") == ""
+
+    timed.wait_until(66s)
+    morning = play_period()
+    expect morning.contains("morning: the price is $44") and morning.contains("ann        0")
+  })
+}
+
+test "a bid counts once the pause is over, and no pause follows a market that closed on 'ready'"
+    with scenarios {
+  with_timed_game(1m, timed => {
+    timed.wait_until(64s)
+    expect send("ann", "buy 50 at 100\n").ends_with(too_late)
+    timed.wait_until(66s)
+    expect send("ann", "buy 50 at 100\n") == "Your offers: buy 50 at $100.\n"
+
+    morning = play_period()
+    expect morning.contains("morning: the price is $55")
+    expect morning.contains("ann       50     0  -$2,750  -$2,750")
+    expect send("ann", "sell 40 at 0\n").ends_with("Your offers: sell 40 at $0.\n")
+  })
+}
+
+test "a short turn pauses for a quarter of its time, and still closes on time" with scenarios {
+  with_timed_game(4s, timed => {
+    _ = timed.results_at(4s)
+    timed.wait_until(4.5s)
+    expect send("ann", "buy 10 at 100\n").ends_with(too_late)
+    timed.wait_until(5.5s)
+    expect send("ann", "buy 10 at 100\n") == "Your offers: buy 10 at $100.\n"
+    expect timed.results_at(8s).contains("morning: the price is")
   })
 }
