@@ -1,4 +1,5 @@
 import ./market { Price }
+import ./referee { Referee }
 import ./weather { Weather }
 
 fn empty_room(seed: Int?) -> Room { Room { settings: Settings { days: 1, seed, turn_time: 3m } } }
@@ -62,23 +63,23 @@ type World {
 }
 
 // The three players have seats, but haven't started.
-fn World.in_lobby(seed: Int, days: Days) -> World {
-  var world = World { room: Room { settings: Settings { days, seed, turn_time: 3m } } }
+fn World.in_lobby(seed: Int, days: Days, turn_time: Duration = 3m) -> World {
+  var world = World { room: Room { settings: Settings { days, seed, turn_time } } }
   for person in Person.all { world.connect(person) }
   for person in [Person.ann, :bob, :cat] { world.play(:join(person)) }
   world
 }
 
 // A game that has just started.
-fn World.new(seed: Int, days: Days) -> World {
-  var world = World.in_lobby(seed, days)
+fn World.new(seed: Int, days: Days, turn_time: Duration = 3m) -> World {
+  var world = World.in_lobby(seed, days, turn_time)
   world.send(:ann, :start)
   world
 }
 
 // A game's first morning, when every player has 40 MWh to sell.
-fn World.with_water(seed: Int) -> World {
-  var world = World.new(seed, days: 1)
+fn World.with_water(seed: Int, days: Days = 1, turn_time: Duration = 3m) -> World {
+  var world = World.new(seed, days, turn_time)
   for person in [Person.ann, :bob, :cat] {
     world.send(person, :offer(:buy, Offer { quantity: 50, price: 300 }))
   }
@@ -264,4 +265,97 @@ test "whatever the others repeat, and however fast, a player who is thinking is 
 
   for at in 0..500 { world.play(routine[at % routine.size]) }
   expect world.room.take_outbox(thinker).text.count("\n") <= 100
+}
+
+// Time. A referee follows generated play, and the room has to agree with it after every event.
+
+type Trader = Int where 0 <= it <= 2
+type Tenths = Int where 1 <= it <= 12
+type Nudge = Int where -1 <= it <= 1  // milliseconds past the mark
+
+type Event =
+  | offer(Trader)
+  | cancel(Trader)
+  | ready(Trader)
+  | all_ready
+  | wait(Tenths)  // of a turn
+  | wait_for_close(Nudge)
+  | wait_out_pause(Nudge)
+
+type Events = List<Event> where it.size <= 40  // Nobody runs out of water, or of room for it.
+
+// A game and its referee. All the offers are of 1 MWh and on one side, so that none is too large.
+type Match { world: World, referee: Referee, side: Side }
+
+// Lets the time pass, and wakes the room at each alarm as `keep_time` does.
+fn World.wait(edit self, time: Duration) {
+  end = Clock.monotonic() + time
+  while @room.timer?.alarm is some(due) and due <= end {
+    _ = tasks.sleep(due - Clock.monotonic())
+    @play(:wait)
+  }
+
+  _ = tasks.sleep(end - Clock.monotonic())
+}
+
+fn Match.wait(edit self, time: Duration) {
+  if time <= 0s { return }
+  @world.wait(time)
+  @referee.wait(time)
+}
+
+// Takes a step that a pause refuses, in which case its sender is told so and nobody else a thing.
+fn Match.submit(edit self, trader: Trader, step: Step) {
+  @world.told = ["", "", "", ""]
+  @world.play(step)
+  expect @world.told[trader].starts_with("No: Time ran out") == @referee.is_paused()
+  if @referee.is_paused() {
+    expect @world.told_to_all_but([Person.all[trader]]) == ["", "", ""]
+  }
+}
+
+fn Match.play(edit self, event: Event) {
+  match event {
+    :offer(trader) => {
+      @submit(trader, :offer(Person.all[trader], @side, 1, 0))
+      @referee.offer(trader)
+    }
+    :cancel(trader) => {
+      @world.play(:cancel(Person.all[trader]))
+      @referee.cancel(trader)
+    }
+    :ready(trader) => {
+      @submit(trader, :ready(Person.all[trader]))
+      @referee.ready(trader)
+    }
+    :all_ready => for trader in 0..3 { @play(:ready(trader)) }
+    :wait(tenths) => @wait(@world.room.settings.turn_time * tenths / 10)
+    :wait_for_close(nudge) => @wait(@referee.time_left() + 1ms * nudge)
+    :wait_out_pause(nudge) => @wait(@referee.pause_left() + 1ms * nudge)
+  }
+}
+
+fn Match.expect_agreement(self) {
+  current = @world.room.game else panic("the game has ended")
+  expect current.period == 1 + @referee.markets_closed
+  expect current.players.map(owner => owner.book.bids.size + owner.book.asks.size)
+    == @referee.offers()
+
+  teacher = @world.client_of(:teacher) else panic("the teacher has gone")
+  expect @world.room.status(teacher, Clock.monotonic())
+    .ends_with("Waiting for 'ready' from {@referee.awaited().join(", ")}.")
+}
+
+test "markets close, and offers count, just when the referee says" (side: Side, events: Events) {
+  turn = each(1s, 19s, 21s, 3m)
+  var game = Match {
+    world: World.with_water(7, days: 1000, turn_time: turn),
+    referee: Referee(turn, ["ann", "bob", "cat"]),
+    side,
+  }
+
+  for event in events {
+    game.play(event)
+    game.expect_agreement()
+  }
 }
