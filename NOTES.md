@@ -6,7 +6,6 @@ SPEC.md is a short brief, so these were decided here. The owner may want them ot
 - **Do offers stay secret after the market closes?** The supply curve has to show the prices at which power was offered, so it shows them without names. What each player traded is public. Bids to buy are never shown.
 - **May the seed give away forecasts?** Rule 6 says that nobody ever sees my forecast, and the server never sends it to anyone else. But whoever knows the seed can replay the game and read every seat's. The seed is printed when a game ends, and with `--seed` the next game repeats it, so only a game with a fresh seed keeps its forecasts secret, and only until it ends. With `--seed`, anyone who connects before the class can play it through alone and learn the weather. `--seed` could instead apply only to the first game.
 - **Should a market wait for a player who was just cut off?** It doesn't. The last player connected can finish the whole game in a second, and a watcher who can't read that fast is disconnected. Whoever is away at the end never sees the standings. The market could instead wait out its time once for each lost connection.
-- **Should an offer that arrives just too late be refused?** It counts for the next period, so a bid that was meant for the night can buy at the morning's price, unless its owner cancels it. An offer could instead name its period.
 - **Should a full server keep room for its players?** It doesn't. A stranger on the same network can hold every free connection by sending a blank line on each, and a player who is cut off then can't get back in.
 - **Does a teacher need several games at once?** A server runs one game at a time, which anyone may watch. A larger class needs a server for each group.
 - **Should a game survive a restart of the server?** It doesn't. Nothing is saved.
@@ -20,6 +19,7 @@ SPEC.md is a short brief, so these were decided here. The owner may want them ot
 6. Until the market closes, nobody else learns what I've offered. Nobody ever sees my forecast, or trades in my name without my key.
 7. The same seed and number of players bring the same wind, demand and forecasts, whatever anyone trades.
 8. Nobody can get a seated player disconnected by flooding them with messages.
+9. What I offer in the pause after time runs out never trades.
 
 ## Other rules
 - If several prices would clear the market, the lowest is taken.
@@ -28,7 +28,7 @@ SPEC.md is a short brief, so these were decided here. The owner may want them ot
 - The town, the wind farm and the plants grow with the number of players.
 - An offer is refused if the reservoir couldn't honor it along with the player's others, or if the player could end up buying from themselves.
 - Changing offers after `ready` takes back the `ready`. Others can see that the player is awaited again.
-- An offer or a `ready` counts for the period that's open when it arrives.
+- In the pause after time runs out, a refused `buy`, `sell` or `ready` changes nothing, and nobody else is told. The other commands work as usual, and the period closes at its usual time.
 - Everyone gets a reminder 30 seconds before time is up, if a turn is longer than that. When it's up, offers count even without `ready`.
 - A player who disconnects before a game loses the seat. During one, the seat and its offers are kept, but nobody waits for that player.
 - Using a key moves the seat from any connection that still holds it. A wrong key closes the connection.

@@ -51,6 +51,10 @@ Before each period you get your own rough forecast of the next four. When everyo
       bob       50     0  -$1,350  -$1,350  40.0 [~~~~~~~~~~          ]
       cat        0     0       $0       $0   0.0 [                    ]
 
+### If you're too late
+
+When a market closes because time is up, the next period refuses `buy`, `sell` and `ready` for its first 5 seconds, or for the first quarter of the turn if that's shorter, in case they were meant for the last one. There's no such pause when a game starts, or after a market that closed on `ready`. Any other offer counts for the period that's open when it arrives, whichever you meant it for.
+
 ## What's proved
 
 **The market,** for any offers and any weather:
@@ -66,7 +70,8 @@ Before each period you get your own rough forecast of the next four. When everyo
 
 **Your offers:**
 
-- Your offer is accepted just when it's within your reservoir's limit, along with your others, and couldn't have you buy from yourself. It's then held as you gave it.
+- An offer or a `ready` that comes in a pause is refused, and changes nothing. When a pause begins and ends is only tested.
+- Outside a pause, your offer is accepted just when it's within your reservoir's limit, along with your others, and couldn't have you buy from yourself. It's then held as you gave it.
 - `cancel` withdraws all your offers and nobody else's. No offer outlasts its period.
 - Only whoever holds a seat can place or withdraw its offers, or say `ready` for it.
 - Nobody gets a seat except by joining before a game, or by giving that seat's key. A key is made from 16 random bytes.

@@ -663,3 +663,17 @@ test "a short turn pauses for a quarter of its time, and still closes on time" w
     expect timed.results_at(8s).contains("morning: the price is")
   })
 }
+
+test "a pause leaves the other commands alone, and doesn't carry over to a new game"
+    with scenarios {
+  with_timed_game(1m, timed => {
+    timed.wait_until(61s)
+    expect send("ann", "cancel\n").ends_with("from ann, bob, cat.\nYou have no offers.\n")
+    expect send("ann", "status\n").contains("The market closes within 59 seconds.")
+    expect send("teacher", "ready\n")
+      .ends_with("Only a player can do that, and you have no seat.\n")
+
+    timed.wait_until(240.1s)
+    expect send("ann", "start\nbuy 5 at 5\n").ends_with("Your offers: buy 5 at $5.\n")
+  })
+}

@@ -16,6 +16,7 @@ const seed_count = 1 << 62  // too many for a player to search for the one that 
 const max_outbox_size = 256 << 10  // A client that falls further behind is disconnected.
 const announcement_limit = WindowLimit { n: 60, per: 1m }  // far more than six people cause
 const reminder_time = 30s  // before the market closes
+const max_pause = 5s  // after a market that ran out of time
 const output_added = tasks.Notify.new()
 const alarm_set = tasks.Notify.new()
 
@@ -34,6 +35,7 @@ data Seat { name: Name, key: Text, client: ClientId?, is_ready: Bool = false }
 
 // The clock of the period that's open.
 data Timer {
+  pause_ends_at: MonotonicTime,  // Until then, an offer may have been meant for the last period.
   closes_at: MonotonicTime,
   alarm: MonotonicTime,  // when the reminder is due, and after that when the market closes
   is_deserted: Bool,     // No player has been connected since the period opened.
@@ -78,6 +80,7 @@ pub type Refusal =
   | game_under_way
   | already_started
   | no_game
+  | too_late
 
 pub Refusal is Shown {
   fn text(self) -> Text {
@@ -90,6 +93,8 @@ pub Refusal is Shown {
       :game_under_way => "A game is under way. If you were cut off from it, type 'rejoin KEY'."
       :already_started => "The game has already started."
       :no_game => "The game hasn't started."
+      :too_late => "Time ran out on the last period, so that didn't count. "
+        + "If you mean it for this one, type it again in a moment."
     }
   }
 }
@@ -211,7 +216,7 @@ fn Room.describe_wait(self) -> Text {
 
 // Commands
 
-pub fn Room.run(edit self, edit tx: Tx, client: ClientId, command: Command) {
+pub fn Room.run(edit self, edit tx: Tx, client: ClientId, command: Command, now: MonotonicTime) {
   // Only a seat's holder changes its offers, and only in the way that they asked.
   claim before Game.place(_, seat, side, offer) {
     holds(old self, client, seat) and command == :offer(side, offer)
@@ -220,17 +225,26 @@ pub fn Room.run(edit self, edit tx: Tx, client: ClientId, command: Command) {
   claim before Game.cancel_offers(_, seat) { holds(old self, client, seat) and command == :cancel }
 
   // Nothing that's allowed is refused, and whether it's allowed depends on nobody else's offers.
-  claim if command is :offer(side, offer) { succeeds == may_place(old self, client, side, offer) }
+  claim if command is :offer(side, offer) {
+    succeeds == may_place(old self, client, side, offer, now)
+  }
+
   claim if command is :cancel { succeeds == is_playing(old self, client) }
+  claim if command is :ready { succeeds == may_submit(old self, client, now) }
+
+  // What comes in a pause leaves no trace, so it can't trade or close the market later.
+  claim if command is :offer(_, _) | :ready and is_in_pause(old self, now) {
+    fails and identical(self, old self)
+  }
 
   // What's accepted is in that seat's book afterwards, and nothing else in the game has changed.
   claim if succeeds and command is :offer(side, offer) {
     any seat in 0..(old @seats).size {
       holds(old self, client, seat)
         and old @game is some(was)
-        and @game is some(now)
-        and differs_only_in_book(was, now, seat)
-        and has_added(was.players[seat].book, now.players[seat].book, side, offer)
+        and @game is some(current)
+        and differs_only_in_book(was, current, seat)
+        and has_added(was.players[seat].book, current.players[seat].book, side, offer)
     }
   }
 
@@ -238,9 +252,9 @@ pub fn Room.run(edit self, edit tx: Tx, client: ClientId, command: Command) {
     any seat in 0..(old @seats).size {
       holds(old self, client, seat)
         and old @game is some(was)
-        and @game is some(now)
-        and differs_only_in_book(was, now, seat)
-        and now.players[seat].book == Book {}
+        and @game is some(current)
+        and differs_only_in_book(was, current, seat)
+        and current.players[seat].book == Book {}
     }
   }
 
@@ -268,9 +282,9 @@ pub fn Room.run(edit self, edit tx: Tx, client: ClientId, command: Command) {
     :join(name) => @join(edit tx, client, name)
     :rejoin(key) => @rejoin(edit tx, client, key)
     :start => @start(edit tx, client)
-    :offer(side, offer) => @place(edit tx, client, side, offer)
+    :offer(side, offer) => @place(edit tx, client, side, offer, now)
     :cancel => @cancel(edit tx, client)
-    :ready => @seal(edit tx, client)
+    :ready => @seal(edit tx, client, now)
     :status => @tell_status(edit tx, client)
     :help => @tell(edit tx, client, display.help)
     :quit => @dismiss(edit tx, client, "Goodbye.")
@@ -322,11 +336,19 @@ fn Room.start(edit self, edit tx: Tx, client: ClientId) {
   @open_period(edit tx)
 }
 
-fn Room.place(edit self, edit tx: Tx, client: ClientId, side: Side, offer: Offer) {
+fn Room.place(
+  edit self,
+  edit tx: Tx,
+  client: ClientId,
+  side: Side,
+  offer: Offer,
+  now: MonotonicTime,
+) {
   claim tells_only(old self, self, client)
-  claim succeeds == may_place(old self, client, side, offer)
+  claim succeeds == may_place(old self, client, side, offer, now)
 
   seat = @seat_of(client) else fail Refusal.not_seated
+  if @is_paused(now) { fail Refusal.too_late }
   edit current = @game else fail Refusal.no_game
   current.place(seat, side, offer)
   @confirm_change(edit tx, client, seat, display.offers(current.players[seat].book))
@@ -351,11 +373,12 @@ fn Room.confirm_change(edit self, edit tx: Tx, client: ClientId, seat: Size, off
   }
 }
 
-fn Room.seal(edit self, edit tx: Tx, client: ClientId) {
+fn Room.seal(edit self, edit tx: Tx, client: ClientId, now: MonotonicTime) {
   claim every seat in @seats { is_no_readier(old @seats, seat) or seat.client == client }
 
   seat = @seat_of(client) else fail Refusal.not_seated
   if @game is none { fail Refusal.no_game }
+  if @is_paused(now) { fail Refusal.too_late }
   if @seats[seat].is_ready { return @tell(edit tx, client, @describe_wait()) }
 
   @seats[seat].is_ready = true
@@ -366,14 +389,20 @@ fn Room.seal(edit self, edit tx: Tx, client: ClientId) {
 
 // Periods
 
-fn Room.open_period(edit self, edit tx: Tx) {
+fn Room.is_paused(self, now: MonotonicTime) -> Bool {
+  @timer is some(timer) and now < timer.pause_ends_at
+}
+
+fn Room.open_period(edit self, edit tx: Tx, pause: Duration = 0s) {
   claim every seat in @seats { not seat.is_ready }
 
   for edit seat in @seats { seat.is_ready = false }
   @announcements = Window.new()  // Fast play isn't a flood.
 
-  closes_at = Clock.monotonic() + @settings.turn_time
+  now = Clock.monotonic()
+  closes_at = now + @settings.turn_time
   @timer = Timer {
+    pause_ends_at: now + pause,
     closes_at,
     alarm: if @settings.turn_time > reminder_time { closes_at - reminder_time } else { closes_at },
     is_deserted: @seats.all(seat => seat.client is none),
@@ -390,14 +419,15 @@ fn Room.close_if_all_ready(edit self, edit tx: Tx) {
   if @awaited().is_empty() and @seats.any(seat => seat.is_ready) { @close_period(edit tx) }
 }
 
-fn Room.close_period(edit self, edit tx: Tx) {
+// The next period, if there is one, begins with the pause.
+fn Room.close_period(edit self, edit tx: Tx, pause: Duration = 0s) {
   claim every seat in @seats { not seat.is_ready or (old @seats).has(seat) }
 
   edit current = @game else panic("a period is only open during a game")
   report = current.close_market()
   is_over = current.is_over()
   @tell_everyone(edit tx, display.results(current, report))
-  if is_over { @end_game(edit tx) } else { @open_period(edit tx) }
+  if is_over { @end_game(edit tx) } else { @open_period(edit tx, pause) }
 }
 
 fn Room.end_game(edit self, edit tx: Tx) {
@@ -436,7 +466,7 @@ fn Room.check_time(edit self, edit tx: Tx) {
     @end_game(edit tx)
   } else {
     @tell_everyone(edit tx, "Time is up. The offers stand as they are.")
-    @close_period(edit tx)
+    @close_period(edit tx, pause: min(max_pause, @settings.turn_time / 4))
   }
 }
 
@@ -486,8 +516,23 @@ spec fn is_playing(room: Room, client: ClientId) -> Bool {
   room.game is not none and any seat in room.seats { seat.client == client }
 }
 
-spec fn may_place(room: Room, client: ClientId, side: Side, offer: Offer) -> Bool {
-  room.seat_of(client) is some(own)
+spec fn is_in_pause(room: Room, now: MonotonicTime) -> Bool {
+  room.timer is some(timer) and now < timer.pause_ends_at
+}
+
+spec fn may_submit(room: Room, client: ClientId, now: MonotonicTime) -> Bool {
+  is_playing(room, client) and not is_in_pause(room, now)
+}
+
+spec fn may_place(
+  room: Room,
+  client: ClientId,
+  side: Side,
+  offer: Offer,
+  now: MonotonicTime,
+) -> Bool {
+  not is_in_pause(room, now)
+    and room.seat_of(client) is some(own)
     and room.game is some(current)
     and may_offer(current.players[own], side, offer)
 }

@@ -112,7 +112,10 @@ fn World.client_of(self, person: Person) -> ClientId? {
 fn World.send(edit self, person: Person, typed: Command) {
   client = @client_of(person) else return
   var tx = Tx.for_test()
-  @room.run(edit tx, client, typed) catch e { @room.tell(edit tx, client, "No: {e}") }
+  @room.run(edit tx, client, typed, Clock.monotonic()) catch e {
+    @room.tell(edit tx, client, "No: {e}")
+  }
+
   if @room.seat_of(client) is some(seat) { @keys[person] = @room.seats[seat].key }
   @deliver()
 }

@@ -45,13 +45,13 @@ pub fn handle_connection(edit connection: listener.Connection) {
 // A typing mistake doesn't close the connection, since people type these lines by hand. The
 // listener itself turns away a browser's request.
 fn obey(client: ClientId, line: [u8]) {
-  claim before room.Room.run(_, _, sender, asked) {
+  claim before room.Room.run(_, _, sender, asked, _) {
     sender == client and command.parse(line) returned asked
   }
 
   {
     typed = command.parse(line)
-    shared_state.change(Shared, (state, tx) => state.run(edit tx, client, typed))
+    shared_state.change(Shared, (state, tx) => state.run(edit tx, client, typed, Clock.monotonic()))
   } catch e {
     reason = "No: {e}"
     shared_state.change(Shared, (state, tx) => state.tell(edit tx, client, reason))
