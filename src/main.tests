@@ -596,13 +596,14 @@ const too_late = "No: Time ran out on the last period, so that didn't count. "
   + "If you mean it for this one, type it again in a moment.\n"
 
 // Times count from `start`.
-data TimedGame { started: Checkpoint }
+data TimedGame { started: Checkpoint, cat_key: Text }
 
 fn with_timed_game(turn_time: Duration, scenario: fn(TimedGame)) {
   with_options(["--seed", "7", "--days", "1", "--turn-time", "{turn_time}"], () => {
-    seat_players(["ann", "bob", "cat"])
-    _ = receive("teacher")
-    timed = TimedGame { started: checkpoint() }
+    seat_players(["ann", "bob"])
+    cat_key = join("cat")
+    skip_news()
+    timed = TimedGame { started: checkpoint(), cat_key }
     expect send("ann", "start\n").starts_with("ann started the game.")
     for name in ["bob", "cat", "teacher"] { _ = receive(name) }
     scenario(timed)
@@ -675,5 +676,92 @@ test "a pause leaves the other commands alone, and doesn't carry over to a new g
 
     timed.wait_until(240.1s)
     expect send("ann", "start\nbuy 5 at 5\n").ends_with("Your offers: buy 5 at $5.\n")
+  })
+}
+
+// Returns all that the teacher is told.
+fn ann_and_bob_ready() -> Text {
+  for name in ["ann", "bob"] { _ = send(name, "ready\n") }
+  receive("teacher")
+}
+
+fn TimedGame.rejoin_cat(self) -> Text { send("cat", "rejoin {@cat_key}\n") }
+
+test "a market waits for a player who is cut off, who can come back and trade in it"
+    with scenarios {
+  with_timed_game(1m, timed => {
+    _ = ann_and_bob_ready()
+    timed.wait_until(10s)
+    close("cat")
+    expect receive("teacher") == "cat has gone away.\n"
+    expect send("ann", "status\n").ends_with("Waiting for 'ready' from cat.\n")
+
+    timed.wait_until(40s)
+    expect timed.rejoin_cat().contains("period 1 of 4")
+    night = send("cat", "buy 50 at 100\nready\n")
+    expect night.contains("night: the price is $20")
+    expect night.contains("cat       50     0  -$1,000  -$1,000")
+  })
+}
+
+test "a player who stays away holds up one market, and no more" with scenarios {
+  with_timed_game(1m, timed => {
+    _ = ann_and_bob_ready()
+    timed.wait_until(10s)
+    close("cat")
+    expect timed.results_at(60s).contains("night: the price is $8")
+
+    timed.wait_until(66s)
+    for period in ["morning", "afternoon", "evening"] {
+      expect ann_and_bob_ready().contains("{period}: the price is")
+    }
+  })
+}
+
+test "a 'ready' outlasts its connection, so it's the next market that waits" with scenarios {
+  with_timed_game(1m, timed => {
+    _ = send("cat", "ready\n")
+    close("cat")
+    _ = send("ann", "ready\n")
+    morning_opens = timed.elapsed()
+    expect send("bob", "ready\n").contains("night: the price is")
+
+    expect ann_and_bob_ready().ends_with("bob is ready. Waiting for 'ready' from cat.\n")
+    expect timed.results_at(morning_opens + 1m).contains("morning: the price is")
+  })
+}
+
+test "no market waits for a player who has quit, until they come back" with scenarios {
+  with_timed_game(1m, timed => {
+    _ = send("cat", "ready\nquit\n")
+    close("cat")
+    expect ann_and_bob_ready().contains("night: the price is")
+    expect ann_and_bob_ready().contains("morning: the price is")
+
+    _ = timed.rejoin_cat()
+    expect ann_and_bob_ready().ends_with("bob is ready. Waiting for 'ready' from cat.\n")
+  })
+}
+
+test "a player whom the server disconnects is awaited too" with scenarios {
+  with_timed_game(1m, timed => {
+    expect write_bytes("cat", "x".repeat(300), 1s).is_closed()
+    expect ann_and_bob_ready().ends_with("bob is ready. Waiting for 'ready' from cat.\n")
+    expect timed.results_at(60s).contains("night: the price is")
+  })
+}
+
+test "of a 'ready', a 'quit' and a drop at once, only the drop holds up the market" with scenarios {
+  with_timed_game(1m, timed => {
+    _ = simulate(
+      only: [],
+      () => tasks.all(
+        () => send("ann", "ready\n"),
+        () => send("bob", "quit\n"),
+        () => close("cat"),
+      ),
+    )
+    expect send("teacher", "status\n").ends_with("Waiting for 'ready' from cat.\n")
+    expect timed.results_at(60s).ends_with("Waiting for 'ready' from ann.\n")
   })
 }
