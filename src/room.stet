@@ -150,6 +150,9 @@ pub fn Room.connect(edit self, edit tx: Tx) -> ClientId {
 }
 
 pub fn Room.disconnect(edit self, edit tx: Tx, client: ClientId) {
+  // A lost connection closes no market, and leaves the player's offers and time as they were.
+  claim identical(@game, old @game) and @timer == old @timer
+
   @outboxes.remove(client)
   seat = @seat_of(client) else return
   name = @seats[seat].name

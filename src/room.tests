@@ -51,6 +51,7 @@ type Step =
   | status(Person)
   | help(Person)
   | start(Person)
+  | quit(Person)
   | hang_up(Person)
   | come_back(Person)  // on a new connection, even if the old one is still open
   | wait
@@ -142,6 +143,7 @@ fn World.play(edit self, step: Step) {
     :status(person) => @send(person, :status)
     :help(person) => @send(person, :help)
     :start(person) => @send(person, :start)
+    :quit(person) => @send(person, :quit)
     :hang_up(person) => if @client_of(person) is some(client) { @disconnect(client) }
     :come_back(person) => {
       @connect(person)
@@ -281,6 +283,9 @@ type Event =
   | cancel(Trader)
   | ready(Trader)
   | all_ready
+  | drop(Trader)
+  | quit(Trader)
+  | come_back(Trader)
   | wait(Tenths)  // of a turn
   | wait_for_close(Nudge)
   | wait_out_pause(Nudge)
@@ -319,6 +324,8 @@ fn Match.submit(edit self, trader: Trader, step: Step) {
 
 fn Match.play(edit self, event: Event) {
   match event {
+    :offer(trader) | :cancel(trader) | :ready(trader) | :drop(trader) | :quit(trader)
+      if not @referee.is_here(trader) => {}
     :offer(trader) => {
       @submit(trader, :offer(Person.all[trader], @side, 1, 0))
       @referee.offer(trader)
@@ -332,6 +339,18 @@ fn Match.play(edit self, event: Event) {
       @referee.ready(trader)
     }
     :all_ready => for trader in 0..3 { @play(:ready(trader)) }
+    :drop(trader) => {
+      @world.play(:hang_up(Person.all[trader]))
+      @referee.drop(trader)
+    }
+    :quit(trader) => {
+      @world.play(:quit(Person.all[trader]))
+      @referee.quit(trader)
+    }
+    :come_back(trader) => {
+      @world.play(:come_back(Person.all[trader]))
+      @referee.come_back(trader)
+    }
     :wait(tenths) => @wait(@world.room.settings.turn_time * tenths / 10)
     :wait_for_close(nudge) => @wait(@referee.time_left() + 1ms * nudge)
     :wait_out_pause(nudge) => @wait(@referee.pause_left() + 1ms * nudge)
@@ -345,8 +364,14 @@ fn Match.expect_agreement(self) {
     == @referee.offers()
 
   teacher = @world.client_of(:teacher) else panic("the teacher has gone")
-  expect @world.room.status(teacher, Clock.monotonic())
-    .ends_with("Waiting for 'ready' from {@referee.awaited().join(", ")}.")
+  names = @referee.awaited().join(", ")
+  wait = if names == "" {
+    "Every player has gone away."
+  } else {
+    "Waiting for 'ready' from {names}."
+  }
+
+  expect @world.room.status(teacher, Clock.monotonic()).ends_with(wait)
 }
 
 test "markets close, and offers count, just when the referee says" (side: Side, events: Events) {
@@ -359,6 +384,8 @@ test "markets close, and offers count, just when the referee says" (side: Side, 
 
   for event in events {
     game.play(event)
+    expect (game.world.period() is none) == game.referee.is_abandoned
+    if game.referee.is_abandoned { return }
     game.expect_agreement()
   }
 }
