@@ -5,7 +5,7 @@ SPEC.md is a short brief, so these were decided here. The owner may want them ot
 
 - **Do offers stay secret after the market closes?** The supply curve has to show the prices at which power was offered, so it shows them without names. What each player traded is public. Bids to buy are never shown.
 - **May the seed give away forecasts?** Rule 6 says that nobody ever sees my forecast, and the server never sends it to anyone else. But whoever knows the seed can replay the game and read every seat's. The seed is printed when a game ends, and with `--seed` the next game repeats it, so only a game with a fresh seed keeps its forecasts secret, and only until it ends. With `--seed`, anyone who connects before the class can play it through alone and learn the weather. `--seed` could instead apply only to the first game.
-- **Should a market wait for a player who was just cut off?** It doesn't. The last player connected can finish the whole game in a second, and a watcher who can't read that fast is disconnected. Whoever is away at the end never sees the standings. The market could instead wait out its time once for each lost connection.
+- **Should a link that dies silently count as lost sooner?** Rule 10 counts from when the server learns that a connection has ended. Until TCP gives up on a silent one, which can take minutes, its player looks like one who is thinking, so each market waits out its time, and then one more does. The server could instead stop waiting for anyone who types nothing for a whole period.
 - **Should a full server keep room for its players?** It doesn't. A stranger on the same network can hold every free connection by sending a blank line on each, and a player who is cut off then can't get back in.
 - **Does a teacher need several games at once?** A server runs one game at a time, which anyone may watch. A larger class needs a server for each group.
 - **Should a game survive a restart of the server?** It doesn't. Nothing is saved.
@@ -20,6 +20,7 @@ SPEC.md is a short brief, so these were decided here. The owner may want them ot
 7. The same seed and number of players bring the same wind, demand and forecasts, whatever anyone trades.
 8. Nobody can get a seated player disconnected by flooding them with messages.
 9. What I offer in the pause after time runs out never trades.
+10. If I'm cut off, I have until time is up to come back, and one lost connection holds up one market at most.
 
 ## Other rules
 - If several prices would clear the market, the lowest is taken.
@@ -30,7 +31,8 @@ SPEC.md is a short brief, so these were decided here. The owner may want them ot
 - Changing offers after `ready` takes back the `ready`. Others can see that the player is awaited again.
 - In the pause after time runs out, a refused `buy`, `sell` or `ready` changes nothing, and nobody else is told. The other commands work as usual, and the period closes at its usual time.
 - Everyone gets a reminder 30 seconds before time is up, if a turn is longer than that. When it's up, offers count even without `ready`.
-- A player who disconnects before a game loses the seat. During one, the seat and its offers are kept, but nobody waits for that player.
+- A player who disconnects before a game loses the seat. During one, the seat, its offers and any `ready` are kept, even after `quit`.
+- A player whom the server disconnects, as for a line that's too long, is awaited like any other who is cut off. Each new drop after coming back starts a new wait.
 - Using a key moves the seat from any connection that still holds it. A wrong key closes the connection.
 - A game ends early once no player has been connected for a whole period.
 - After a game, the players who are connected keep their seats for the next. Equal profits share a rank.

@@ -55,6 +55,10 @@ Before each period you get your own rough forecast of the next four. When everyo
 
 When a market closes because time is up, the next period refuses `buy`, `sell` and `ready` for its first 5 seconds, or for the first quarter of the turn if that's shorter, in case they were meant for the last one. There's no such pause when a game starts, or after a market that closed on `ready`. Any other offer counts for the period that's open when it arrives, whichever you meant it for.
 
+### If you're cut off
+
+Connect again and type `rejoin KEY`. The others wait for you until time runs out on a period while you're away and not ready, and after that nobody does until you come back. A `ready` that you gave before the drop stands, so then it's the next market that waits. Nobody waits for a player who typed `quit`, until they come back.
+
 ## What's proved
 
 **The market,** for any offers and any weather:
@@ -76,6 +80,12 @@ When a market closes because time is up, the next period refuses `buy`, `sell` a
 - Only whoever holds a seat can place or withdraw its offers, or say `ready` for it.
 - Nobody gets a seat except by joining before a game, or by giving that seat's key. A key is made from 16 random bytes.
 
+**Your time:**
+
+- A lost connection closes no market, and changes neither your offers nor the closing time.
+- No command closes a market while it's waiting for another player, whether or not they're connected.
+- Unless you're ready, only your own `quit` or the clock can end the wait for you, and never while you're connected.
+
 **Your secrets:**
 
 - Placing or withdrawing an offer sends nothing to anyone else. What you've offered makes no difference to anyone else's `status`, or to whether their offers are accepted. But any change takes back your `ready`, and others can see that.
@@ -91,7 +101,7 @@ These proofs begin at a command that has been parsed. They end at the numbers in
 - That nobody can flood a player with messages.
 - That ties are shared in proportion.
 - That a game uses `--seed` or else a fresh one, and that each player's forecast is different and near the truth.
-- That a market closes only when everyone who is connected is ready, or time is up.
+- That a market closes as soon as nobody is awaited or time is up, and that a lost connection holds up only one. A referee with a stopwatch follows generated play, and checks this and the pause to the millisecond.
 - The plants' offers, and the price without reservoirs.
 - That the right key is accepted, and the rest of seats, timers, limits, lost connections, slow clients, and players who act at the same time.
 

@@ -395,7 +395,7 @@ test "an offer that races the last 'ready' is filled once, in the period that to
   })
 }
 
-test "nobody waits for a player who has gone, whose offers stand" with scenarios {
+test "nobody waits for a player who has quit, whose offers stand" with scenarios {
   with_server(() => {
     start_game()
     _ = send("ann", "ready\n")

@@ -31,7 +31,13 @@ pub data Settings { days: Days, seed: Int?, turn_time: Duration }
 
 // During a game, a seat is kept for a player who has gone away, and has no client. Whoever
 // knows its key may take it.
-data Seat { name: Name, key: Text, client: ClientId?, is_ready: Bool = false }
+data Seat {
+  name: Name,
+  key: Text,
+  client: ClientId?,
+  is_ready: Bool = false,
+  is_excused: Bool = false,  // Nobody waits for them, since they quit or were away past a deadline.
+}
 
 // The clock of the period that's open.
 data Timer {
@@ -56,6 +62,9 @@ pub type Room {
       and every at, seat in @seats { current.players[at].name == seat.name }
   }
 
+  // A player who is connected is never passed over.
+  claim every seat in @seats { not seat.is_excused or seat.client is none }
+
   // Only these methods hand out a seat or mark it ready, and `run` says for whom.
   claim every method except [run, join, rejoin] {
     every seat in @seats { is_held_as_before(old @seats, seat) }
@@ -63,6 +72,11 @@ pub type Room {
 
   claim every method except [run, seal] {
     every seat in @seats { is_no_readier(old @seats, seat) }
+  }
+
+  // Only `quit` or the clock ends the wait for a player who isn't ready.
+  claim every method except [run, quit, check_time] {
+    every seat in @seats { is_no_more_excused(old @seats, seat) }
   }
 
 fn Room.visit_tables(edit self, edit visitor: Visitor) { @outboxes.visit(edit visitor) }
@@ -154,7 +168,10 @@ pub fn Room.disconnect(edit self, edit tx: Tx, client: ClientId) {
   claim identical(@game, old @game) and @timer == old @timer
 
   @outboxes.remove(client)
-  seat = @seat_of(client) else return
+  if @seat_of(client) is some(seat) { @vacate(edit tx, client, seat) }
+}
+
+fn Room.vacate(edit self, edit tx: Tx, client: ClientId, seat: Size) {
   name = @seats[seat].name
   if @game is none {
     _ = @seats.remove(seat)
@@ -163,7 +180,6 @@ pub fn Room.disconnect(edit self, edit tx: Tx, client: ClientId) {
 
   @seats[seat].client = none
   @announce(edit tx, client, "{name} has gone away.")
-  @close_if_all_ready(edit tx)
 }
 
 fn Room.seat_of(self, client: ClientId) -> Size? {
@@ -206,9 +222,8 @@ fn Room.status(self, client: ClientId, now: MonotonicTime) -> Text {
   lines.join("\n")
 }
 
-// Nobody waits for a player who has gone away.
 fn Room.awaited(self) -> List<Name> {
-  @seats.filter(seat => seat.client is not none and not seat.is_ready).map(seat => seat.name)
+  @seats.filter(seat => not seat.is_excused and not seat.is_ready).map(seat => seat.name)
 }
 
 fn Room.describe_wait(self) -> Text {
@@ -281,6 +296,17 @@ pub fn Room.run(edit self, edit tx: Tx, client: ClientId, command: Command, now:
     is_no_readier(old @seats, seat) or (seat.client == client and command == :ready)
   }
 
+  // Nobody quits for another.
+  claim every seat in @seats {
+    is_no_more_excused(old @seats, seat)
+      or (command == :quit and was_held_by(old @seats, seat, client))
+  }
+
+  // No command closes a market on a player who is still awaited, whether or not they're connected.
+  claim if has_moved_on(old self, self) {
+    command is :ready | :quit and awaits_only(old self, client)
+  }
+
   match command {
     :join(name) => @join(edit tx, client, name)
     :rejoin(key) => @rejoin(edit tx, client, key)
@@ -290,7 +316,7 @@ pub fn Room.run(edit self, edit tx: Tx, client: ClientId, command: Command, now:
     :ready => @seal(edit tx, client, now)
     :status => @tell_status(edit tx, client)
     :help => @tell(edit tx, client, display.help)
-    :quit => @dismiss(edit tx, client, "Goodbye.")
+    :quit => @quit(edit tx, client)
   }
 }
 
@@ -318,6 +344,8 @@ fn Room.rejoin(edit self, edit tx: Tx, client: ClientId, key: Str) {
   seat = @seats.find_where(each => sha256.constant_time_eq(each.key, key))
     else return @dismiss(edit tx, client, "No seat has that key.")
 
+  @seats[seat].is_excused = false
+
   // The server may not have noticed yet that the old connection is dead.
   if replace(edit @seats[seat].client, client) is some(previous) {
     @dismiss(edit tx, previous, "Your seat has moved to another connection.")
@@ -326,6 +354,22 @@ fn Room.rejoin(edit self, edit tx: Tx, client: ClientId, key: Str) {
   if edit @timer is some(timer) { timer.is_deserted = false }
   @announce(edit tx, client, "{@seats[seat].name} is back.")
   @tell_status(edit tx, client)
+}
+
+fn Room.quit(edit self, edit tx: Tx, client: ClientId) {
+  claim every seat in @seats {
+    is_no_more_excused(old @seats, seat) or was_held_by(old @seats, seat, client)
+  }
+
+  claim if has_moved_on(old self, self) { awaits_only(old self, client) }
+
+  @dismiss(edit tx, client, "Goodbye.")
+  seat = @seat_of(client) else return
+  @vacate(edit tx, client, seat)
+  if @game is none { return }
+
+  @seats[seat].is_excused = true
+  @close_if_all_ready(edit tx)
 }
 
 fn Room.start(edit self, edit tx: Tx, client: ClientId) {
@@ -469,6 +513,10 @@ fn Room.check_time(edit self, edit tx: Tx) {
     @end_game(edit tx)
   } else {
     @tell_everyone(edit tx, "Time is up. The offers stand as they are.")
+    for edit seat in @seats {
+      if seat.client is none and not seat.is_ready { seat.is_excused = true }
+    }
+
     @close_period(edit tx, pause: min(max_pause, @settings.turn_time / 4))
   }
 }
@@ -555,4 +603,21 @@ spec fn is_held_as_before(before: [Seat], seat: Seat) -> Bool {
 
 spec fn is_no_readier(before: [Seat], seat: Seat) -> Bool {
   not seat.is_ready or any was in before { was.name == seat.name and was.is_ready }
+}
+
+spec fn is_no_more_excused(before: [Seat], seat: Seat) -> Bool {
+  not seat.is_excused or any was in before { was.name == seat.name and was.is_excused }
+}
+
+spec fn was_held_by(before: [Seat], seat: Seat, client: ClientId) -> Bool {
+  any was in before { was.name == seat.name and was.client == client }
+}
+
+// A market was open, and has closed.
+spec fn has_moved_on(before: Room, after: Room) -> Bool {
+  before.game is some(was) and after.game?.period != was.period
+}
+
+spec fn awaits_only(room: Room, client: ClientId) -> Bool {
+  every seat in room.seats { seat.is_ready or seat.is_excused or seat.client == client }
 }

@@ -256,7 +256,7 @@ test "whatever happens, a player is shown their own forecast and no other" (
   }
 }
 
-// Floods. A player who is sent too much is disconnected, and then nobody waits for them.
+// Floods. A player who is sent too much is disconnected, and may miss a market.
 
 test "whatever the others repeat, and however fast, a player who is thinking is sent little" (
   routine: List<Step>,
