@@ -765,3 +765,31 @@ test "of a 'ready', a 'quit' and a drop at once, only the drop holds up the mark
     expect timed.results_at(60s).ends_with("Waiting for 'ready' from ann.\n")
   })
 }
+
+test "a player who was away at the end sees the standings, until another game starts"
+    with scenarios {
+  with_timed_game(1m, timed => {
+    close("cat")
+    timed.wait_until(66s)
+    for _ in 0..3 { _ = ann_and_bob_ready() }
+
+    lobby = """
+
+      === The game is over ===
+      Player  Profit  MWh bought  MWh sold
+      1. ann      $0           0         0
+      1. bob      $0           0         0
+      1. cat      $0           0         0
+      The town paid $86,888. Without reservoirs it would have paid $86,888.
+      The weather came from seed 7.
+      Seated: ann, bob.
+
+      """
+    expect receive("cat").ends_with(lobby)
+    expect send("cat", "status\n") == lobby
+
+    _ = send("cat", "join cat\nstart\n")
+    greeting = receive("newcomer")
+    expect greeting.contains("period 1 of 4") and not greeting.contains("The game is over")
+  })
+}
