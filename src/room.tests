@@ -389,3 +389,41 @@ test "markets close, and offers count, just when the referee says" (side: Side, 
     game.expect_agreement()
   }
 }
+
+// The last standings in the text, from their heading to the seed.
+fn last_standings(text: Str) -> Text? {
+  lines = text.lines()
+  first = try lines.find_last_where(line => line == "=== The game is over ===")
+  last = try lines.find_last_where(line => line.starts_with("The weather came from"))
+  lines[first..last + 1].join("\n")
+}
+
+test "however a game ends, whoever comes before the next is shown the standings that were printed" (
+  games: [List<Step>; 2],
+) {
+  var world = World.in_lobby(7, days: 1), tx = Tx.for_test()
+  witness = world.room.connect(edit tx)
+  var printed: Text? = none
+  for steps in games {
+    for person in [Person.ann, :bob, :cat] {
+      if world.client_of(person) is none { world.connect(person) }
+      world.play(:join(person))
+    }
+
+    world.send(:ann, :start)
+    expect world.period() == 0
+
+    // The waits at the end finish the game, if the steps haven't.
+    for step in steps + List.filled(4, Step.wait) {
+      if step is :wait { world.wait(3m) } else { world.play(step) }
+      printed = last_standings(world.room.take_outbox(witness).text) else printed
+
+      newcomer = world.room.connect(edit tx)
+      greeting = world.room.take_outbox(newcomer).text
+      world.room.disconnect(edit tx, newcomer)
+      expect last_standings(greeting) == if world.period() is none { printed } else { none }
+    }
+
+    expect world.period() is none and printed is not none
+  }
+}
