@@ -35,7 +35,7 @@ SPEC.md is a short brief, so these were decided here. The owner may want them ot
 - A player whom the server disconnects, as for a line that's too long, is awaited like any other who is cut off. Each new drop after coming back starts a new wait.
 - Using a key moves the seat from any connection that still holds it. A wrong key closes the connection.
 - A game ends early once no player has been connected for a whole period.
-- After a game, the players who are connected keep their seats for the next. Equal profits share a rank.
+- After a game, the players who are connected keep their seats for the next, and the others' keys stop working. Equal profits share a rank.
 - A name is up to 16 letters, digits or underscores. Names and commands are read in lower case.
 - A mistyped command is answered with a line that begins `No:`, and the connection stays open. A line over 256 bytes closes it, and so does falling 256 KB behind in reading.
 - Joining, leaving, coming back and `ready` are announced at most 60 times a minute, counted afresh each period. Past that they still take effect, and `status` shows them, but only whoever did it is told.

@@ -59,6 +59,8 @@ When a market closes because time is up, the next period refuses `buy`, `sell` a
 
 Connect again and type `rejoin KEY`. The others wait for you until time runs out on a period while you're away and not ready, and after that nobody does until you come back. A `ready` that you gave before the drop stands, so then it's the next market that waits. Nobody waits for a player who typed `quit`, until they come back.
 
+From the end of a game until the next one starts, `status` and each new connection show its standings.
+
 ## What's proved
 
 **The market,** for any offers and any weather:
@@ -99,6 +101,7 @@ These proofs begin at a command that has been parsed. They end at the numbers in
 - That no other message gives away an offer, a forecast or a key. Generated play runs in two worlds that differ in a secret, and everyone else has to be told the same in both.
 - That the results show no bids, and don't say who made an offer that didn't sell.
 - That nobody can flood a player with messages.
+- That the last standings are shown between games, however the game ended.
 - That ties are shared in proportion.
 - That a game uses `--seed` or else a fresh one, and that each player's forecast is different and near the truth.
 - That a market closes as soon as nobody is awaited or time is up, and that a lost connection holds up only one. A referee with a stopwatch follows generated play, and checks this and the pause to the millisecond.

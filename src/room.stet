@@ -54,6 +54,7 @@ pub type Room {
   seats: List<Seat> = [],  // during a game, in the order of its players
   game: Game? = none,
   timer: Timer? = none,
+  last_standings: Text? = none,
   announcements: Window = Window.new(),
 }
   // During a game, each seat belongs to the reservoir that has its name.
@@ -194,6 +195,11 @@ fn Room.describe_seats(self) -> Text {
   "Seated: {@seats.map(seat => seat.name).join(", ")}."
 }
 
+fn Room.describe_lobby(self) -> Text {
+  standings = @last_standings else return @describe_seats()
+  "{standings}\n{@describe_seats()}"
+}
+
 // A status holds secrets, so this is the only way to send one.
 fn Room.tell_status(edit self, edit tx: Tx, client: ClientId) {
   claim before Room.status(_, reader, _) { reader == client }
@@ -207,7 +213,7 @@ fn Room.tell_status(edit self, edit tx: Tx, client: ClientId) {
 fn Room.status(self, client: ClientId, now: MonotonicTime) -> Text {
   claim before Game.forecast(_, seat) { holds(self, client, seat) }
 
-  current = @game else return @describe_seats()
+  current = @game else return @describe_lobby()
   var lines: List<Text> = [display.heading(current)]
   if @seat_of(client) is some(seat) {
     day = current.forecast(seat)
@@ -481,7 +487,9 @@ fn Room.end_game(edit self, edit tx: Tx) {
   finished = @game.take() else panic("only a game that has started can end")
   @timer = none
   @seats.retain(seat => seat.client is not none)
-  @tell_everyone(edit tx, display.standings(finished))
+  standings = display.standings(finished)
+  @tell_everyone(edit tx, standings)
+  @last_standings = standings
   @tell_everyone(edit tx, "{@describe_seats()} A player can type 'start' for another game.")
 }
 
