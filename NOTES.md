@@ -21,6 +21,7 @@ SPEC.md is a short brief, so these were decided here. The owner may want them ot
 8. Nobody can get a seated player disconnected by flooding them with messages.
 9. What I offer in the pause after time runs out never trades.
 10. If I'm cut off, I have until time is up to come back, and one lost connection holds up one market at most.
+11. Nobody can keep a market open past its time by leaving or coming back.
 
 ## Other rules
 - If several prices would clear the market, the lowest is taken.

@@ -793,3 +793,23 @@ test "a player who was away at the end sees the standings, until another game st
     expect greeting.contains("period 1 of 4") and not greeting.contains("The game is over")
   })
 }
+
+test "coming back doesn't move the closing time" with scenarios {
+  with_timed_game(1m, timed => {
+    _ = ann_and_bob_ready()
+    timed.wait_until(10s)
+    close("cat")
+    timed.wait_until(50s)
+    expect timed.rejoin_cat().contains("cat is back.")
+    expect timed.results_at(60s).contains("night: the price is")
+  })
+}
+
+test "coming back keeps a 'ready'" with scenarios {
+  with_timed_game(1m, timed => {
+    _ = send("cat", "ready\n")
+    close("cat")
+    expect timed.rejoin_cat().ends_with("Waiting for 'ready' from ann, bob.\n")
+    expect ann_and_bob_ready().contains("night: the price is")
+  })
+}

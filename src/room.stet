@@ -40,12 +40,13 @@ data Seat {
 }
 
 // The clock of the period that's open.
-data Timer {
+type Timer {
   pause_ends_at: MonotonicTime,  // Until then, an offer may have been meant for the last period.
   closes_at: MonotonicTime,
   alarm: MonotonicTime,  // when the reminder is due, and after that when the market closes
   is_deserted: Bool,     // No player has been connected since the period opened.
 }
+  claim @alarm <= @closes_at
 
 pub type Room {
   settings: Settings,
@@ -73,6 +74,13 @@ pub type Room {
 
   claim every method except [run, seal] {
     every seat in @seats { is_no_readier(old @seats, seat) }
+  }
+
+  // Once a period has opened, nothing moves its closing time or its pause.
+  claim every method except [open_period] {
+    if old @game is not none and not has_moved_on(old self, self) {
+      has_same_deadlines(old self, self)
+    }
   }
 
   // Only `quit` or the clock ends the wait for a player who isn't ready.
@@ -165,8 +173,10 @@ pub fn Room.connect(edit self, edit tx: Tx) -> ClientId {
 }
 
 pub fn Room.disconnect(edit self, edit tx: Tx, client: ClientId) {
-  // A lost connection closes no market, and leaves the player's offers and time as they were.
+  // A lost connection closes no market, and leaves the offers, the time and every `ready` as they
+  // were.
   claim identical(@game, old @game) and @timer == old @timer
+  claim if @game is not none { has_same_readiness(old @seats, @seats) }
 
   @outboxes.remove(client)
   if @seat_of(client) is some(seat) { @vacate(edit tx, client, seat) }
@@ -346,6 +356,9 @@ fn Room.join(edit self, edit tx: Tx, client: ClientId, name: Name) {
 }
 
 fn Room.rejoin(edit self, edit tx: Tx, client: ClientId, key: Str) {
+  // Coming back leaves the offers and every `ready` as they were.
+  claim identical(@game, old @game) and has_same_readiness(old @seats, @seats)
+
   if @seat_of(client) is not none { fail Refusal.already_seated }
   seat = @seats.find_where(each => sha256.constant_time_eq(each.key, key))
     else return @dismiss(edit tx, client, "No seat has that key.")
@@ -501,15 +514,19 @@ pub fn keep_time() {
     alarm = next_alarm()
     timeout = if alarm is some(due) { due - Clock.monotonic() } else { forever }
     _ = alarm_set.wait_until(timeout, () => next_alarm() != alarm)
-    shared_state.change(Shared, (state, tx) => state.check_time(edit tx))
+    shared_state.change(Shared, (state, tx) => state.check_time(edit tx, Clock.monotonic()))
   }
 }
 
 fn next_alarm() -> MonotonicTime? { shared_state.read(Shared, state => state.timer?.alarm) }
 
-fn Room.check_time(edit self, edit tx: Tx) {
+fn Room.check_time(edit self, edit tx: Tx, now: MonotonicTime) {
+  // The clock closes a market just when its time is up, whoever has come or gone.
+  claim if old @game is not none and old @timer is some(was) {
+    has_moved_on(old self, self) == (now >= was.closes_at)
+  }
+
   edit timer = @timer else return
-  now = Clock.monotonic()
   if now < timer.alarm { return }
 
   if now < timer.closes_at {
@@ -628,4 +645,13 @@ spec fn has_moved_on(before: Room, after: Room) -> Bool {
 
 spec fn awaits_only(room: Room, client: ClientId) -> Bool {
   every seat in room.seats { seat.is_ready or seat.is_excused or seat.client == client }
+}
+
+spec fn has_same_deadlines(before: Room, after: Room) -> Bool {
+  after.timer?.closes_at == before.timer?.closes_at
+    and after.timer?.pause_ends_at == before.timer?.pause_ends_at
+}
+
+spec fn has_same_readiness(before: [Seat], after: [Seat]) -> Bool {
+  after.size == before.size and every at, was in before { after[at].is_ready == was.is_ready }
 }

@@ -151,7 +151,7 @@ fn World.play(edit self, step: Step) {
     }
     :wait => {
       var tx = Tx.for_test()
-      @room.check_time(edit tx)
+      @room.check_time(edit tx, Clock.monotonic())
     }
   }
 
