@@ -526,6 +526,15 @@ fn Room.check_time(edit self, edit tx: Tx, now: MonotonicTime) {
     has_moved_on(old self, self) == (now >= was.closes_at)
   }
 
+  // The wait for a player ends just when time runs out while they're away and not ready.
+  claim if @game is not none {
+    @seats.size == (old @seats).size and every at, was in old @seats {
+      @seats[at].is_excused
+        == (was.is_excused
+          or (has_moved_on(old self, self) and was.client is none and not was.is_ready))
+    }
+  }
+
   edit timer = @timer else return
   if now < timer.alarm { return }
 

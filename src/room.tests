@@ -374,8 +374,7 @@ fn Match.expect_agreement(self) {
   expect @world.room.status(teacher, Clock.monotonic()).ends_with(wait)
 }
 
-test "markets close, and offers count, just when the referee says" (side: Side, events: Events) {
-  turn = each(1s, 19s, 21s, 3m)
+fn play_match(turn: Duration, side: Side, events: [Event]) {
   var game = Match {
     world: World.with_water(7, days: 1000, turn_time: turn),
     referee: Referee(turn, ["ann", "bob", "cat"]),
@@ -388,6 +387,30 @@ test "markets close, and offers count, just when the referee says" (side: Side, 
     if game.referee.is_abandoned { return }
     game.expect_agreement()
   }
+}
+
+test "markets close, and offers count, just when the referee says" (side: Side, events: Events) {
+  play_match(each(1s, 19s, 21s, 3m), side, events)
+}
+
+test "a pause ends on the millisecond" {
+  play_match(each(1s, 19s, 21s, 3m), each(Side.all), [
+    :wait_for_close(0),
+    :wait_out_pause(each(-1, 0)),
+    :offer(0),
+    :all_ready,
+  ])
+}
+
+test "whatever three things cat does, each later market waits just when the referee says" {
+  choices: List<Event> = [:ready(2), :drop(2), :quit(2), :come_back(2), :wait_for_close(0)]
+  var events = List<Event>()
+  for _ in 0..3 { events.extend([each(choices), :wait_out_pause(0)]) }
+  for _ in 0..2 {
+    events.extend([:all_ready, :wait_for_close(0), :wait_out_pause(0)])
+  }
+
+  play_match(1m, :buy, events)
 }
 
 // The last standings in the text, from their heading to the seed.
