@@ -1,14 +1,7 @@
 # Notes
 
 ## Open questions
-SPEC.md is a short brief, so these were decided here. The owner may want them otherwise.
-
-- **Do offers stay secret after the market closes?** The supply curve has to show the prices at which power was offered, so it shows them without names. What each player traded is public. Bids to buy are never shown.
-- **May the seed give away forecasts?** Rule 6 says that nobody ever sees my forecast, and the server never sends it to anyone else. But whoever knows the seed can replay the game and read every seat's. The seed is printed when a game ends, and with `--seed` the next game repeats it, so only a game with a fresh seed keeps its forecasts secret, and only until it ends. With `--seed`, anyone who connects before the class can play it through alone and learn the weather. `--seed` could instead apply only to the first game.
 - **Should a link that dies silently count as lost sooner?** Rule 10 counts from when the server learns that a connection has ended. Until TCP gives up on a silent one, which can take minutes, its player looks like one who is thinking, so each market waits out its time, and then one more does. The server could instead stop waiting for anyone who types nothing for a whole period.
-- **Should a full server keep room for its players?** It doesn't. A stranger on the same network can hold every free connection by sending a blank line on each, and a player who is cut off then can't get back in.
-- **Does a teacher need several games at once?** A server runs one game at a time, which anyone may watch. A larger class needs a server for each group.
-- **Should a game survive a restart of the server?** It doesn't. Nothing is saved.
 
 ## Rules that must always hold
 1. Power bought equals power sold in every period.
@@ -16,7 +9,7 @@ SPEC.md is a short brief, so these were decided here. The owner may want them ot
 3. A reservoir never overflows or goes below empty.
 4. Pumping always costs more energy than the water gives back.
 5. Nobody is passed over: a bid above the price, or an offer below it, is filled in full.
-6. Until the market closes, nobody else learns what I've offered. Nobody ever sees my forecast, or trades in my name without my key.
+6. Until the market closes, nobody else learns what I've offered. The server never sends my forecast to anyone else, and nobody trades in my name without my key.
 7. The same seed and number of players bring the same wind, demand and forecasts, whatever anyone trades.
 8. Nobody can get a seated player disconnected by flooding them with messages.
 9. What I offer in the pause after time runs out never trades.
@@ -24,6 +17,9 @@ SPEC.md is a short brief, so these were decided here. The owner may want them ot
 11. Nobody can keep a market open past its time by leaving or coming back.
 
 ## Other rules
+- After a market closes, its offers to sell are shown without names, and its bids never are. What each player traded is public.
+- `--seed` applies to every game, since a rematch on the same weather is what it's for.
+- A server runs one game at a time, which anyone may watch, and saves nothing.
 - If several prices would clear the market, the lowest is taken.
 - Traders who tie at the price share in proportion to what they offered at it. A fraction of a MWh passes on to the next in seat order, so a later seat may get 1 MWh more.
 - The town bids $300 for all that it needs, and the wind farm offers at $0. Imports at $300 cover any shortfall.
@@ -31,6 +27,7 @@ SPEC.md is a short brief, so these were decided here. The owner may want them ot
 - An offer is refused if the reservoir couldn't honor it along with the player's others, or if the player could end up buying from themselves.
 - Changing offers after `ready` takes back the `ready`. Others can see that the player is awaited again.
 - In the pause after time runs out, a refused `buy`, `sell` or `ready` changes nothing, and nobody else is told. The other commands work as usual, and the period closes at its usual time.
+- A line arrives when the server reads its end. The server reads nothing from a client while it's stuck sending to it.
 - Everyone gets a reminder 30 seconds before time is up, if a turn is longer than that. When it's up, offers count even without `ready`.
 - A player who disconnects before a game loses the seat. During one, the seat, its offers and any `ready` are kept, even after `quit`.
 - A player whom the server disconnects, as for a line that's too long, is awaited like any other who is cut off. Each new drop after coming back starts a new wait.
@@ -40,4 +37,4 @@ SPEC.md is a short brief, so these were decided here. The owner may want them ot
 - A name is up to 16 letters, digits or underscores. Names and commands are read in lower case.
 - A mistyped command is answered with a line that begins `No:`, and the connection stays open. A line over 256 bytes closes it, and so does falling 256 KB behind in reading.
 - Joining, leaving, coming back and `ready` are announced at most 60 times a minute, counted afresh each period. Past that they still take effect, and `status` shows them, but only whoever did it is told.
-- At most 500 clients can be connected. When that many are, a newcomer may displace a watcher who has never typed anything.
+- At most 500 clients can be connected. When that many are, a newcomer may displace a watcher who has never typed anything. No room is kept for players.

@@ -11,8 +11,12 @@ A sealed-bid market game for three to six players. Each owns a reservoir, buys c
 |-|-|-|
 | `--listen HOST:PORT` | required | Use `0.0.0.0:9000` to let other machines in. Nothing is encrypted, and anyone who can connect may take a free seat. |
 | `--days N` | 3 | A day is night, morning, afternoon and evening. At most 1000. |
-| `--seed N` | new for each game | The same seed and number of players bring the same weather and forecasts. A game's seed is printed when it ends. |
+| `--seed N` | new for each game | Applies to every game, for a rematch: the same seed and number of players bring the same weather and forecasts. A game's seed is printed when it ends. |
 | `--turn-time TIME` | `3m` | How long a market waits for players who aren't ready. At least `1s`. |
+
+Whoever knows the seed, or has played it, can learn the weather and everyone's forecasts. So leave out `--seed` if those should be secret.
+
+A server holds 500 connections, and keeps no room for its players. If others fill it, a player who is cut off can't get back in.
 
 ## Playing
 
