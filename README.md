@@ -88,10 +88,10 @@ From the end of a game until the next one starts, `status` and each new connecti
 
 **Your time:**
 
-- Once a period has opened, nothing moves its closing time. Whenever the server checks the clock, it closes the market just if that time has come.
+- Once a period has opened, no command and no lost connection moves its closing time. Whenever the server checks the clock, it closes the market just if that time has come.
 - Losing your connection or coming back closes no market, and leaves everyone's offers and `ready` as they were.
 - No command closes a market while it's waiting for another player, whether or not they're connected.
-- Only your own `quit`, or time running out while you're away and not ready, stops later markets from waiting for you. Every market waits for you while you're connected.
+- Only your own `quit`, or time running out while you're away and not ready, stops later markets from waiting for you. Coming back undoes that.
 
 **Your secrets:**
 
