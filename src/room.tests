@@ -258,18 +258,35 @@ test "whatever happens, a player is shown their own forecast and no other" (
 
 // Floods. A player who is sent too much is disconnected, and may miss a market.
 
+// Returns all that a fourth player, who types nothing, is told while the others repeat the routine.
+fn told_during(routine: [Step], has_started: Bool) -> Text {
+  var world = World.in_lobby(7, days: 1), tx = Tx.for_test()
+  thinker = world.room.connect(edit tx)
+  world.room.join(edit tx, thinker, "dan")
+  if has_started { world.send(:ann, :start) }
+
+  for at in 0..500 { world.play(routine[at % routine.size]) }
+  world.room.take_outbox(thinker).text
+}
+
 test "whatever the others repeat, and however fast, a player who is thinking is sent little" (
   routine: List<Step>,
 ) {
   if routine.is_empty() { return }
 
-  var world = World.in_lobby(7, days: 1), tx = Tx.for_test()
-  thinker = world.room.connect(edit tx)
-  world.room.join(edit tx, thinker, "dan")
-  if each(false, true) { world.send(:ann, :start) }
+  // The lobby and the first period each have their own allowance.
+  has_started = each(false, true)
+  told = told_during(routine, has_started)
+  expect told.count("started the game.") <= 1
+  if has_started { expect told.count("\n") <= 100 }
+  expect told.split_text("started the game.").all(part => part.count("\n") <= 100)
+}
 
-  for at in 0..500 { world.play(routine[at % routine.size]) }
-  expect world.room.take_outbox(thinker).text.count("\n") <= 100
+test "a flood that began in the lobby gets one new allowance when the game starts" {
+  routine = List.filled(70, Step.come_back(:bob)) + [Step.start(:ann)]
+  (lobby, game) = told_during(routine, has_started: false).cut_text("started the game.")
+  expect lobby.count("bob is back.") == 56  // The four who joined were announced too.
+  expect game?.count("bob is back.") == 60
 }
 
 // Time. A referee follows generated play, and the room has to agree with it after every event.
