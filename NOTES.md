@@ -1,7 +1,8 @@
 # Notes
 
 ## Open questions
-- **Should a link that dies silently count as lost sooner?** Rule 10 counts from when the server learns that a connection has ended. Until TCP gives up on a silent one, which can take minutes, its player looks like one who is thinking, so each market waits out its time, and then one more does. The server could instead stop waiting for anyone who types nothing for a whole period.
+- **May the teacher flood the class?** `hold` and `resume` tell everyone, and so do `start` and `end`, so repeating them would break rule 8. Rule 8 is kept. `hold` and `resume` count as announcements, and `start` is refused while a player is 128 KB behind in reading. Nobody who types by hand will meet either limit.
+- **What should a player be told when the whole class is ready during a hold?** The ticket's words give "Waiting for the other tables.", though it's the teacher who is awaited, and that's what they get. Watchers, and a class with one table, get "Waiting for the teacher."
 
 ## Rules that must always hold
 1. Power bought equals power sold in every period.
@@ -15,6 +16,9 @@
 9. What I offer in the pause after time runs out never trades.
 10. If I'm cut off, I have until time is up to come back, and one lost connection holds up one market at most.
 11. Nobody can keep a market open past its time by leaving or coming back.
+12. Nothing offered at one table changes another table's price, water or profits.
+13. No table's period closes before another's.
+14. Only the teacher's key lets anyone start a class's game, stop its clock, or cut a period or the game short.
 
 ## Other rules
 - After a market closes, its offers to sell are shown without names, and its bids never are. What each player traded is public.
@@ -23,18 +27,24 @@
 - If several prices would clear the market, the lowest is taken.
 - Traders who tie at the price share in proportion to what they offered at it. A fraction of a MWh passes on to the next in seat order, so a later seat may get 1 MWh more.
 - The town bids $300 for all that it needs, and the wind farm offers at $0. Imports at $300 cover any shortfall.
-- The town, the wind farm and the plants grow with the number of players.
+- The town, the wind farm and the plants grow with the number of players at the table.
 - An offer is refused if the reservoir couldn't honor it along with the player's others, or if the player could end up buying from themselves.
 - Changing offers after `ready` takes back the `ready`. Others can see that the player is awaited again.
 - In the pause after time runs out, a refused `buy`, `sell` or `ready` changes nothing, and nobody else is told. The other commands work as usual, and the period closes at its usual time.
 - A line arrives when the server reads its end. The server reads nothing from a client while it's stuck sending to it.
 - Everyone gets a reminder 30 seconds before time is up, if a turn is longer than that. When it's up, offers count even without `ready`.
 - A player who disconnects before a game loses the seat. During one, the seat, its offers and any `ready` are kept, even after `quit`.
+- A link that dies silently isn't lost until the server learns of it, and rule 10 counts from then. Until then its player is awaited like one who is thinking.
 - A player whom the server disconnects, as for a line that's too long, is awaited like any other who is cut off. Each new drop after coming back starts a new wait.
 - Using a key moves the seat from any connection that still holds it. A wrong key closes the connection.
 - A game ends early once no player has been connected for a whole period.
 - After a game, the players who are connected keep their seats for the next, and the others' keys stop working. Equal profits share a rank.
 - A name is up to 16 letters, digits or underscores. Names and commands are read in lower case.
 - A mistyped command is answered with a line that begins `No:`, and the connection stays open. A line over 256 bytes closes it, and so does falling 256 KB behind in reading.
-- Joining, leaving, coming back and `ready` are announced at most 60 times a minute, counted afresh each period. Past that they still take effect, and `status` shows them, but only whoever did it is told.
-- At most 500 clients can be connected. When that many are, a newcomer may displace a watcher who has never typed anything. No room is kept for players.
+- Joining, leaving, coming back and `ready` are announced at most 60 times a minute, counted afresh each period. In a class's game each table has its own 60, and the teacher has 60 for `hold` and `resume`. Past that they still take effect, and `status` shows them, but only whoever did it is told.
+- At most 500 clients can be connected. When that many are, a newcomer may displace a watcher who has never typed anything. No room is kept for players or the teacher.
+- A seated player's `teach` is refused whatever the key, and so is the teacher's `rejoin`. Neither closes the connection. A teacher who is replaced isn't told.
+- A class of six or fewer still has a table number, a summary and a "Table" column. Table 1 has the forecasts of a game of its size without `--class`.
+- A hold puts off the reminder along with the closing time, and a deserted game doesn't end during one.
+- `close` ends the game if no player has been connected since the period opened, as running out of time does. A `close` that's refused leaves a hold on.
+- A class's players are dealt afresh at each `start`, and those with equal profits are listed in seat order.
