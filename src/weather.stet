@@ -25,13 +25,15 @@ pub fn part_of(period: Size) -> Part { Part.all[period % periods_per_day] }
 
 pub data Conditions { wind: Quantity, demand: Quantity }
 
-pub data Weather { seed: Int, players: PlayerCount }
+// Tables of one size have the same wind and demand, and differ only in their forecasts.
+pub data Weather { seed: Int, players: PlayerCount, table: Size = 0 }
 
 // Each period has a stream of random numbers for each use, so that no draw shifts another.
 const wind_stream = 0
 const demand_stream = 1
 const first_forecast_stream = 2
 const streams_per_period = first_forecast_stream + max_players
+const streams_per_table = 1 << 40  // far more than the longest game uses
 
 fn Weather.stream(self, period: Size, stream: Int) -> random.Rng {
   random.stream(@seed, period * streams_per_period + stream)
@@ -60,7 +62,8 @@ fn Weather.gust(self, period: Size) -> Int {
 pub fn Weather.forecast(self, seat: Size, period: Size) -> List<Conditions> uses nothing {
   require seat < @players
 
-  var rng = @stream(period, first_forecast_stream + seat), day = List<Conditions>()
+  var rng = @stream(period, @table * streams_per_table + first_forecast_stream + seat)
+  var day = List<Conditions>()
   for ahead in 0..periods_per_day {
     truth = @actual(period + ahead)
     wind_error = @players * (12 + 6 * ahead)

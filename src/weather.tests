@@ -11,14 +11,29 @@ test "a seed keeps its weather and its forecasts" {
     == [(130, 1012), (277, 773), (191, 1283), (191, 514)]
 }
 
-test "each player gets a different forecast" (weather: Weather, period: u16) {
-  forecasts = List.filled_by(weather.players, seat => weather.forecast(seat, period))
+type TableNumber = Int where 0 <= it <= 9
+
+test "each player at each table gets a different forecast" (
+  seed: Int,
+  players: PlayerCount,
+  period: u16,
+) {
+  forecasts = List.filled_by(
+    10 * players,
+    at => Weather { seed, players, table: at / players }.forecast(at % players, period),
+  )
   for forecast in forecasts { expect forecasts.count(other => other == forecast) == 1 }
 }
 
-test "a forecast is rough, but near the truth" (weather: Weather, period: u16) {
+test "a forecast is rough, but near the truth" (
+  seed: Int,
+  players: PlayerCount,
+  table: TableNumber,
+  period: u16,
+) {
+  weather = Weather { seed, players, table }
   forecast = weather.forecast(each(0..3), period)
-  truth = List.filled_by(4, ahead => weather.actual(Int(period) + ahead))
+  truth = List.filled_by(4, ahead => Weather { seed, players }.actual(Int(period) + ahead))
   expect forecast != truth
   for ahead in 0..4 {
     expect (forecast[ahead].wind - truth[ahead].wind).abs() <= 30 * weather.players
