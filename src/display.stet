@@ -109,15 +109,15 @@ pub fn offers(book: Book) -> Text {
   if all.is_empty() { "You have no offers." } else { "Your offers: {all.join(", ")}." }
 }
 
-// What everyone is told when a market has closed. `after` is the game once it has been settled.
-pub fn results(after: Game, report: Report) -> Text {
+// What a table is told when its market has closed, and its players have been settled with.
+pub fn results(traders: [Player], report: Report) -> Text {
   [
     "\n--- {period_name(report.period)}: the price is {dollars(report.price)} ---",
     supply_curve(report),
     "",
     "The town took {report.town_bought} MWh, and the wind could give {report.conditions.wind}.",
     price_effect(report),
-    trades(after, report),
+    trades(traders, report),
   ].join("\n")
 }
 
@@ -149,14 +149,14 @@ fn supply_curve(report: Report) -> Text {
   lines.join("\n")
 }
 
-fn trades(after: Game, report: Report) -> Text {
+fn trades(traders: [Player], report: Report) -> Text {
   var rows: List<List<Text>> = [["Player", "Bought", "Sold", "Earned", "Profit", "Stored MWh"]]
-  for seat, owner in after.players {
+  for place, owner in traders {
     rows.push([
       "  {owner.name}",
-      "{report.bought[seat]}",
-      "{report.sold[seat]}",
-      dollars(report.price * (report.sold[seat] - report.bought[seat])),
+      "{report.bought[place]}",
+      "{report.sold[place]}",
+      dollars(report.price * (report.sold[place] - report.bought[place])),
       dollars(owner.profit),
       "{stored_mwh(owner.reservoir)} {gauge(owner.reservoir)}",
     ])
@@ -178,8 +178,8 @@ pub fn standings(finished: Game) -> Text {
 
     === The game is over ===
     {columns(rows)}
-    The town paid {dollars(finished.town_bill)}. Without reservoirs it would have paid {dollars(finished.town_bill_alone)}.
-    The weather came from seed {finished.weather.seed}.
+    The town paid {dollars(finished.bills[0].paid)}. Without reservoirs it would have paid {dollars(finished.bills[0].alone)}.
+    The weather came from seed {finished.seed}.
     """
 }
 

@@ -1,26 +1,33 @@
-// One game, from its first night to its last evening.
+// One game, from its first night to its last evening. Each table has a market of its own, and all
+// of them share the period.
 import ./grid { Source }
 import ./market { Book, Offer, Price, max_price, total_demand, total_supply, would_buy, would_sell }
 import ./player { Player, Side, has_added, may_offer }
 import ./reservoir
+import ./seating { Seating, max_class_size }
 import ./weather { Conditions, PlayerCount, Weather, periods_per_day }
 
 pub type Days = Int where 1 <= it <= 1000
 
+// What a table's town has paid, and what it would have if no reservoir had traded.
+pub data Bill { paid: Int = 0, alone: Int = 0 }
+
 pub type Game {
-  pub readonly weather: Weather,
+  pub readonly seed: Int,
   pub readonly days: Days,
+  pub readonly seating: Seating,
   pub readonly players: List<Player>,  // by seat
+  pub readonly bills: List<Bill>,      // by table
   pub readonly period: Size = 0,       // the one that's open for offers
-  pub readonly town_bill: Int = 0,
-  pub readonly town_bill_alone: Int = 0,  // what it would be if no reservoir had traded
 }
-  claim @players.size == @weather.players
+  claim @players.size == @seating.seats and @bills.size == @seating.tables()
 
-  // Nothing that happens in a game changes its weather.
-  claim every method { @weather == old @weather and @days == old @days }
+  // Nothing that happens in a game changes its weather or its tables.
+  claim every method {
+    @seed == old @seed and @days == old @days and @seating == old @seating
+  }
 
-// What happened in one period. All of it is public.
+// What happened at one table in one period. All of it is public.
 pub data Report {
   period: Size,
   conditions: Conditions,
@@ -28,14 +35,14 @@ pub data Report {
   price_alone: Price,  // what it would have been if no reservoir had traded
   town_bought: Int,
   grid_sold: Int,     // by the wind farm and the plants
-  bought: List<Int>,  // by seat
+  bought: List<Int>,  // by place at the table
   sold: List<Int>,
   supply_curve: List<Source>,
 }
 
 pub fn Game.new(seed: Int, days: Days, names: [Text]) -> Game {
-  require weather.min_players <= names.size <= weather.max_players
-  claim result.weather == Weather { seed, players: names.size }
+  require weather.min_players <= names.size <= max_class_size
+  claim result.seed == seed and result.seating.seats == names.size
   claim result.days == days and result.period == 0
   claim result.players.size == names.size
   claim every seat, owner in result.players {
@@ -45,11 +52,22 @@ pub fn Game.new(seed: Int, days: Days, names: [Text]) -> Game {
       and owner.reservoir.pumped == 0
   }
 
+  dealt = Seating { seats: names.size }
   Game {
-    weather: Weather { seed, players: names.size },
+    seed,
     days,
+    seating: dealt,
     players: names.map(name => Player.new(name)),
+    bills: List.filled(dealt.tables(), Bill {}),
   }
+}
+
+pub fn Game.weather_at(self, table: Size) -> Weather {
+  Weather { seed: @seed, players: @seating.size_of(table), table }
+}
+
+pub fn Game.players_at(self, table: Size) -> List<Player> {
+  List.filled_by(@seating.size_of(table), place => @players[@seating.seat_at(table, place)])
 }
 
 pub fn Game.periods_left(self) -> Int { @days * periods_per_day - @period }
@@ -59,9 +77,13 @@ pub fn Game.is_over(self) -> Bool { @periods_left() <= 0 }
 // One player's forecast, which stops at the end of the game.
 pub fn Game.forecast(self, seat: Size) -> List<Conditions> {
   require not @is_over()
-  claim result == @weather.forecast(seat, @period).first_items(@periods_left())
+  claim result
+    == @weather_at(@seating.table_of(seat))
+      .forecast(@seating.place_of(seat), @period)
+      .first_items(@periods_left())
 
-  copy @weather.forecast(seat, @period).first_items(@periods_left())
+  sky = @weather_at(@seating.table_of(seat))
+  copy sky.forecast(@seating.place_of(seat), @period).first_items(@periods_left())
 }
 
 pub fn Game.place(edit self, seat: Size, side: Side, offer: Offer) {
@@ -85,88 +107,101 @@ pub fn Game.cancel_offers(edit self, seat: Size) {
   @players[seat].cancel_offers()
 }
 
-// Finds the price, moves the water and the money, and opens the next period.
-pub fn Game.close_market(edit self) -> Report {
+// Finds each table's price, moves the water and the money, and opens the next period. Returns a
+// report for each table.
+pub fn Game.close_market(edit self) -> List<Report> {
   require not @is_over()
   claim @players.size == (old @players).size
-  claim result.bought.size == @players.size and result.sold.size == @players.size
+
+  // Every table's market closes, and for the same period.
+  claim result.size == @seating.tables() and @period == old @period + 1
+  claim every report in result { report.period == old @period }
+
+  // A table's market is held with its own players and weather, and with nothing else.
+  claim every table, report in result {
+    report == hold_market((old self).weather_at(table), old @period, (old self).players_at(table))
+  }
 
   // The market uses this period's weather, whatever anyone has traded.
-  claim result.conditions == @weather.actual(old @period)
-  claim result.period == old @period and @period == old @period + 1
-
-  // Power bought equals power sold.
-  claim result.bought.sum() + result.town_bought == result.sold.sum() + result.grid_sold
-
-  claim is_fair(
-    grid.book(@weather.players, result.conditions),
-    result.price,
-    result.town_bought,
-    result.grid_sold,
-  )
-  claim every seat in 0..@players.size {
-    is_fair((old @players)[seat].book, result.price, result.bought[seat], result.sold[seat])
+  claim every table, report in result {
+    report.conditions == @weather_at(table).actual(old @period)
+      and is_sound(report, @seating.size_of(table))
   }
 
-  claim every seat in 0..@players.size {
-    is_settled(
-      (old @players)[seat],
-      @players[seat],
-      result.price,
-      result.bought[seat],
-      result.sold[seat],
-    )
+  // Each player trades in their own table's market, within their offers and at its price.
+  claim every seat, was in old @players {
+    report = result[@seating.table_of(seat)]
+    place = @seating.place_of(seat)
+    is_fair(was.book, report.price, report.bought[place], report.sold[place])
+      and is_settled(was, @players[seat], report.price, report.bought[place], report.sold[place])
   }
-
-  // However hard the players pump, the town's lights stay on.
-  claim result.town_bought == result.conditions.demand
 
   claim every seat, owner in @players { owner.name == (old @players)[seat].name }
 
   // No offer outlasts its period.
   claim every owner in @players { owner.book == Book {} }
 
-  conditions = @weather.actual(@period)
-  books = [grid.book(@weather.players, conditions)] + @players.map(p => p.book)
+  reports = List.filled_by(
+    @seating.tables(),
+    table => hold_market(@weather_at(table), @period, @players_at(table)),
+  )
+
+  for seat in 0..@players.size {
+    report = reports[@seating.table_of(seat)]
+    place = @seating.place_of(seat)
+    @players[seat].settle(report.price, report.bought[place], report.sold[place])
+  }
+
+  for table, report in reports {
+    @bills[table].paid += report.town_bought * report.price
+    @bills[table].alone += report.town_bought * report.price_alone
+  }
+
+  @period += 1
+  reports
+}
+
+// One table's market. It isn't given the game, so nothing at another table can move it.
+fn hold_market(sky: Weather, period: Size, traders: [Player]) -> Report uses nothing {
+  require traders.size == sky.players
+  claim result.period == period and result.conditions == sky.actual(period)
+  claim is_sound(result, sky.players)
+  claim every place, owner in traders {
+    is_fair(owner.book, result.price, result.bought[place], result.sold[place])
+  }
+
+  conditions = sky.actual(period)
+  books = [grid.book(sky.players, conditions)] + traders.map(p => p.book)
   clearing = market.clear(books)
 
   // Even at the highest price, where a pump ties with the town, the grid can cover them all.
-  prove every owner in @players { would_buy(owner.book, max_price) <= reservoir.max_flow }
-  prove total_demand(books[1..], max_price) <= @players.size * reservoir.max_flow
+  prove every owner in traders { would_buy(owner.book, max_price) <= reservoir.max_flow }
+  prove total_demand(books[1..], max_price) <= traders.size * reservoir.max_flow
   prove total_demand(books, max_price) <= would_sell(books[0], max_price)
   prove would_sell(books[0], max_price) <= total_supply(books, max_price)
   prove clearing.bought[0] == conditions.demand
 
-  report = Report {
-    period: @period,
+  Report {
+    period,
     conditions,
     price: clearing.price,
-    price_alone: grid.price_alone(@weather.players, conditions),
+    price_alone: grid.price_alone(sky.players, conditions),
     town_bought: clearing.bought[0],
     grid_sold: clearing.sold[0],
     bought: copy clearing.bought[1..],
     sold: copy clearing.sold[1..],
-    supply_curve: @supply_curve(conditions),
+    supply_curve: supply_curve(traders, conditions),
   }
-
-  for seat in 0..@players.size {
-    @players[seat].settle(report.price, report.bought[seat], report.sold[seat])
-  }
-
-  @town_bill += report.town_bought * report.price
-  @town_bill_alone += report.town_bought * report.price_alone
-  @period += 1
-  report
 }
 
 // All that's on offer, cheapest first. The players' offers at each price are pooled and unnamed.
-fn Game.supply_curve(self, conditions: Conditions) -> List<Source> {
+fn supply_curve(traders: [Player], conditions: Conditions) -> List<Source> {
   var pooled = Map<Price, Int>()
-  for owner in @players {
+  for owner in traders {
     for ask in owner.book.asks { pooled.get_or_insert(ask.price, 0) += ask.quantity }
   }
 
-  var curve = grid.sources(@weather.players, conditions)
+  var curve = grid.sources(traders.size, conditions)
   for price, quantity in pooled {
     curve.push(Source { title: "RESERVOIRS", ask: Offer { quantity, price } })
   }
@@ -174,6 +209,21 @@ fn Game.supply_curve(self, conditions: Conditions) -> List<Source> {
   curve.retain(source => source.ask.quantity > 0)
   curve.sort_by(source => source.ask.price)
   curve
+}
+
+// Power bought equals power sold, and the grid trades within its offers. However hard the players
+// pump, the town's lights stay on.
+spec fn is_sound(report: Report, players: PlayerCount) -> Bool {
+  report.bought.size == players
+    and report.sold.size == players
+    and report.bought.sum() + report.town_bought == report.sold.sum() + report.grid_sold
+    and is_fair(
+      grid.book(players, report.conditions),
+      report.price,
+      report.town_bought,
+      report.grid_sold,
+    )
+    and report.town_bought == report.conditions.demand
 }
 
 // A trader trades no more than they agreed to at the price, and all that they offered at a better

@@ -1,4 +1,4 @@
-fn new_game(seed: Int, days: Days, players: PlayerCount = 3) -> Game {
+fn new_game(seed: Int, days: Days, players: seating.ClassSize = 3) -> Game {
   Game.new(seed, days, List.filled_by(players, seat => "p{seat}"))
 }
 
@@ -10,11 +10,11 @@ test "pumping raises the price, and everyone pays the same" {
   game.place(1, :buy, Offer { quantity: 50, price: 30 })
   game.place(2, :buy, Offer { quantity: 50, price: 26 })
 
-  report = game.close_market()
+  report = game.close_market()[0]
   expect report.price_alone == 8 and report.price == 27
   expect report.bought == [50, 50, 0]
   expect game.players.map(each => each.profit) == [-1350, -1350, 0]
-  expect game.town_bill == 315 * 27 and game.town_bill_alone == 315 * 8
+  expect game.bills == [Bill { paid: 315 * 27, alone: 315 * 8 }]
 }
 
 test "a day has four periods, and forecasts stop with the last" {
@@ -39,7 +39,7 @@ test "the supply curve pools the players' offers, and so doesn't say whose they 
     game.place(seat, :sell, Offer { quantity: 10 + seat, price: 60 })
   }
 
-  expect game.close_market().supply_curve.filter(source => source.ask.price == 60)
+  expect game.close_market()[0].supply_curve.filter(source => source.ask.price == 60)
     == [Source { title: "RESERVOIRS", ask: Offer { quantity: 21, price: 60 } }]
 }
 
@@ -60,8 +60,8 @@ test "no play changes the weather or leaves the town short" (
       }
       :cancel(seat) => game.cancel_offers(seat)
       :close => {
-        report = game.close_market()
-        unplayed = idle.close_market()
+        report = game.close_market()[0]
+        unplayed = idle.close_market()[0]
         expect report.conditions == unplayed.conditions
         for seat in 0..players { expect game.forecast(seat) == idle.forecast(seat) }
         expect report.price_alone == unplayed.price
@@ -101,4 +101,39 @@ fn profit_of_habit(players: PlayerCount, nightly: Lot) -> Int {
 test "storage pays, but less when everyone piles in" {
   players = each(3, 6)
   expect profit_of_habit(players, 25) > max(profit_of_habit(players, 50), 0)
+}
+
+type ClassSeat = Int where 0 <= it <= 59
+type Round = List<(ClassSeat, Side, Lot, Price)>
+
+test "each table of a class plays as a game of its size would alone" (
+  seed: Int,
+  players: seating.ClassSize,
+  rounds: [Round; 3],
+) {
+  tables = (players + 5) / 6
+  var class = new_game(seed, 1, players)
+  var alone = List.filled_by(tables, table => new_game(seed, 1, (players - table - 1) / tables + 1))
+
+  // Everyone begins by pumping, so that there's water to sell.
+  opening: Round = List.filled_by(players, seat => (seat, :buy, 20 + seat / 2, 300))
+  for round in [opening, rounds[0], rounds[1], rounds[2]] {
+    for (drawn, side, quantity, price) in round {
+      seat = drawn % players
+      class.place(seat, side, Offer { quantity, price }) catch _ {}  // It may be refused.
+      alone[seat % tables].place(seat / tables, side, Offer { quantity, price }) catch _ {}
+    }
+
+    reports = class.close_market()
+    expect reports.size == tables
+    for table in 0..tables {
+      expect alone[table].close_market() == [reports[table]]
+      expect alone[table].bills == [class.bills[table]]
+    }
+
+    for seat, owner in class.players {
+      twin = alone[seat % tables].players[seat / tables]
+      expect owner.profit == twin.profit and owner.reservoir == twin.reservoir
+    }
+  }
 }

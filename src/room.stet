@@ -227,9 +227,8 @@ fn Room.status(self, client: ClientId, now: MonotonicTime) -> Text {
   var lines: List<Text> = [display.heading(current)]
   if @seat_of(client) is some(seat) {
     day = current.forecast(seat)
-    lines.push(
-      display.briefing(current.players[seat], current.period, current.weather.players, day)
-    )
+    table_size = current.seating.size_of(current.seating.table_of(seat))
+    lines.push(display.briefing(current.players[seat], current.period, table_size, day))
   }
 
   if @timer is some(timer) { lines.push(display.time_left(timer.closes_at - now)) }
@@ -490,9 +489,9 @@ fn Room.close_period(edit self, edit tx: Tx, pause: Duration = 0s) {
   claim every seat in @seats { not seat.is_ready or (old @seats).has(seat) }
 
   edit current = @game else panic("a period is only open during a game")
-  report = current.close_market()
+  reports = current.close_market()
   is_over = current.is_over()
-  @tell_everyone(edit tx, display.results(current, report))
+  @tell_everyone(edit tx, display.results(current.players_at(0), reports[0]))
   if is_over { @end_game(edit tx) } else { @open_period(edit tx, pause) }
 }
 

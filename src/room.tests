@@ -26,7 +26,7 @@ test "unless a seed is given, each game has its own, which is told only at the e
   ann = ClientId(0)
   for _ in 0..2 {
     room.start(edit tx, ann)
-    seed = room.game?.weather.seed else panic("the game didn't start")
+    seed = room.game?.seed else panic("the game didn't start")
     expect seeds.add(seed)
     for _ in 0..4 {
       expect not room.take_outbox(ann).text.contains("{seed}")
