@@ -22,6 +22,16 @@ pub type Command =
   | status
   | help
   | quit
+  | teach(key: Text)
+
+// Without --class, these commands are unknown.
+pub fn Command.needs_class(self) -> Bool {
+  match self {
+    :teach(_) => true
+    :join(_) | :rejoin(_) | :start | :offer(_, _) | :cancel | :ready | :status | :help | :quit =>
+      false
+  }
+}
 
 pub type Mistake = unknown_command | bad_name | bad_offer
 
@@ -50,6 +60,7 @@ pub fn parse(line: [u8]) -> Command {
     ["status"] => :status
     ["help"] => :help
     ["quit"] => :quit
+    ["teach", key] => :teach(key)
     else => fail Mistake.unknown_command
   }
 }

@@ -1,5 +1,6 @@
 // Pump Tonight, Sell Tomorrow: a market game that players reach with a line-by-line client.
 import cli
+import codec
 import net
 import tasks
 import server/listener
@@ -28,27 +29,32 @@ claim never uses room.Room.tell_everyone except [
   room.Room.announce,
 ]
 
-// Runs a sealed-bid power market for three to six reservoir owners.
+// Runs a sealed-bid power market for three to six reservoir owners, or for a class of up to 60.
 data Options is cli.Cli {
   listen: net.Address,       // where players connect
   days: Days = 3,            // how long a game lasts, at four periods a day
   seed: Int?,                // gives every game the same weather, which is otherwise new each time
   turn_time: Duration = 3m,  // how long a market waits for players who aren't ready
+  class: Bool = false,       // lets a teacher run the games, at as many tables as it takes
 }
 
 // The exit code is 2 for a bad option, and 1 for any other failure.
 fn main() {
-  Options { listen: address, days, seed, turn_time } = cli.read<Options>("pump")
+  Options { listen: address, days, seed, turn_time, class } = cli.read<Options>("pump")
   if turn_time < 1s {
     fail cli.invalid("pump", "--turn-time has to be at least 1s")
   }
 
-  with Shared = room.new(Settings { days, seed, turn_time }) {
+  teacher_key = if class { codec.hex(Random.bytes(16)) } else { none }
+  with Shared = room.new(Settings { days, seed, turn_time, teacher_key }) {
     has_listened = listener.serve(
       address.host,
       address.port,
       talk.options,
-      port => Console.line("listening on {address.line_with_port(port)}"),
+      port => {
+        Console.line("listening on {address.line_with_port(port)}")
+        if teacher_key is some(key) { Console.print("teacher key: {key}") }
+      },
       connection => talk.handle_connection(edit connection),
       talk.send_goodbye,
       background: room.keep_time,

@@ -1,11 +1,13 @@
 // The state that all connections share: who is here, who has a seat, the game, and what each client
 // has yet to be sent. A change runs on a draft, so one that's refused leaves the room as it was.
+part teacher
+
 import codec
 import rate_limit { Window, WindowLimit }
 import sha256
 import shared_state { SharedState, Table, Tx, Visitor }
 import tasks
-import ./command { Command, Name }
+import ./command { Command, Mistake, Name }
 import ./display
 import ./game { Days, Game, differs_only_in_book }
 import ./market { Book, Offer }
@@ -27,7 +29,8 @@ pub type ClientId = distinct Int
 // If `is_last` is set, the connection ends once the text has been sent.
 pub data Outbox { text: Text = "", is_last: Bool = false }
 
-pub data Settings { days: Days, seed: Int?, turn_time: Duration }
+// Only a class has a teacher's key.
+pub data Settings { days: Days, seed: Int?, turn_time: Duration, teacher_key: Text? = none }
 
 // During a game, a seat is kept for a player who has gone away, and has no client. Whoever
 // knows its key may take it.
@@ -52,7 +55,8 @@ pub type Room {
   settings: Settings,
   outboxes: Table<ClientId, Outbox> = Table(),
   next_client: Int = 0,
-  seats: List<Seat> = [],  // during a game, in the order of its players
+  seats: List<Seat> = [],     // during a game, in the order of its players
+  teacher: ClientId? = none,  // whoever last gave the key, even if they've gone
   game: Game? = none,
   timer: Timer? = none,
   last_standings: Text? = none,
@@ -66,6 +70,13 @@ pub type Room {
 
   // A player who is connected is never passed over.
   claim every seat in @seats { not seat.is_excused or seat.client is none }
+
+  // The teacher has no seat, and so is shown nobody's secrets.
+  claim @teacher is none or every seat in @seats { seat.client != @teacher }
+
+  // Only `teach` makes a teacher, and nothing changes the key.
+  claim every method except [run, teach] { @teacher == old @teacher }
+  claim every method { @settings == old @settings }
 
   // Only these methods hand out a seat or mark it ready, and `run` says for whom.
   claim every method except [run, join, rejoin] {
@@ -104,6 +115,8 @@ pub type Refusal =
   | already_started
   | no_game
   | too_late
+  | not_teacher
+  | is_teacher
 
 pub Refusal is Shown {
   fn text(self) -> Text {
@@ -118,6 +131,8 @@ pub Refusal is Shown {
       :no_game => "The game hasn't started."
       :too_late => "Time ran out on the last period, so that didn't count. "
         + "If you mean it for this one, type it again in a moment."
+      :not_teacher => "Only the teacher can do that."
+      :is_teacher => "The teacher can't take a seat."
     }
   }
 }
@@ -322,6 +337,14 @@ pub fn Room.run(edit self, edit tx: Tx, client: ClientId, command: Command, now:
     command is :ready | :quit and awaits_only(old self, client)
   }
 
+  // Nobody becomes the teacher except by giving the key, and nobody else starts a class's game.
+  claim @teacher == old @teacher
+    or (@teacher == client and command is :teach(key) and @settings.teacher_key == key)
+  claim if @settings.teacher_key is not none and old @game is none and @game is not none {
+    command is :start and old @teacher == client
+  }
+
+  if command.needs_class() and not @is_class() { fail Mistake.unknown_command }
   match command {
     :join(name) => @join(edit tx, client, name)
     :rejoin(key) => @rejoin(edit tx, client, key)
@@ -332,7 +355,13 @@ pub fn Room.run(edit self, edit tx: Tx, client: ClientId, command: Command, now:
     :status => @tell_status(edit tx, client)
     :help => @tell(edit tx, client, display.help)
     :quit => @quit(edit tx, client)
+    :teach(key) => @teach(edit tx, client, key)
   }
+}
+
+fn Room.check_may_sit(self, client: ClientId) {
+  if @seat_of(client) is not none { fail Refusal.already_seated }
+  if @teacher == client { fail Refusal.is_teacher }
 }
 
 fn Room.join(edit self, edit tx: Tx, client: ClientId, name: Name) {
@@ -343,7 +372,7 @@ fn Room.join(edit self, edit tx: Tx, client: ClientId, name: Name) {
     }
   }
 
-  if @seat_of(client) is not none { fail Refusal.already_seated }
+  @check_may_sit(client)
   if @game is not none { fail Refusal.game_under_way }
   if @seats.size >= max_players { fail Refusal.seats_taken }
   if @seats.any(seat => seat.name == name) { fail Refusal.name_taken }
@@ -358,7 +387,7 @@ fn Room.rejoin(edit self, edit tx: Tx, client: ClientId, key: Str) {
   // Coming back leaves the offers and every `ready` as they were.
   claim identical(@game, old @game) and has_same_readiness(old @seats, @seats)
 
-  if @seat_of(client) is not none { fail Refusal.already_seated }
+  @check_may_sit(client)
   seat = @seats.find_where(each => sha256.constant_time_eq(each.key, key))
     else return @dismiss(edit tx, client, "No seat has that key.")
 
@@ -391,14 +420,25 @@ fn Room.quit(edit self, edit tx: Tx, client: ClientId) {
 }
 
 fn Room.start(edit self, edit tx: Tx, client: ClientId) {
-  seat = @seat_of(client) else fail Refusal.not_seated
+  starter = @starter_name(client)
   if @game is not none { fail Refusal.already_started }
   if @seats.size < min_players { fail Refusal.too_few_players }
 
   seed = @settings.seed else Random.below(seed_count)
   @game = Game.new(seed, @settings.days, @seats.map(each => Text(each.name)))
-  @tell_everyone(edit tx, "{@seats[seat].name} started the game.\n{display.first_steps}")
+  @tell_everyone(edit tx, "{starter} started the game.\n{display.first_steps}")
   @open_period(edit tx)
+}
+
+// Refuses anyone who may not start a game.
+fn Room.starter_name(self, client: ClientId) -> Text {
+  if @is_class() {
+    @check_teacher(client)
+    return "The teacher"
+  }
+
+  seat = @seat_of(client) else fail Refusal.not_seated
+  @seats[seat].name
 }
 
 fn Room.place(
@@ -502,7 +542,8 @@ fn Room.end_game(edit self, edit tx: Tx) {
   standings = display.standings(finished)
   @tell_everyone(edit tx, standings)
   @last_standings = standings
-  @tell_everyone(edit tx, "{@describe_seats()} A player can type 'start' for another game.")
+  starter = if @is_class() { "The teacher" } else { "A player" }
+  @tell_everyone(edit tx, "{@describe_seats()} {starter} can type 'start' for another game.")
 }
 
 // Time
