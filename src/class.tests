@@ -113,3 +113,165 @@ test "without --class there's no key, and the teacher's commands are unknown" wi
     expect send("ann", "start").contains("ann started the game.")
   })
 }
+
+// Tables
+
+const no_results = "No: There are no results for that table.\n"
+
+fn numbered(count: Int) -> List<Text> { List.filled_by(count, seat => "p{seat}") }
+
+fn all_ready(names: [Text]) {
+  for name in names { expect not send(name, "ready").contains("No:") }
+}
+
+// Starts the game, and discards what everyone is told of that.
+fn start_game(names: [Text]) {
+  expect send("teacher", "start").starts_with("The teacher started the game.")
+  skip_news(names)
+}
+
+fn place_night_bids() {
+  for (name, price) in [("ann", 100), ("bob", 100), ("dan", 30), ("fay", 26)] {
+    expect send(name, "buy 50 at {price}") == "Your offers: buy 50 at ${price}.\n"
+  }
+}
+
+// The first results in the text, from the blank line above them to the last player's row.
+fn results_in(told: Str) -> Text {
+  rest = told.cut_text("\n--- ").1 else panic("no results in: {told}")
+  "\n--- {rest.cut_text("\n=== ").0}"
+}
+
+test "each player is told who is at their table" with scenarios {
+  with_class(seven, () => {
+    expect not send("teacher", "start").contains("You are at")
+    for seat, name in seven {
+      told = receive(name)
+      table = if seat % 2 == 0 { "1: ann, cat, eve, gus" } else { "2: bob, dan, fay" }
+      expect told.contains("\nYou are at table {table}.\n") and told.count("You are at") == 1
+    }
+  })
+}
+
+test "13 players make tables of 5, 4 and 4" with scenarios {
+  with_class(numbered(13), () => {
+    _ = send("teacher", "start")
+    expect receive("p12").contains("You are at table 1: p0, p3, p6, p9, p12.\n")
+    expect receive("p1").contains("You are at table 2: p1, p4, p7, p10.\n")
+    expect receive("p11").contains("You are at table 3: p2, p5, p8, p11.\n")
+  })
+}
+
+test "of 61 who join at once, 60 get a seat, and make ten tables of six" with scenarios {
+  with_class([], () => {
+    names = numbered(61)
+    replies = tasks.map(names, name => send(name, "join {name}"))
+    expect replies.count(told => told.contains("No: All 60 seats are taken, but you can")) == 1
+
+    _ = send("teacher", "start")
+    tables = names.filter_map(name => {
+      Text((try receive(name).cut_text("You are at table ").1).lines()[0])
+    })
+
+    for number in 1..=10 {
+      expect tables.count(table => table.starts_with("{number}:") and table.count(", ") == 5) == 6
+    }
+  })
+}
+
+test "no two in a class share a name, even if they'd sit at different tables" with scenarios {
+  with_class(seven, () => {
+    expect send("watcher", "join ANN") == "No: That name is taken.\n"
+  })
+}
+
+test "tables of one size have the same weather, and each player has their own forecast"
+    with scenarios {
+  names = numbered(12)
+  with_class(names, () => {
+    start_game(names)
+    forecasts = names.map(name => Text(send(name, "status").cut_text("Your reservoir").0))
+    expect Set.of(forecasts).size == 12
+
+    all_ready(names)
+    for name in ["p0", "p1"] {
+      expect receive(name).contains("The town took 630 MWh, and the wind could give 453.")
+    }
+  })
+}
+
+test "players get their own table's results, watchers a summary, and anyone can ask for more"
+    with scenarios {
+  with_class(seven, () => {
+    expect send("ann", "table 1") == no_results
+    start_game(seven)
+    place_night_bids()
+    all_ready(["bob", "dan", "fay"])
+    expect send("teacher", "table 1").ends_with(no_results)
+
+    all_ready(["ann", "cat", "eve", "gus"])
+    summary = """
+
+      --- Day 1, night ---
+      Table  Players  Price  Without reservoirs  Bought  Sold
+        1          4    $14                  $8      50     0
+        2          3    $27                  $8     100     0
+
+      """
+    for watcher in ["teacher", "watcher"] { expect results_in(receive(watcher)) == summary }
+
+    first = results_in(receive("ann"))
+    second = results_in(receive("bob"))
+    expect first.contains("The town took 420 MWh, and the wind could give 302.")
+    expect second.contains("The town took 315 MWh, and the wind could give 226.")
+    expect first.count("--- Day") == 1 and second.count("--- Day") == 1
+    for asker in ["ann", "bob", "teacher", "watcher"] {
+      expect send(asker, "table 1") == first and send(asker, "table 2") == second
+      expect send(asker, "table 3") == no_results and send(asker, "table 0") == no_results
+    }
+  })
+}
+
+test "the standings rank the whole class, and the last results stay until the next game"
+    with scenarios {
+  with_class(seven, () => {
+    start_game(seven)
+    place_night_bids()
+    all_ready(seven)
+    for price in [44, 20] {
+      skip_news(seven)
+      all_ready(seven)
+      for name in ["ann", "bob"] { expect receive(name).contains("the price is ${price} ---") }
+    }
+
+    for name in ["ann", "bob", "dan"] { _ = send(name, "sell 40 at 0") }
+    all_ready(seven)
+    expect receive("ann").contains("evening: the price is $84")
+    told = receive("bob")
+    expect told.contains("evening: the price is $68")
+    expect told.ends_with("""
+      === The game is over ===
+      Player  Profit  MWh bought  MWh sold  Table
+      1. ann  $2,660          50        40      1
+      2. bob  $1,370          50        40      2
+      2. dan  $1,370          50        40      2
+      4. cat      $0           0         0      1
+      4. eve      $0           0         0      1
+      4. fay      $0           0         0      2
+      4. gus      $0           0         0      1
+      Table 1: The town paid $118,308. Without reservoirs it would have paid $115,788.
+      Table 2: The town paid $82,761. Without reservoirs it would have paid $86,888.
+      The weather came from seed 7.
+      Seated: ann, bob, cat, dan, eve, fay, gus. The teacher can type 'start' for another game.
+
+      """)
+    expect receive("teacher").contains("""
+        1          4    $84                 $84       0    40
+        2          3    $68                 $84       0    80
+      """)
+
+    expect send("ann", "table 2") == results_in(told)
+    start_game(seven)
+    expect send("ann", "table 2") == no_results
+  })
+}

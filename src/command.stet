@@ -23,11 +23,12 @@ pub type Command =
   | help
   | quit
   | teach(key: Text)
+  | table(index: Int)  // from 0, where people count from 1
 
 // Without --class, these commands are unknown.
 pub fn Command.needs_class(self) -> Bool {
   match self {
-    :teach(_) => true
+    :teach(_) | :table(_) => true
     :join(_) | :rejoin(_) | :start | :offer(_, _) | :cancel | :ready | :status | :help | :quit =>
       false
   }
@@ -61,6 +62,8 @@ pub fn parse(line: [u8]) -> Command {
     ["help"] => :help
     ["quit"] => :quit
     ["teach", key] => :teach(key)
+    ["table", number] if number.parse_digits(10) is some(n) and Size.of(n) is some(table) =>
+      :table(table - 1)
     else => fail Mistake.unknown_command
   }
 }
@@ -84,6 +87,8 @@ expect parse("buy 30 at 0") == :offer(:buy, Offer { quantity: 30, price: 0 })
 expect parse("Sell 1 at $300") == :offer(:sell, Offer { quantity: 1, price: 300 })
 expect parse("buy {each("0", "-1", "1.5", "99999999999999999999")} at 9") fails :bad_offer
 expect parse("sell 5 {each("", "9", "at", "at -1", "at 301", "at 9 now")}") fails :bad_offer
+expect parse("Table 2") == :table(1)
+expect parse("table {each("", "x", "-1", "1 2", "99999999999999999999")}") fails :unknown_command
 
 test "every offer that a reservoir could make is read as it was typed" {
   side = each(Side.all)

@@ -1,7 +1,7 @@
 // The game as text. It's all ASCII, so that any client can show it. No text
 // here ends with a newline.
 import unicode
-import ./game { Game, Report }
+import ./game { Bill, Game, Report }
 import ./grid
 import ./market { Book, Offer }
 import ./player { Player }
@@ -73,6 +73,10 @@ pub fn time_left(left: Duration) -> Text {
   "The market closes within {seconds.ceil_div(60)} minutes."
 }
 
+pub fn table_mates(table: Size, traders: [Player]) -> Text {
+  "You are at table {table + 1}: {traders.map(owner => owner.name).join(", ")}."
+}
+
 // What one player, and nobody else, is told before they make their offers.
 // It isn't given the game, so it can't show anything of the other players'.
 pub fn briefing(owner: Player, period: Size, players: PlayerCount, day: [Conditions]) -> Text {
@@ -121,6 +125,25 @@ pub fn results(traders: [Player], report: Report) -> Text {
   ].join("\n")
 }
 
+// What a class's watchers are told in place of every table's results.
+pub fn summary(reports: [Report]) -> Text {
+  var rows: List<List<Text>> = [
+    ["Table", "Players", "Price", "Without reservoirs", "Bought", "Sold"],
+  ]
+  for table, report in reports {
+    rows.push([
+      "  {table + 1}",
+      "{report.bought.size}",
+      dollars(report.price),
+      dollars(report.price_alone),
+      "{report.bought.sum()}",
+      "{report.sold.sum()}",
+    ])
+  }
+
+  "\n--- {period_name(reports[0].period)} ---\n{columns(rows)}"
+}
+
 fn price_effect(report: Report) -> Text {
   before = dollars(report.price_alone)
   if report.price == report.price_alone { return "The reservoirs left the price at {before}." }
@@ -166,21 +189,41 @@ fn trades(traders: [Player], report: Report) -> Text {
 }
 
 // The seed is told only now, since it gives away the weather.
-pub fn standings(finished: Game) -> Text {
+pub fn standings(finished: Game, has_tables: Bool) -> Text {
   var rows: List<List<Text>> = [["Player", "Profit", "MWh bought", "MWh sold"]]
-  for owner in finished.players.sorted_by(each => -each.profit) {
+  if has_tables { rows[0].push("Table") }
+
+  seats = List.filled_by(finished.players.size, seat => seat)
+  for seat in seats.sorted_by(each => -finished.players[each].profit) {
+    owner = finished.players[seat]
     rank = 1 + finished.players.count(other => other.profit > owner.profit)
     lake = owner.reservoir
-    rows.push(["{rank}. {owner.name}", dollars(owner.profit), "{lake.pumped}", "{lake.generated}"])
+    var row: List<Text> = [
+      "{rank}. {owner.name}",
+      dollars(owner.profit),
+      "{lake.pumped}",
+      "{lake.generated}",
+    ]
+    if has_tables { row.push("{finished.seating.table_of(seat) + 1}") }
+    rows.push(row)
+  }
+
+  var bills = List<Text>()
+  for table, bill in finished.bills {
+    bills.push(if has_tables { "Table {table + 1}: {town_bill(bill)}" } else { town_bill(bill) })
   }
 
   """
 
     === The game is over ===
     {columns(rows)}
-    The town paid {dollars(finished.bills[0].paid)}. Without reservoirs it would have paid {dollars(finished.bills[0].alone)}.
+    {bills.join("\n")}
     The weather came from seed {finished.seed}.
     """
+}
+
+fn town_bill(bill: Bill) -> Text {
+  "The town paid {dollars(bill.paid)}. Without reservoirs it would have paid {dollars(bill.alone)}."
 }
 
 expect dollars(-1350) == "-$1,350" and dollars(0) == "$0"

@@ -12,6 +12,7 @@ import ./display
 import ./game { Days, Game, differs_only_in_book }
 import ./market { Book, Offer }
 import ./player { Side, has_added, may_offer }
+import ./seating { max_class_size }
 import ./weather { max_players, min_players }
 
 const seed_count = 1 << 62  // too many for a player to search for the one that fits the weather
@@ -59,6 +60,7 @@ pub type Room {
   teacher: ClientId? = none,  // whoever last gave the key, even if they've gone
   game: Game? = none,
   timer: Timer? = none,
+  last_results: List<Text> = [],  // by table
   last_standings: Text? = none,
   announcements: Window = Window.new(),
 }
@@ -108,7 +110,7 @@ pub fn new(settings: Settings) -> SharedState<Room> {
 pub type Refusal =
   | already_seated
   | name_taken
-  | seats_taken
+  | seats_taken(seats: Int)
   | not_seated
   | too_few_players
   | game_under_way
@@ -117,13 +119,14 @@ pub type Refusal =
   | too_late
   | not_teacher
   | is_teacher
+  | no_results
 
 pub Refusal is Shown {
   fn text(self) -> Text {
     match self {
       :already_seated => "You already have a seat."
       :name_taken => "That name is taken."
-      :seats_taken => "All {max_players} seats are taken, but you can watch."
+      :seats_taken(seats) => "All {seats} seats are taken, but you can watch."
       :not_seated => "Only a player can do that, and you have no seat."
       :too_few_players => "A game needs at least {min_players} players."
       :game_under_way => "A game is under way. If you were cut off from it, type 'rejoin KEY'."
@@ -133,6 +136,7 @@ pub Refusal is Shown {
         + "If you mean it for this one, type it again in a moment."
       :not_teacher => "Only the teacher can do that."
       :is_teacher => "The teacher can't take a seat."
+      :no_results => "There are no results for that table."
     }
   }
 }
@@ -159,6 +163,20 @@ pub fn Room.tell(edit self, edit tx: Tx, client: ClientId, message: Str) {
 
 fn Room.tell_everyone(edit self, edit tx: Tx, message: Str) {
   for client in @outboxes.keys() { @tell(edit tx, client, message) }
+}
+
+fn Room.tell_table(edit self, edit tx: Tx, table: Size, message: Str) {
+  for seat in 0..@seats.size {
+    if @table_of(seat) == table and @seats[seat].client is some(client) {
+      @tell(edit tx, client, message)
+    }
+  }
+}
+
+fn Room.tell_watchers(edit self, edit tx: Tx, message: Str) {
+  for client in @outboxes.keys() {
+    if @seat_of(client) is none { @tell(edit tx, client, message) }
+  }
 }
 
 // Tells everyone what a client did. A client can do such things as fast as it likes, so past a
@@ -213,6 +231,11 @@ fn Room.seat_of(self, client: ClientId) -> Size? {
   claim if result is some(seat) { holds(self, client, seat) }
 
   @seats.find_where(seat => seat.client == client)
+}
+
+// A seat is only at a table during a class's game.
+fn Room.table_of(self, seat: Size) -> Size? {
+  if @is_class() and @game is some(current) { current.seating.table_of(seat) } else { none }
 }
 
 fn Room.describe_seats(self) -> Text {
@@ -356,6 +379,10 @@ pub fn Room.run(edit self, edit tx: Tx, client: ClientId, command: Command, now:
     :help => @tell(edit tx, client, display.help)
     :quit => @quit(edit tx, client)
     :teach(key) => @teach(edit tx, client, key)
+    :table(table) => {
+      results = @last_results.get(table) else fail Refusal.no_results
+      @tell(edit tx, client, results)
+    }
   }
 }
 
@@ -374,7 +401,8 @@ fn Room.join(edit self, edit tx: Tx, client: ClientId, name: Name) {
 
   @check_may_sit(client)
   if @game is not none { fail Refusal.game_under_way }
-  if @seats.size >= max_players { fail Refusal.seats_taken }
+  max_seats = if @is_class() { max_class_size } else { max_players }
+  if @seats.size >= max_seats { fail Refusal.seats_taken(max_seats) }
   if @seats.any(seat => seat.name == name) { fail Refusal.name_taken }
 
   key = codec.hex(Random.bytes(16))
@@ -425,8 +453,16 @@ fn Room.start(edit self, edit tx: Tx, client: ClientId) {
   if @seats.size < min_players { fail Refusal.too_few_players }
 
   seed = @settings.seed else Random.below(seed_count)
-  @game = Game.new(seed, @settings.days, @seats.map(each => Text(each.name)))
+  current = Game.new(seed, @settings.days, @seats.map(each => Text(each.name)))
+  @game = current
+  @last_results = []
   @tell_everyone(edit tx, "{starter} started the game.\n{display.first_steps}")
+  if @is_class() {
+    for table in 0..current.seating.tables() {
+      @tell_table(edit tx, table, display.table_mates(table, current.players_at(table)))
+    }
+  }
+
   @open_period(edit tx)
 }
 
@@ -531,7 +567,18 @@ fn Room.close_period(edit self, edit tx: Tx, pause: Duration = 0s) {
   edit current = @game else panic("a period is only open during a game")
   reports = current.close_market()
   is_over = current.is_over()
-  @tell_everyone(edit tx, display.results(current.players_at(0), reports[0]))
+  results = List.filled_by(
+    reports.size,
+    table => display.results(current.players_at(table), reports[table]),
+  )
+  if @is_class() {
+    for table, text in results { @tell_table(edit tx, table, text) }
+    @tell_watchers(edit tx, display.summary(reports))
+    @last_results = results
+  } else {
+    @tell_everyone(edit tx, results[0])
+  }
+
   if is_over { @end_game(edit tx) } else { @open_period(edit tx, pause) }
 }
 
@@ -539,7 +586,7 @@ fn Room.end_game(edit self, edit tx: Tx) {
   finished = @game.take() else panic("only a game that has started can end")
   @timer = none
   @seats.retain(seat => seat.client is not none)
-  standings = display.standings(finished)
+  standings = display.standings(finished, has_tables: @is_class())
   @tell_everyone(edit tx, standings)
   @last_standings = standings
   starter = if @is_class() { "The teacher" } else { "A player" }
