@@ -29,12 +29,18 @@ fn teacher_key() -> Text {
   (rest else panic("no key was printed")).trim()
 }
 
+// Seats a player on a connection of the same name, and returns the line that takes the seat back.
+fn join(name: Str) -> Text {
+  (_, rest) = send(name, "join {name}").cut_text("type: ")
+  (rest else panic("{name} wasn't given a key")).lines()[0]
+}
+
 // Seats each player on a connection of the same name, once the teacher has given the key.
 fn with_class(names: [Text], scenario: fn()) {
   options = "--listen 127.0.0.1:8090 --class --seed 7 --days 1 --turn-time 1m"
   scenarios.run(main.main, settings: options.words().list(), () => {
     expect send("teacher", "teach {teacher_key()}").ends_with("\nYou are the teacher.\n")
-    for name in names { expect send(name, "join {name}").contains("{name} joined.") }
+    for name in names { _ = join(name) }
     skip_news(names)
     scenario()
   })
@@ -66,8 +72,7 @@ test "only the teacher starts a class's game, which needs three players" with sc
 
 test "a player can't teach, and the teacher can't take a seat" with scenarios {
   with_class([], () => {
-    (_, rest) = send("ann", "join ann").cut_text("type: ")
-    rejoin = (rest else panic("ann wasn't given a key")).lines()[0]
+    rejoin = join("ann")
     skip_news([])
     expect send("ann", "teach {teacher_key()}") == "No: You already have a seat.\n"
     for line in ["join tom", rejoin] {
@@ -273,5 +278,95 @@ test "the standings rank the whole class, and the last results stay until the ne
     expect send("ann", "table 2") == results_in(told)
     start_game(seven)
     expect send("ann", "table 2") == no_results
+  })
+}
+
+// Announcements
+
+test "a table that's ready waits for the others, who hear nothing of it" with scenarios {
+  with_class(seven, () => {
+    start_game(seven)
+    place_night_bids()
+    all_ready(["bob", "dan", "fay"])
+    expect receive("ann") == ""
+    expect receive("bob") == """
+      dan is ready. Waiting for 'ready' from fay.
+      fay is ready. Waiting for the other tables.
+
+      """
+    expect receive("teacher") == """
+      bob is ready. Waiting for 'ready' from ann, cat, dan, eve, fay, gus.
+      dan is ready. Waiting for 'ready' from ann, cat, eve, fay, gus.
+      fay is ready. Waiting for 'ready' from ann, cat, eve, gus.
+
+      """
+    expect send("bob", "ready") == "Waiting for the other tables.\n"
+    expect send("bob", "status").ends_with("\nWaiting for the other tables.\n")
+    expect send("teacher", "status").ends_with("\nWaiting for 'ready' from ann, cat, eve, gus.\n")
+
+    _ = send("dan", "cancel")
+    wait(30s)
+    reminder = "The market closes within 30 seconds. Waiting for 'ready' from"
+    expect receive("ann") == "{reminder} ann, cat, eve, gus.\n"
+    expect receive("bob") == "{reminder} dan.\n"
+    expect receive("teacher") == "{reminder} ann, cat, dan, eve, gus.\n"
+  })
+}
+
+test "during a game, only a player's table and the watchers hear them come and go" with scenarios {
+  with_class(seven, () => {
+    rejoin = join("hal")
+    skip_news([])
+    start_game(seven)
+    close("hal")
+    _ = send("phone", rejoin)
+    _ = send("phone", "quit")
+    for name in ["bob", "teacher", "watcher"] {
+      expect receive(name) == "hal has gone away.\nhal is back.\nhal has gone away.\n"
+    }
+
+    expect receive("ann") == ""
+  })
+}
+
+test "a flood at one table silences no other" with scenarios {
+  with_class(seven, () => {
+    start_game(seven)
+    _ = send("ann", "ready\ncancel\n".repeat(100))
+    expect receive("cat").count("ann is ready.") == 60
+    all_ready(["bob"])
+    expect receive("dan") == "bob is ready. Waiting for 'ready' from dan, fay.\n"
+  })
+}
+
+test "a game goes on without a whole table, and is deserted only when the class is away"
+    with scenarios {
+  with_class(seven, () => {
+    start_game(seven)
+    for name in seven[1..] { close(name) }
+    wait(125s)
+    expect send("teacher", "table 2").contains("morning: the price is")
+
+    close("ann")
+    wait(2m)
+    expect receive("teacher").contains("No player came back, so the game ends here.")
+  })
+}
+
+test "a class that trades at once sees each table close once, and together" with scenarios {
+  with_class(seven, () => {
+    start_game(seven)
+    replies = simulate(only: [], () => tasks.map(seven, name => send(name, "buy 9 at 99\nready")))
+    wait(1s)
+    for at, name in seven {
+      told = replies[at] + receive(name)
+      expect told.count("the price is") == 1 and told.contains("period 2 of 4")
+    }
+
+    expect results_in(receive("teacher")).ends_with("""
+        1          4    $14                  $8      36     0
+        2          3    $14                  $8      27     0
+
+      """)
   })
 }

@@ -29,8 +29,13 @@ claim never uses room.Room.tell_everyone except [
   room.Room.announce,
 ]
 
-claim never uses room.Room.tell_table except [room.Room.start, room.Room.close_period]
-claim never uses room.Room.tell_watchers except [room.Room.close_period]
+claim never uses room.Room.tell_table except [
+  room.Room.start,
+  room.Room.close_period,
+  room.Room.announce,
+]
+
+claim never uses room.Room.tell_watchers except [room.Room.close_period, room.Room.announce]
 
 // Runs a sealed-bid power market for three to six reservoir owners, or for a class of up to 60.
 data Options is cli.Cli {

@@ -62,7 +62,7 @@ pub type Room {
   timer: Timer? = none,
   last_results: List<Text> = [],  // by table
   last_standings: Text? = none,
-  announcements: Window = Window.new(),
+  announcements: Map<Size?, Window> = Map(),  // by table, so that one can't use up another's
 }
   // During a game, each seat belongs to the reservoir that has its name.
   claim if @game is some(current) {
@@ -179,14 +179,26 @@ fn Room.tell_watchers(edit self, edit tx: Tx, message: Str) {
   }
 }
 
-// Tells everyone what a client did. A client can do such things as fast as it likes, so past a
-// limit only that client is told, or it could flood the others until they were disconnected.
-fn Room.announce(edit self, edit tx: Tx, client: ClientId, news: Str) {
-  if @announcements.try_take(announcement_limit, Clock.monotonic()) is :allowed {
-    @tell_everyone(edit tx, news)
-  } else if @outboxes.has(client) {
-    @tell(edit tx, client, news)
+// Tells everyone what a client did, or if it was at a table, just that table and the watchers. A
+// client can do such things as fast as it likes, so past a limit only that client is told, or it
+// could flood the others until they were disconnected.
+fn Room.announce(
+  edit self,
+  edit tx: Tx,
+  client: ClientId,
+  news: Str,
+  table: Size? = none,
+  news_for_watchers: Str? = none,
+) {
+  edit allowance = @announcements.get_or_insert(table, Window.new())
+  if allowance.try_take(announcement_limit, Clock.monotonic()) is not :allowed {
+    if @outboxes.has(client) { @tell(edit tx, client, news) }
+    return
   }
+
+  own = table else return @tell_everyone(edit tx, news)
+  @tell_table(edit tx, own, news)
+  @tell_watchers(edit tx, news_for_watchers else news)
 }
 
 fn Room.dismiss(edit self, edit tx: Tx, client: ClientId, message: Str) {
@@ -223,7 +235,7 @@ fn Room.vacate(edit self, edit tx: Tx, client: ClientId, seat: Size) {
   }
 
   @seats[seat].client = none
-  @announce(edit tx, client, "{name} has gone away.")
+  @announce(edit tx, client, "{name} has gone away.", @table_of(seat))
 }
 
 fn Room.seat_of(self, client: ClientId) -> Size? {
@@ -271,18 +283,35 @@ fn Room.status(self, client: ClientId, now: MonotonicTime) -> Text {
 
   if @timer is some(timer) { lines.push(display.time_left(timer.closes_at - now)) }
 
-  lines.push(@describe_wait())
+  lines.push(@describe_wait_for(client))
   lines.join("\n")
 }
 
+fn Seat.is_awaited(self) -> Bool { not @is_excused and not @is_ready }
+
 fn Room.awaited(self) -> List<Name> {
-  @seats.filter(seat => not seat.is_excused and not seat.is_ready).map(seat => seat.name)
+  @seats.filter(seat => seat.is_awaited()).map(seat => seat.name)
 }
 
-fn Room.describe_wait(self) -> Text {
-  names = @awaited()
-  if names.is_empty() { return "Every player has gone away." }
-  "Waiting for 'ready' from {names.join(", ")}."
+fn Room.awaited_at(self, table: Size) -> List<Name> {
+  var names = List<Name>()
+  for at, seat in @seats {
+    if @table_of(at) == table and seat.is_awaited() { names.push(seat.name) }
+  }
+
+  names
+}
+
+// Names whoever is awaited at that table, or with none, at any.
+fn Room.describe_wait(self, table: Size?) -> Text {
+  names = if table is some(own) { @awaited_at(own) } else { @awaited() }
+  if not names.is_empty() { return "Waiting for 'ready' from {names.join(", ")}." }
+  if table is not none and @seats.size > max_players { return "Waiting for the other tables." }
+  "Every player has gone away."
+}
+
+fn Room.describe_wait_for(self, client: ClientId) -> Text {
+  @describe_wait(if @seat_of(client) is some(seat) { @table_of(seat) } else { none })
 }
 
 // Commands
@@ -427,7 +456,7 @@ fn Room.rejoin(edit self, edit tx: Tx, client: ClientId, key: Str) {
   }
 
   if edit @timer is some(timer) { timer.is_deserted = false }
-  @announce(edit tx, client, "{@seats[seat].name} is back.")
+  @announce(edit tx, client, "{@seats[seat].name} is back.", @table_of(seat))
   @tell_status(edit tx, client)
 }
 
@@ -520,12 +549,17 @@ fn Room.seal(edit self, edit tx: Tx, client: ClientId, now: MonotonicTime) {
   seat = @seat_of(client) else fail Refusal.not_seated
   if @game is none { fail Refusal.no_game }
   if @is_paused(now) { fail Refusal.too_late }
-  if @seats[seat].is_ready { return @tell(edit tx, client, @describe_wait()) }
+  table = @table_of(seat)
+  if @seats[seat].is_ready { return @tell(edit tx, client, @describe_wait(table)) }
 
   @seats[seat].is_ready = true
-  wait = if @awaited().is_empty() { "" } else { " {@describe_wait()}" }
-  @announce(edit tx, client, "{@seats[seat].name} is ready.{wait}")
+  @announce(edit tx, client, @describe_ready(seat, table), table, @describe_ready(seat, none))
   @close_if_all_ready(edit tx)
+}
+
+fn Room.describe_ready(self, seat: Size, table: Size?) -> Text {
+  wait = if @awaited().is_empty() { "" } else { " {@describe_wait(table)}" }
+  "{@seats[seat].name} is ready.{wait}"
 }
 
 // Periods
@@ -538,7 +572,7 @@ fn Room.open_period(edit self, edit tx: Tx, pause: Duration = 0s) {
   claim every seat in @seats { not seat.is_ready }
 
   for edit seat in @seats { seat.is_ready = false }
-  @announcements = Window.new()  // Fast play isn't a flood.
+  @announcements.clear()  // Fast play isn't a flood.
 
   now = Clock.monotonic()
   closes_at = now + @settings.turn_time
@@ -628,7 +662,9 @@ fn Room.check_time(edit self, edit tx: Tx, now: MonotonicTime) {
   if now < timer.closes_at {
     timer.alarm = timer.closes_at
     reminder = display.time_left(timer.closes_at - now)
-    @tell_everyone(edit tx, "{reminder} {@describe_wait()}")
+    for client in @outboxes.keys() {
+      @tell(edit tx, client, "{reminder} {@describe_wait_for(client)}")
+    }
   } else if timer.is_deserted {
     @tell_everyone(edit tx, "No player came back, so the game ends here.")
     @end_game(edit tx)
