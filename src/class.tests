@@ -370,3 +370,135 @@ test "a class that trades at once sees each table close once, and together" with
       """)
   })
 }
+
+// The clock
+
+const stopped = "The teacher has stopped the clock.\n"
+
+// Times count from when `start` is sent. It arrives a millisecond later, and the time left is
+// rounded up, so a test that reads that time acts just after the second.
+data Lesson { started: Checkpoint }
+
+fn with_lesson(scenario: fn(Lesson)) {
+  with_class(seven, () => {
+    lesson = Lesson { started: checkpoint() }
+    start_game(seven)
+    scenario(lesson)
+  })
+}
+
+fn Lesson.wait_until(self, time: Duration) {
+  elapsed = Duration.from_ms(checkpoint().at - @started.at)
+  expect elapsed <= time
+  wait(time - elapsed)
+}
+
+test "a new teacher takes over, and nobody else can work the clock" with scenarios {
+  with_lesson(_ => {
+    expect send("desk", "teach {teacher_key()}").ends_with("You are the teacher.\n")
+    expect send("desk", "hold") == stopped
+    for name in ["teacher", "ann", "watcher"] {
+      expect receive(name) == stopped
+      for line in ["resume", "hold"] { expect send(name, line) == not_teacher }
+    }
+
+    expect send("desk", "status").contains(stopped)
+  })
+}
+
+test "a hold outlasts the teacher's connection, and 'resume' gives back the time that was left"
+    with scenarios {
+  with_lesson(lesson => {
+    expect send("teacher", "resume") == "No: The clock isn't stopped.\n"
+    lesson.wait_until(20.01s)
+    expect send("teacher", "hold") == stopped
+    expect send("teacher", "hold") == "No: The clock is already stopped.\n"
+    lesson.wait_until(30s)
+    close("teacher")
+    lesson.wait_until(90s)
+    expect send("teacher", "teach {teacher_key()}").ends_with("You are the teacher.\n")
+    expect send("teacher", "status") == """
+
+      === Day 1, night (period 1 of 4) ===
+      The teacher has stopped the clock.
+      Waiting for 'ready' from ann, bob, cat, dan, eve, fay, gus.
+
+      """
+    expect receive("ann") == stopped
+
+    lesson.wait_until(100s)
+    expect send("teacher", "resume") == "The market closes within 40 seconds.\n"
+    lesson.wait_until(109.8s)
+    expect receive("ann") == "The market closes within 40 seconds.\n"
+    lesson.wait_until(110.1s)
+    expect receive("ann").starts_with("The market closes within 30 seconds. Waiting")
+    lesson.wait_until(139.8s)
+    expect receive("ann") == ""
+    lesson.wait_until(140.1s)
+    expect receive("ann").contains("night: the price is $8")
+  })
+}
+
+test "a reminder that came before a hold doesn't come again" with scenarios {
+  with_lesson(lesson => {
+    lesson.wait_until(45.01s)
+    _ = send("teacher", "hold")
+    lesson.wait_until(55s)
+    expect send("teacher", "resume") == "The market closes within 15 seconds.\n"
+    lesson.wait_until(69.8s)
+    expect receive("teacher") == ""
+  })
+}
+
+test "a class that's ready during a hold waits for 'resume', and closes then" with scenarios {
+  with_lesson(lesson => {
+    _ = send("teacher", "hold")
+    skip_news(seven)
+    place_night_bids()
+    all_ready(seven[..6])
+    _ = send("gus", each("ready", "quit"))
+    lesson.wait_until(100s)
+    expect send("teacher", "status").ends_with("{stopped}Waiting for the teacher.\n")
+    expect send("ann", "status").ends_with("{stopped}Waiting for the other tables.\n")
+
+    told = send("teacher", "resume")
+    expect told.starts_with("The market closes within 60 seconds.\n\n--- Day 1, night ---")
+    expect told.contains("2          3    $27") and not told.contains(stopped)
+    expect send("ann", "sell 5 at 5").ends_with("Your offers: sell 5 at $5.\n")
+  })
+}
+
+test "a class at one table isn't told to wait for others" with scenarios {
+  with_class(seven[..6], () => {
+    start_game(seven[..6])
+    _ = send("teacher", "hold")
+    all_ready(seven[..6])
+    expect send("ann", "ready").ends_with("fay is ready.\nWaiting for the teacher.\n")
+  })
+}
+
+test "a 'hold' that races the last 'ready' stops one period or the other, at both tables"
+    with scenarios {
+  with_lesson(_ => {
+    all_ready(seven[..6])
+    _ = simulate(
+      only: [],
+      () => tasks.all(() => send("gus", "ready"), () => send("teacher", "hold")),
+    )
+    wait(2m)
+    skip_news(seven)
+    statuses = ["ann", "bob"].map(name => send(name, "status"))
+    expect statuses.all(status => status.contains(stopped))
+    expect statuses[0].lines()[1] == statuses[1].lines()[1]
+  })
+}
+
+test "the class can't drown out the teacher, and the teacher can't flood the class" with scenarios {
+  with_lesson(_ => {
+    _ = send("ann", "ready\ncancel\n".repeat(100))
+    skip_news(seven)
+    for _ in 0..16 { _ = send("teacher", "hold\nresume\n".repeat(500)) }
+    expect receive("cat").count(stopped) == 30
+    expect send("teacher", "hold") == stopped and send("cat", "status").contains(stopped)
+  })
+}

@@ -23,12 +23,14 @@ pub type Command =
   | help
   | quit
   | teach(key: Text)
+  | hold
+  | resume
   | table(index: Int)  // from 0, where people count from 1
 
 // Without --class, these commands are unknown.
 pub fn Command.needs_class(self) -> Bool {
   match self {
-    :teach(_) | :table(_) => true
+    :teach(_) | :hold | :resume | :table(_) => true
     :join(_) | :rejoin(_) | :start | :offer(_, _) | :cancel | :ready | :status | :help | :quit =>
       false
   }
@@ -62,6 +64,8 @@ pub fn parse(line: [u8]) -> Command {
     ["help"] => :help
     ["quit"] => :quit
     ["teach", key] => :teach(key)
+    ["hold"] => :hold
+    ["resume"] => :resume
     ["table", number] if number.parse_digits(10) is some(n) and Size.of(n) is some(table) =>
       :table(table - 1)
     else => fail Mistake.unknown_command

@@ -18,6 +18,8 @@ pub const welcome = """
 
 pub const first_steps = "Make offers such as 'buy 30 at 25' or 'sell 30 at 90', then type 'ready'."
 
+pub const clock_stopped = "The teacher has stopped the clock."
+
 pub const help = """
   Buy power when it's cheap to pump water uphill, and sell it when it's dear.
   Your reservoir holds {capacity_mwh} MWh, and you can trade up to {max_flow} MWh in a period.

@@ -48,7 +48,8 @@ type Timer {
   pause_ends_at: MonotonicTime,  // Until then, an offer may have been meant for the last period.
   closes_at: MonotonicTime,
   alarm: MonotonicTime,  // when the reminder is due, and after that when the market closes
-  is_deserted: Bool,     // No player has been connected since the period opened.
+  is_deserted: Bool,  // No player has been connected since the period opened.
+  held_since: MonotonicTime? = none,  // The alarm and the closing time are put off at `resume`.
 }
   claim @alarm <= @closes_at
 
@@ -89,11 +90,14 @@ pub type Room {
     every seat in @seats { is_no_readier(old @seats, seat) }
   }
 
-  // Once a period has opened, nothing moves its closing time or its pause.
+  // Once a period has opened, nothing moves its pause, and only `hold` and `resume` touch its
+  // clock.
   claim every method except [open_period] {
-    if old @game is not none and not has_moved_on(old self, self) {
-      has_same_deadlines(old self, self)
-    }
+    if stays_open(old self, self) { @timer?.pause_ends_at == old @timer?.pause_ends_at }
+  }
+
+  claim every method except [open_period, run, hold, resume] {
+    if stays_open(old self, self) { has_same_clock(old self, self) }
   }
 
   // Only `quit` or the clock ends the wait for a player who isn't ready.
@@ -119,6 +123,8 @@ pub type Refusal =
   | too_late
   | not_teacher
   | is_teacher
+  | already_held
+  | not_held
   | no_results
 
 pub Refusal is Shown {
@@ -136,6 +142,8 @@ pub Refusal is Shown {
         + "If you mean it for this one, type it again in a moment."
       :not_teacher => "Only the teacher can do that."
       :is_teacher => "The teacher can't take a seat."
+      :already_held => "The clock is already stopped."
+      :not_held => "The clock isn't stopped."
       :no_results => "There are no results for that table."
     }
   }
@@ -281,7 +289,11 @@ fn Room.status(self, client: ClientId, now: MonotonicTime) -> Text {
     lines.push(display.briefing(current.players[seat], current.period, table_size, day))
   }
 
-  if @timer is some(timer) { lines.push(display.time_left(timer.closes_at - now)) }
+  if @timer is some(timer) {
+    lines.push(
+      if @is_held() { display.clock_stopped } else { display.time_left(timer.closes_at - now) }
+    )
+  }
 
   lines.push(@describe_wait_for(client))
   lines.join("\n")
@@ -307,6 +319,7 @@ fn Room.describe_wait(self, table: Size?) -> Text {
   names = if table is some(own) { @awaited_at(own) } else { @awaited() }
   if not names.is_empty() { return "Waiting for 'ready' from {names.join(", ")}." }
   if table is not none and @seats.size > max_players { return "Waiting for the other tables." }
+  if @is_held() and @seats.any(seat => seat.is_ready) { return "Waiting for the teacher." }
   "Every player has gone away."
 }
 
@@ -386,7 +399,13 @@ pub fn Room.run(edit self, edit tx: Tx, client: ClientId, command: Command, now:
 
   // No command closes a market on a player who is still awaited, whether or not they're connected.
   claim if has_moved_on(old self, self) {
-    command is :ready | :quit and awaits_only(old self, client)
+    (command is :ready | :quit and awaits_only(old self, client) and not is_stopped(old self))
+      or (command is :resume and old @teacher == client and awaits_only(old self, client))
+  }
+
+  // Nobody but the teacher stops the clock or moves the closing time.
+  claim if stays_open(old self, self) and not has_same_clock(old self, self) {
+    command is :hold | :resume and old @teacher == client
   }
 
   // Nobody becomes the teacher except by giving the key, and nobody else starts a class's game.
@@ -408,6 +427,8 @@ pub fn Room.run(edit self, edit tx: Tx, client: ClientId, command: Command, now:
     :help => @tell(edit tx, client, display.help)
     :quit => @quit(edit tx, client)
     :teach(key) => @teach(edit tx, client, key)
+    :hold => @hold(edit tx, client, now)
+    :resume => @resume(edit tx, client, now)
     :table(table) => {
       results = @last_results.get(table) else fail Refusal.no_results
       @tell(edit tx, client, results)
@@ -465,7 +486,9 @@ fn Room.quit(edit self, edit tx: Tx, client: ClientId) {
     is_no_more_excused(old @seats, seat) or was_held_by(old @seats, seat, client)
   }
 
-  claim if has_moved_on(old self, self) { awaits_only(old self, client) }
+  claim if has_moved_on(old self, self) {
+    awaits_only(old self, client) and not is_stopped(old self)
+  }
 
   @dismiss(edit tx, client, "Goodbye.")
   seat = @seat_of(client) else return
@@ -568,6 +591,8 @@ fn Room.is_paused(self, now: MonotonicTime) -> Bool {
   @timer is some(timer) and now < timer.pause_ends_at
 }
 
+fn Room.is_held(self) -> Bool { @timer?.held_since is not none }
+
 fn Room.open_period(edit self, edit tx: Tx, pause: Duration = 0s) {
   claim every seat in @seats { not seat.is_ready }
 
@@ -591,6 +616,7 @@ fn Room.open_period(edit self, edit tx: Tx, pause: Duration = 0s) {
 fn Room.close_if_all_ready(edit self, edit tx: Tx) {
   claim every seat in @seats { not seat.is_ready or (old @seats).has(seat) }
 
+  if @is_held() { return }
   if @awaited().is_empty() and @seats.any(seat => seat.is_ready) { @close_period(edit tx) }
 }
 
@@ -639,12 +665,16 @@ pub fn keep_time() {
   }
 }
 
-fn next_alarm() -> MonotonicTime? { shared_state.read(Shared, state => state.timer?.alarm) }
+fn next_alarm() -> MonotonicTime? { shared_state.read(Shared, state => state.alarm()) }
+
+fn Room.alarm(self) -> MonotonicTime? {
+  if @is_held() { none } else { @timer?.alarm }
+}
 
 fn Room.check_time(edit self, edit tx: Tx, now: MonotonicTime) {
   // The clock closes a market just when its time is up, whoever has come or gone.
   claim if old @game is not none and old @timer is some(was) {
-    has_moved_on(old self, self) == (now >= was.closes_at)
+    has_moved_on(old self, self) == (now >= was.closes_at and was.held_since is none)
   }
 
   // The wait for a player ends just when time runs out while they're away and not ready.
@@ -657,7 +687,7 @@ fn Room.check_time(edit self, edit tx: Tx, now: MonotonicTime) {
   }
 
   edit timer = @timer else return
-  if now < timer.alarm { return }
+  if timer.held_since is not none or now < timer.alarm { return }
 
   if now < timer.closes_at {
     timer.alarm = timer.closes_at
@@ -779,9 +809,17 @@ spec fn awaits_only(room: Room, client: ClientId) -> Bool {
   every seat in room.seats { seat.is_ready or seat.is_excused or seat.client == client }
 }
 
-spec fn has_same_deadlines(before: Room, after: Room) -> Bool {
+spec fn stays_open(before: Room, after: Room) -> Bool {
+  before.game is not none and not has_moved_on(before, after)
+}
+
+spec fn is_stopped(room: Room) -> Bool {
+  room.timer is some(timer) and timer.held_since is not none
+}
+
+spec fn has_same_clock(before: Room, after: Room) -> Bool {
   after.timer?.closes_at == before.timer?.closes_at
-    and after.timer?.pause_ends_at == before.timer?.pause_ends_at
+    and after.timer?.held_since == before.timer?.held_since
 }
 
 spec fn has_same_readiness(before: [Seat], after: [Seat]) -> Bool {

@@ -315,7 +315,7 @@ type Match { world: World, referee: Referee, side: Side }
 // Lets the time pass, and wakes the room at each alarm as `keep_time` does.
 fn World.wait(edit self, time: Duration) {
   end = Clock.monotonic() + time
-  while @room.timer?.alarm is some(due) and due <= end {
+  while @room.alarm() is some(due) and due <= end {
     _ = tasks.sleep(due - Clock.monotonic())
     @play(:wait)
   }
