@@ -399,7 +399,7 @@ test "a new teacher takes over, and nobody else can work the clock" with scenari
     expect send("desk", "hold") == stopped
     for name in ["teacher", "ann", "watcher"] {
       expect receive(name) == stopped
-      for line in ["resume", "hold"] { expect send(name, line) == not_teacher }
+      for line in ["resume", "hold", "close", "end"] { expect send(name, line) == not_teacher }
     }
 
     expect send("desk", "status").contains(stopped)
@@ -500,5 +500,104 @@ test "the class can't drown out the teacher, and the teacher can't flood the cla
     for _ in 0..16 { _ = send("teacher", "hold\nresume\n".repeat(500)) }
     expect receive("cat").count(stopped) == 30
     expect send("teacher", "hold") == stopped and send("cat", "status").contains(stopped)
+  })
+}
+
+// Cutting things short
+
+const too_soon = "No: This period has only just opened. "
+  + "If you mean to close it too, type 'close' again in a moment.\n"
+
+test "'close' makes time run out, and the pause that follows runs on through a hold"
+    with scenarios {
+  with_lesson(lesson => {
+    _ = send("ann", "buy 50 at 100")
+    close("gus")
+    lesson.wait_until(3s)
+    expect send("teacher", "close").ends_with(too_soon)
+    lesson.wait_until(10s)
+    expect send("teacher", "close").starts_with("Time is up.")
+    night = receive("ann")
+    expect night.contains("night: the price is $14")
+    expect night.contains("ann       50     0   -$700   -$700")
+    expect receive("bob").contains("night: the price is $8")
+
+    lesson.wait_until(11s)
+    expect send("teacher", "hold") == stopped
+    lesson.wait_until(12s)
+    expect send("bob", "ready").contains("No: Time ran out on the last period")
+    lesson.wait_until(16s)
+    expect send("bob", "ready").starts_with("bob is ready.")
+
+    _ = send("teacher", "resume")
+    all_ready(["ann", "cat", "dan", "eve", "fay"])
+    expect receive("teacher").contains("--- Day 1, morning ---")
+  })
+}
+
+test "a 'close' that's too soon leaves a hold on, and one that isn't ends it" with scenarios {
+  with_lesson(lesson => {
+    _ = send("teacher", "hold")
+    lesson.wait_until(4.7s)
+    expect send("teacher", "close") == too_soon
+    expect send("teacher", "status").contains(stopped)
+    lesson.wait_until(5.01s)
+    told = send("teacher", "close\nclose")
+    expect told.count("--- Day") == 1 and told.ends_with(too_soon)
+    expect told.contains("(period 2 of 4) ===\nThe market closes within 60 seconds.")
+
+    lesson.wait_until(65.1s)
+    expect receive("teacher").contains("--- Day 1, morning ---")
+  })
+}
+
+test "a 'close' that races the last 'ready' closes just one period" with scenarios {
+  with_lesson(lesson => {
+    all_ready(seven[..6])
+    lesson.wait_until(10s)
+    _ = simulate(
+      only: [],
+      () => tasks.all(() => send("gus", "ready"), () => send("teacher", "close")),
+    )
+    wait(1s)
+    expect receive("watcher").count("--- Day") == 1
+  })
+}
+
+test "'end' shows the standings without trading, and the next game's clock runs" with scenarios {
+  with_lesson(_ => {
+    place_night_bids()
+    all_ready(seven)
+    _ = send("ann", "sell 40 at 0\nready")
+    _ = send("teacher", "hold")
+    skip_news(seven)
+    told = send("teacher", "end")
+    expect told.starts_with("""
+      The teacher has ended the game.
+
+      === The game is over ===
+      Player   Profit  MWh bought  MWh sold  Table
+      1. cat       $0           0         0      1
+      1. eve       $0           0         0      1
+      1. fay       $0           0         0      2
+      1. gus       $0           0         0      1
+      5. ann    -$700          50         0      1
+      6. bob  -$1,350          50         0      2
+      6. dan  -$1,350          50         0      2
+      Table 1: The town paid $5,880. Without reservoirs it would have paid $3,360.
+      Table 2: The town paid $8,505. Without reservoirs it would have paid $2,520.
+      """)
+    expect receive("ann") == told
+    for line in ["hold", "resume", "close", "end"] {
+      expect send("teacher", line) == "No: The game hasn't started.\n"
+    }
+
+    _ = send("gus", "quit")
+    _ = send("teacher", "start")
+    again = receive("ann")
+    expect again.contains("You are at table 1: ann, bob, cat, dan, eve, fay.\n")
+    expect again.ends_with("60 seconds.\nWaiting for 'ready' from ann, bob, cat, dan, eve, fay.\n")
+    wait(1m)
+    expect receive("ann").contains("night: the price is")
   })
 }

@@ -25,12 +25,14 @@ pub type Command =
   | teach(key: Text)
   | hold
   | resume
+  | close
+  | end
   | table(index: Int)  // from 0, where people count from 1
 
 // Without --class, these commands are unknown.
 pub fn Command.needs_class(self) -> Bool {
   match self {
-    :teach(_) | :hold | :resume | :table(_) => true
+    :teach(_) | :hold | :resume | :close | :end | :table(_) => true
     :join(_) | :rejoin(_) | :start | :offer(_, _) | :cancel | :ready | :status | :help | :quit =>
       false
   }
@@ -66,6 +68,8 @@ pub fn parse(line: [u8]) -> Command {
     ["teach", key] => :teach(key)
     ["hold"] => :hold
     ["resume"] => :resume
+    ["close"] => :close
+    ["end"] => :end
     ["table", number] if number.parse_digits(10) is some(n) and Size.of(n) is some(table) =>
       :table(table - 1)
     else => fail Mistake.unknown_command

@@ -26,6 +26,8 @@ claim never uses room.Room.tell_everyone except [
   room.Room.start,
   room.Room.close_period,
   room.Room.check_time,
+  room.Room.close_early,
+  room.Room.end_early,
   room.Room.announce,
 ]
 

@@ -19,7 +19,7 @@ const seed_count = 1 << 62  // too many for a player to search for the one that 
 const max_outbox_size = 256 << 10  // A client that falls further behind is disconnected.
 const announcement_limit = WindowLimit { n: 60, per: 1m }  // far more than six people cause
 const reminder_time = 30s  // before the market closes
-const max_pause = 5s  // after a market that ran out of time
+const max_grace = 5s
 const output_added = tasks.Notify.new()
 const alarm_set = tasks.Notify.new()
 
@@ -46,6 +46,7 @@ data Seat {
 // The clock of the period that's open.
 type Timer {
   pause_ends_at: MonotonicTime,  // Until then, an offer may have been meant for the last period.
+  grace_ends_at: MonotonicTime,  // Until then, so may the teacher's `close`.
   closes_at: MonotonicTime,
   alarm: MonotonicTime,  // when the reminder is due, and after that when the market closes
   is_deserted: Bool,  // No player has been connected since the period opened.
@@ -93,15 +94,18 @@ pub type Room {
   // Once a period has opened, nothing moves its pause, and only `hold` and `resume` touch its
   // clock.
   claim every method except [open_period] {
-    if stays_open(old self, self) { @timer?.pause_ends_at == old @timer?.pause_ends_at }
+    if stays_open(old self, self) {
+      @timer?.pause_ends_at == old @timer?.pause_ends_at
+        and @timer?.grace_ends_at == old @timer?.grace_ends_at
+    }
   }
 
   claim every method except [open_period, run, hold, resume] {
     if stays_open(old self, self) { has_same_clock(old self, self) }
   }
 
-  // Only `quit` or the clock ends the wait for a player who isn't ready.
-  claim every method except [run, quit, check_time] {
+  // Only `quit` or running out of time ends the wait for a player who isn't ready.
+  claim every method except [run, quit, check_time, close_early, run_out_of_time] {
     every seat in @seats { is_no_more_excused(old @seats, seat) }
   }
 
@@ -125,6 +129,7 @@ pub type Refusal =
   | is_teacher
   | already_held
   | not_held
+  | too_soon
   | no_results
 
 pub Refusal is Shown {
@@ -144,6 +149,8 @@ pub Refusal is Shown {
       :is_teacher => "The teacher can't take a seat."
       :already_held => "The clock is already stopped."
       :not_held => "The clock isn't stopped."
+      :too_soon => "This period has only just opened. "
+        + "If you mean to close it too, type 'close' again in a moment."
       :no_results => "There are no results for that table."
     }
   }
@@ -395,12 +402,15 @@ pub fn Room.run(edit self, edit tx: Tx, client: ClientId, command: Command, now:
   claim every seat in @seats {
     is_no_more_excused(old @seats, seat)
       or (command == :quit and was_held_by(old @seats, seat, client))
+      or (command == :close and succeeds and excuses_just_the_absent(old self, self))
   }
 
-  // No command closes a market on a player who is still awaited, whether or not they're connected.
+  // Only the teacher closes a market on a player who is still awaited, whether or not they're
+  // connected, or closes one during a hold.
   claim if has_moved_on(old self, self) {
     (command is :ready | :quit and awaits_only(old self, client) and not is_stopped(old self))
       or (command is :resume and old @teacher == client and awaits_only(old self, client))
+      or (command is :close | :end and old @teacher == client)
   }
 
   // Nobody but the teacher stops the clock or moves the closing time.
@@ -429,6 +439,8 @@ pub fn Room.run(edit self, edit tx: Tx, client: ClientId, command: Command, now:
     :teach(key) => @teach(edit tx, client, key)
     :hold => @hold(edit tx, client, now)
     :resume => @resume(edit tx, client, now)
+    :close => @close_early(edit tx, client, now)
+    :end => @end_early(edit tx, client)
     :table(table) => {
       results = @last_results.get(table) else fail Refusal.no_results
       @tell(edit tx, client, results)
@@ -587,6 +599,9 @@ fn Room.describe_ready(self, seat: Size, table: Size?) -> Text {
 
 // Periods
 
+// How long after a period opens a command may still have been meant for the last one.
+fn Room.grace(self) -> Duration { min(max_grace, @settings.turn_time / 4) }
+
 fn Room.is_paused(self, now: MonotonicTime) -> Bool {
   @timer is some(timer) and now < timer.pause_ends_at
 }
@@ -603,6 +618,7 @@ fn Room.open_period(edit self, edit tx: Tx, pause: Duration = 0s) {
   closes_at = now + @settings.turn_time
   @timer = Timer {
     pause_ends_at: now + pause,
+    grace_ends_at: now + @grace(),
     closes_at,
     alarm: if @settings.turn_time > reminder_time { closes_at - reminder_time } else { closes_at },
     is_deserted: @seats.all(seat => seat.client is none),
@@ -678,13 +694,7 @@ fn Room.check_time(edit self, edit tx: Tx, now: MonotonicTime) {
   }
 
   // The wait for a player ends just when time runs out while they're away and not ready.
-  claim if @game is not none {
-    @seats.size == (old @seats).size and every at, was in old @seats {
-      @seats[at].is_excused
-        == (was.is_excused
-          or (has_moved_on(old self, self) and was.client is none and not was.is_ready))
-    }
-  }
+  claim if @game is not none { excuses_just_the_absent(old self, self) }
 
   edit timer = @timer else return
   if timer.held_since is not none or now < timer.alarm { return }
@@ -695,17 +705,23 @@ fn Room.check_time(edit self, edit tx: Tx, now: MonotonicTime) {
     for client in @outboxes.keys() {
       @tell(edit tx, client, "{reminder} {@describe_wait_for(client)}")
     }
-  } else if timer.is_deserted {
-    @tell_everyone(edit tx, "No player came back, so the game ends here.")
-    @end_game(edit tx)
   } else {
-    @tell_everyone(edit tx, "Time is up. The offers stand as they are.")
-    for edit seat in @seats {
-      if seat.client is none and not seat.is_ready { seat.is_excused = true }
-    }
-
-    @close_period(edit tx, pause: min(max_pause, @settings.turn_time / 4))
+    @run_out_of_time(edit tx)
   }
+}
+
+fn Room.run_out_of_time(edit self, edit tx: Tx) {
+  if @timer is some(timer) and timer.is_deserted {
+    @tell_everyone(edit tx, "No player came back, so the game ends here.")
+    return @end_game(edit tx)
+  }
+
+  @tell_everyone(edit tx, "Time is up. The offers stand as they are.")
+  for edit seat in @seats {
+    if seat.client is none and not seat.is_ready { seat.is_excused = true }
+  }
+
+  @close_period(edit tx, pause: @grace())
 }
 
 // Asking doesn't help either: what a seat has offered makes no difference to anyone else's status.
@@ -794,6 +810,16 @@ spec fn is_no_readier(before: [Seat], seat: Seat) -> Bool {
 
 spec fn is_no_more_excused(before: [Seat], seat: Seat) -> Bool {
   not seat.is_excused or any was in before { was.name == seat.name and was.is_excused }
+}
+
+// If a market has closed, those who were away and not ready are excused. Nobody else's excuse has
+// changed.
+spec fn excuses_just_the_absent(before: Room, after: Room) -> Bool {
+  after.seats.size == before.seats.size and every at, was in before.seats {
+    after.seats[at].is_excused
+      == (was.is_excused
+        or (has_moved_on(before, after) and was.client is none and not was.is_ready))
+  }
 }
 
 spec fn was_held_by(before: [Seat], seat: Seat, client: ClientId) -> Bool {

@@ -49,3 +49,28 @@ fn Room.resume(edit self, edit tx: Tx, client: ClientId, now: MonotonicTime) {
   @announce(edit tx, client, display.time_left(timer.closes_at - now))
   @close_if_all_ready(edit tx)
 }
+
+fn Room.close_early(edit self, edit tx: Tx, client: ClientId, now: MonotonicTime) {
+  // It's refused just at the start of a period, and otherwise closes the market.
+  claim succeeds
+    == (old @teacher == client and old @timer is some(was) and now >= was.grace_ends_at)
+  claim if succeeds { has_moved_on(old self, self) } else { identical(self, old self) }
+
+  @check_teacher(client)
+  timer = @timer else fail Refusal.no_game
+  if now < timer.grace_ends_at { fail Refusal.too_soon }
+
+  @run_out_of_time(edit tx)
+}
+
+fn Room.end_early(edit self, edit tx: Tx, client: ClientId) {
+  // The open period doesn't trade.
+  claim Game.close_market never called
+  claim if succeeds { @game is none and @timer is none }
+
+  @check_teacher(client)
+  if @game is none { fail Refusal.no_game }
+
+  @tell_everyone(edit tx, "The teacher has ended the game.")
+  @end_game(edit tx)
+}
