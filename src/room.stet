@@ -130,6 +130,7 @@ pub type Refusal =
   | already_held
   | not_held
   | too_soon
+  | player_behind
   | no_results
 
 pub Refusal is Shown {
@@ -151,6 +152,7 @@ pub Refusal is Shown {
       :not_held => "The clock isn't stopped."
       :too_soon => "This period has only just opened. "
         + "If you mean to close it too, type 'close' again in a moment."
+      :player_behind => "A player has a lot left to read. Type 'start' again in a moment."
       :no_results => "There are no results for that table."
     }
   }
@@ -161,6 +163,10 @@ pub Refusal is Shown {
 pub fn output_for(client: ClientId) -> tasks.Notify { output_added.derive(Int(client)) }
 
 pub fn Room.has_output(self, client: ClientId) -> Bool { @outboxes.at(client).text != "" }
+
+fn Room.is_far_behind(self, seat: Seat) -> Bool {
+  seat.client is some(client) and @outboxes.at(client).text.size > max_outbox_size / 2
+}
 
 pub fn Room.take_outbox(edit self, client: ClientId) -> Outbox {
   replace(edit @outboxes.at_to_edit(client), Outbox {})
@@ -515,6 +521,9 @@ fn Room.start(edit self, edit tx: Tx, client: ClientId) {
   starter = @starter_name(client)
   if @game is not none { fail Refusal.already_started }
   if @seats.size < min_players { fail Refusal.too_few_players }
+
+  // A teacher can `start` and `end` as fast as they like, which would otherwise flood the players.
+  if @is_class() and @seats.any(seat => @is_far_behind(seat)) { fail Refusal.player_behind }
 
   seed = @settings.seed else Random.below(seed_count)
   current = Game.new(seed, @settings.days, @seats.map(each => Text(each.name)))
