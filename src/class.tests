@@ -106,12 +106,29 @@ test "of the connections that give the key at once, one teaches and the rest wat
   })
 }
 
+const class_commands: List<Text> = ["teach KEY", "hold", "resume", "close", "end", "table 2"]
+
+test "'help' lists a class's commands" with scenarios {
+  with_class([], () => {
+    help = send("watcher", "help")
+    for command in class_commands + ["join NAME", "start", "ready"] {
+      expect help.count("\n  {command}  ") == 1
+    }
+  })
+}
+
 test "without --class there's no key, and the teacher's commands are unknown" with scenarios {
   scenarios.run(main.main, settings: ["--listen", "127.0.0.1:8090"], () => {
     expect printed() == "listening on 127.0.0.1:8090\n"
     for line in ["teach x", "hold", "resume", "close", "end", "table 1"] {
       expect send("watcher", line) == "No: That isn't a command. Type 'help' for the list.\n"
     }
+
+    help = send("watcher", "help")
+    expect not class_commands.any(command => help.contains("\n  {command}  "))
+    expect help.contains(
+      "connection\n  start           begin the game, once 3 to 6 have a seat\n  buy"
+    )
 
     for name in seven[..6] { _ = send(name, "join {name}") }
     expect send("gus", "join gus").ends_with("No: All 6 seats are taken, but you can watch.\n")

@@ -6,6 +6,7 @@ import ./grid
 import ./market { Book, Offer }
 import ./player { Player }
 import ./reservoir { Reservoir, capacity_mwh, max_flow, water_per_mwh, water_per_mwh_pumped }
+import ./seating { max_class_size }
 import ./weather { Conditions, PlayerCount, max_players, min_players, periods_per_day }
 
 const gauge_width = 20
@@ -20,7 +21,7 @@ pub const first_steps = "Make offers such as 'buy 30 at 25' or 'sell 30 at 90', 
 
 pub const clock_stopped = "The teacher has stopped the clock."
 
-pub const help = """
+const rules = """
   Buy power when it's cheap to pump water uphill, and sell it when it's dear.
   Your reservoir holds {capacity_mwh} MWh, and you can trade up to {max_flow} MWh in a period.
   Each {water_per_mwh} MWh that you pump gives back {water_per_mwh_pumped}. Water left at the end earns nothing.
@@ -30,13 +31,35 @@ pub const help = """
 
     join NAME       take a seat
     rejoin KEY      take your seat back after losing the connection
-    start           begin the game, once {min_players} to {max_players} have a seat
+  """
+
+const game_commands = """
     buy 30 at 25    pump up to 30 MWh, if the price is $25 or less
     sell 30 at 90   generate up to 30 MWh, if the price is $90 or more
     cancel          withdraw all your offers
     ready           seal your offers, or pass if you have none
     status          show where things stand
     quit            disconnect
+  """
+
+pub const help = """
+  {rules}
+    start           begin the game, once {min_players} to {max_players} have a seat
+  {game_commands}
+  """
+
+pub const class_help = """
+  {rules}
+  {game_commands}
+    table 2         show that table's latest results
+    teach KEY       become the teacher
+
+  Only the teacher can type these:
+    start           begin the game, once {min_players} to {max_class_size} have a seat
+    hold            stop the clock
+    resume          let the clock run again
+    close           make this period's time run out now
+    end             end the game now, without trading in this period
   """
 
 fn dollars(amount: Int) -> Text {

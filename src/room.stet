@@ -440,7 +440,7 @@ pub fn Room.run(edit self, edit tx: Tx, client: ClientId, command: Command, now:
     :cancel => @cancel(edit tx, client)
     :ready => @seal(edit tx, client, now)
     :status => @tell_status(edit tx, client)
-    :help => @tell(edit tx, client, display.help)
+    :help => @tell(edit tx, client, if @is_class() { display.class_help } else { display.help })
     :quit => @quit(edit tx, client)
     :teach(key) => @teach(edit tx, client, key)
     :hold => @hold(edit tx, client, now)
