@@ -1,6 +1,7 @@
 // A class, on the real main with a simulated network and clock.
 import tasks
 import server/scenarios { Checkpoint, checkpoint, close, wait, write_bytes }
+import ./audit { Audit, Order }
 import ./main
 
 const seven: List<Text> = ["ann", "bob", "cat", "dan", "eve", "fay", "gus"]
@@ -295,6 +296,34 @@ test "the standings rank the whole class, and the last results stay until the ne
     expect send("ann", "table 2") == results_in(told)
     start_game(seven)
     expect send("ann", "table 2") == no_results
+  })
+}
+
+test "what each table is told keeps the rules, given what its own players typed" with scenarios {
+  names = numbered(13)
+  with_class(names, () => {
+    var audits = List.filled_by(
+      3,
+      table => Audit(List.filled_by([5, 4, 4][table], place => names[3 * place + table])),
+    )
+    start_game(names)
+    for period in 0..4 {
+      for seat, name in names {
+        order = Order {
+          is_buy: period % 2 == 0,
+          quantity: 45 - 3 * seat - 2 * period,
+          price: 7 * seat + 10,
+        }
+
+        is_allowed = audits[seat % 3].place(seat / 3, order)
+        line = "{if order.is_buy { "buy" } else { "sell" }} {order.quantity} at {order.price}"
+        expect send(name, line).contains("No:") == not is_allowed
+      }
+
+      all_ready(names)
+      for table in 0..3 { audits[table].check_results(receive(names[table])) }
+      skip_news(names)
+    }
   })
 }
 

@@ -9,7 +9,9 @@ pub type Referee {
   entrants: List<Entrant>,
   pub readonly markets_closed: Int = 0,
   pub readonly is_abandoned: Bool = false,
+  pub readonly is_held: Bool = false,
   stopwatch: Duration = 0s,  // since the period opened
+  time_held: Duration = 0s,  // of that
   follows_timeout: Bool = false,
   has_seen_a_player: Bool = true,  // in this period
 }
@@ -18,7 +20,7 @@ pub fn Referee.new(turn: Duration, names: [Text]) -> Referee {
   Referee { turn, entrants: names.map(name => Entrant { name }) }
 }
 
-pub fn Referee.time_left(self) -> Duration { @turn - @stopwatch }
+pub fn Referee.time_left(self) -> Duration { @turn - (@stopwatch - @time_held) }
 
 // How long a pause would still last, if this period had one.
 pub fn Referee.pause_left(self) -> Duration { min(5s, @turn / 4) - @stopwatch }
@@ -64,13 +66,34 @@ pub fn Referee.come_back(edit self, seat: Int) {
   @has_seen_a_player = true
 }
 
+pub fn Referee.hold(edit self) { @is_held = true }
+
+pub fn Referee.resume(edit self) {
+  @is_held = false
+  @close_unless_waiting()
+}
+
+pub fn Referee.close(edit self) {
+  if @pause_left() > 0s { return }
+  @is_held = false
+  @wait(@time_left())
+}
+
+pub fn Referee.is_anyone_ready(self) -> Bool { @entrants.any(entrant => entrant.is_ready) }
+
 fn Referee.close_unless_waiting(edit self) {
-  if @awaited().is_empty() and @entrants.any(entrant => entrant.is_ready) {
+  if not @is_held and @awaited().is_empty() and @is_anyone_ready() {
     @close_market(is_timeout: false)
   }
 }
 
 pub fn Referee.wait(edit self, time: Duration) {
+  if @is_held {
+    @stopwatch += time
+    @time_held += time
+    return
+  }
+
   var left = time
   while left >= @time_left() {
     left -= @time_left()
@@ -94,6 +117,7 @@ fn Referee.close_market(edit self, is_timeout: Bool) {
 
   @markets_closed += 1
   @stopwatch = 0s
+  @time_held = 0s
   @follows_timeout = is_timeout
   @has_seen_a_player = @entrants.any(entrant => entrant.presence is :here)
 }

@@ -42,6 +42,7 @@ test "unless a seed is given, each game has its own, which is told only at the e
 
 type Person = ann | bob | cat | teacher  // The first three play, in that order of seats.
 type Lot = Int where 1 <= it <= 30
+type TableIndex = Int where 0 <= it <= 1
 
 type Step =
   | join(Person)
@@ -54,6 +55,12 @@ type Step =
   | quit(Person)
   | hang_up(Person)
   | come_back(Person)  // on a new connection, even if the old one is still open
+  | teach(Person)
+  | hold(Person)
+  | resume(Person)
+  | close(Person)
+  | end(Person)
+  | table(Person, TableIndex)
   | wait
 
 type World {
@@ -64,23 +71,44 @@ type World {
 }
 
 // The three players have seats, but haven't started.
-fn World.in_lobby(seed: Int, days: Days, turn_time: Duration = 3m) -> World {
-  var world = World { room: Room { settings: Settings { days, seed, turn_time } } }
+fn World.in_lobby(
+  seed: Int,
+  days: Days,
+  turn_time: Duration = 3m,
+  is_class: Bool = false,
+) -> World {
+  teacher_key = if is_class { codec.hex(Random.bytes(16)) } else { none }
+  var world = World { room: Room { settings: Settings { days, seed, turn_time, teacher_key } } }
   for person in Person.all { world.connect(person) }
   for person in [Person.ann, :bob, :cat] { world.play(:join(person)) }
+  if is_class { world.play(:teach(:teacher)) }
   world
 }
 
-// A game that has just started.
-fn World.new(seed: Int, days: Days, turn_time: Duration = 3m) -> World {
-  var world = World.in_lobby(seed, days, turn_time)
-  world.send(:ann, :start)
+// A game that has just started. In a class, four more have joined and then quit, so that ann and
+// cat are at one table and bob is at another.
+fn World.new(seed: Int, days: Days, turn_time: Duration = 3m, is_class: Bool = false) -> World {
+  var world = World.in_lobby(seed, days, turn_time, is_class), tx = Tx.for_test()
+  extras = List.filled_by(if is_class { 4 } else { 0 }, _ => world.room.connect(edit tx))
+  for at, extra in extras { world.room.join(edit tx, extra, "extra{at}") }
+  world.send(if is_class { :teacher } else { :ann }, :start)
+  for extra in extras {
+    world.room.quit(edit tx, extra)
+    world.disconnect(extra)
+  }
+
+  world.deliver()
   world
 }
 
 // A game's first morning, when every player has 40 MWh to sell.
-fn World.with_water(seed: Int, days: Days = 1, turn_time: Duration = 3m) -> World {
-  var world = World.new(seed, days, turn_time)
+fn World.with_water(
+  seed: Int,
+  days: Days = 1,
+  turn_time: Duration = 3m,
+  is_class: Bool = false,
+) -> World {
+  var world = World.new(seed, days, turn_time, is_class)
   for person in [Person.ann, :bob, :cat] {
     world.send(person, :offer(:buy, Offer { quantity: 50, price: 300 }))
   }
@@ -149,6 +177,12 @@ fn World.play(edit self, step: Step) {
       @connect(person)
       if @keys.get(person) is some(key) { @send(person, :rejoin(key)) }
     }
+    :teach(person) => @send(person, :teach(@room.settings.teacher_key else "x"))
+    :hold(person) => @send(person, :hold)
+    :resume(person) => @send(person, :resume)
+    :close(person) => @send(person, :close)
+    :end(person) => @send(person, :end)
+    :table(person, table) => @send(person, :table(table))
     :wait => {
       var tx = Tx.for_test()
       @room.check_time(edit tx, Clock.monotonic())
@@ -162,28 +196,46 @@ fn World.told_to_all_but(self, people: [Person]) -> List<Text> {
   Person.all.filter(person => not people.has(person)).map(person => @told[Int(person)])
 }
 
+// Takes the step that the real world took, except that here the trader offers nothing, and only
+// takes back a `ready` as they did there.
+fn World.follow(edit self, real: World, step: Step, trader: Person) {
+  if not (step is :offer(person, _, _, _) and person == trader) { return @play(step) }
+  seat = Int(trader)
+  if real.room.seats[seat].is_ready != @room.seats[seat].is_ready { @send(trader, :cancel) }
+}
+
 test "until the market closes, nobody can tell what another player has offered" (
   first: (Side, Lot, Price),
   steps: List<Step>,
 ) {
   trader = each(Person.ann, :bob, :cat)
-  seat = Int(trader)
-  var real = World.with_water(7), idle = World.with_water(7)
+  is_class = each(false, true)
+  var real = World.with_water(7, is_class: is_class), idle = World.with_water(7, is_class: is_class)
   for step in [Step.offer(trader, first.0, first.1, first.2)] + steps {
     if step is :wait { _ = tasks.sleep(80s) }
     real.play(step)
     if real.period() != 1 { return }
 
-    if step is :offer(person, _, _, _) and person == trader {
-      // In the idle world the trader offers nothing, and only takes back a `ready` as they did.
-      if real.room.seats[seat].is_ready != idle.room.seats[seat].is_ready {
-        idle.send(trader, :cancel)
-      }
-    } else {
-      idle.play(step)
-    }
-
+    idle.follow(real, step, trader)
     expect real.told_to_all_but([trader]) == idle.told_to_all_but([trader])
+  }
+}
+
+test "whatever one table trades, another is told the same until the standings" (
+  rounds: [List<Step>; 3],
+) {
+  var real = World.with_water(7, 2, is_class: true), idle = World.with_water(7, 2, is_class: true)
+  for steps in rounds {
+    everyone_ready = [Person.ann, :bob, :cat].map(person => Step.ready(person))
+    for step in [Step.offer(:bob, :sell, 10, 0)] + steps + everyone_ready {
+      if step is :table(_, 1) { continue }  // Anyone may ask for bob's results.
+      if step is :wait { _ = tasks.sleep(80s) }
+      real.play(step)
+      if real.period() is none { return }
+
+      idle.follow(real, step, :bob)
+      expect real.told_to_all_but([:bob, :teacher]) == idle.told_to_all_but([:bob, :teacher])
+    }
   }
 }
 
@@ -209,7 +261,9 @@ test "a bid is never shown, and nor is who made an offer that didn't sell" {
 }
 
 test "a watcher learns nothing of the weather before the first market closes" (steps: List<Step>) {
-  var one = World.new(7, days: 1), other = World.new(8, days: 1)
+  is_class = each(false, true)
+  var one = World.new(7, days: 1, is_class: is_class)
+  var other = World.new(8, days: 1, is_class: is_class)
   for step in [Step.status(:teacher)] + steps {
     if step is :wait { _ = tasks.sleep(80s) }
     one.play(step)
@@ -239,16 +293,24 @@ test "whatever happens, a player is shown their own forecast and no other" (
   seed: Int,
   steps: List<Step>,
 ) {
-  sky = Weather { seed, players: 3 }
-  var world = World.new(seed, days: 1000)
+  is_class = each(false, true)
+  first = Weather { seed, players: if is_class { 4 } else { 3 } }
+  second = Weather { seed, players: 3, table: 1 }
+  places = if is_class {
+    [(first, 0), (second, 0), (first, 1)]
+  } else {
+    [(first, 0), (first, 1), (first, 2)]
+  }
+
+  var world = World.new(seed, days: 1000, is_class: is_class)
   for seat in 0..3 { expect forecasts_in(world.told[seat]).size == 1 }
 
   for step in [Step.status(:teacher)] + steps {
     if step is :wait { _ = tasks.sleep(80s) }
     world.play(step)
     period = world.period() else return
-    for seat in 0..3 {
-      own = sky.forecast(seat, period).map(row => "{row.demand} {row.wind}")
+    for seat, (sky, place) in places {
+      own = sky.forecast(place, period).map(row => "{row.demand} {row.wind}")
       expect forecasts_in(replace(edit world.told[seat], "")).all(shown => shown == own)
     }
 
@@ -289,6 +351,18 @@ test "a flood that began in the lobby gets one new allowance when the game start
   expect game?.count("bob is back.") == 60
 }
 
+// A class's teacher can move the game on, and so send more than that.
+test "whatever a class and its teacher repeat, a player who reads nothing isn't disconnected" (
+  routine: List<Step>,
+) {
+  var world = World.in_lobby(7, days: 1, is_class: true), tx = Tx.for_test()
+  thinker = world.room.connect(edit tx)
+  world.room.join(edit tx, thinker, "dan")
+  steps = [Step.start(:teacher)] + routine + [Step.end(:teacher)]
+  for at in 0..600 { world.play(steps[at % steps.size]) }
+  expect not world.room.take_outbox(thinker).is_last
+}
+
 // Time. A referee follows generated play, and the room has to agree with it after every event.
 
 type Trader = Int where 0 <= it <= 2
@@ -303,6 +377,9 @@ type Event =
   | drop(Trader)
   | quit(Trader)
   | come_back(Trader)
+  | hold
+  | resume
+  | close
   | wait(Tenths)  // of a turn
   | wait_for_close(Nudge)
   | wait_out_pause(Nudge)
@@ -368,6 +445,19 @@ fn Match.play(edit self, event: Event) {
       @world.play(:come_back(Person.all[trader]))
       @referee.come_back(trader)
     }
+    :hold | :resume | :close if not @world.room.is_class() => {}
+    :hold => {
+      @world.play(:hold(:teacher))
+      @referee.hold()
+    }
+    :resume => {
+      @world.play(:resume(:teacher))
+      @referee.resume()
+    }
+    :close => {
+      @world.play(:close(:teacher))
+      @referee.close()
+    }
     :wait(tenths) => @wait(@world.room.settings.turn_time * tenths / 10)
     :wait_for_close(nudge) => @wait(@referee.time_left() + 1ms * nudge)
     :wait_out_pause(nudge) => @wait(@referee.pause_left() + 1ms * nudge)
@@ -377,23 +467,27 @@ fn Match.play(edit self, event: Event) {
 fn Match.expect_agreement(self) {
   current = @world.room.game else panic("the game has ended")
   expect current.period == 1 + @referee.markets_closed
-  expect current.players.map(owner => owner.book.bids.size + owner.book.asks.size)
+  expect current.players[..3].map(owner => owner.book.bids.size + owner.book.asks.size)
     == @referee.offers()
 
   teacher = @world.client_of(:teacher) else panic("the teacher has gone")
   names = @referee.awaited().join(", ")
-  wait = if names == "" {
-    "Every player has gone away."
-  } else {
+  wait = if names != "" {
     "Waiting for 'ready' from {names}."
+  } else if @referee.is_anyone_ready() {
+    "Waiting for the teacher."
+  } else {
+    "Every player has gone away."
   }
 
-  expect @world.room.status(teacher, Clock.monotonic()).ends_with(wait)
+  status = @world.room.status(teacher, Clock.monotonic())
+  expect status.ends_with(wait)
+  expect status.contains("The teacher has stopped the clock.") == @referee.is_held
 }
 
-fn play_match(turn: Duration, side: Side, events: [Event]) {
+fn play_match(turn: Duration, side: Side, events: [Event], is_class: Bool = false) {
   var game = Match {
-    world: World.with_water(7, days: 1000, turn_time: turn),
+    world: World.with_water(7, days: 1000, turn_time: turn, is_class: is_class),
     referee: Referee(turn, ["ann", "bob", "cat"]),
     side,
   }
@@ -407,7 +501,21 @@ fn play_match(turn: Duration, side: Side, events: [Event]) {
 }
 
 test "markets close, and offers count, just when the referee says" (side: Side, events: Events) {
-  play_match(each(1s, 19s, 21s, 3m), side, events)
+  play_match(each(1s, 19s, 21s, 3m), side, events, is_class: each(false, true))
+}
+
+test "'close' is allowed from the millisecond, with or without a hold" {
+  opening: List<Event> = each([], [:hold], [:wait_for_close(0), :hold], [:all_ready])
+  closing: List<Event> = [:wait_out_pause(each(-1, 0)), :close, :offer(0), :wait_for_close(0)]
+  play_match(each(1s, 19s, 21s, 3m), :buy, opening + closing, is_class: true)
+}
+
+test "whatever three things happen in a hold, the market closes just when the referee says" {
+  choices: List<Event> = [:all_ready, :cancel(0), :drop(1), :quit(1), :wait(12), :close]
+  var events: List<Event> = [:wait(3), :hold]
+  for _ in 0..3 { events.push(each(choices)) }
+  events.extend([:resume, :wait_for_close(-1), :wait_for_close(0), :wait_out_pause(0), :all_ready])
+  play_match(1m, :buy, events, is_class: true)
 }
 
 test "a pause ends on the millisecond" {
