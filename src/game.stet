@@ -67,6 +67,9 @@ pub fn Game.weather_at(self, table: Size) -> Weather {
 }
 
 pub fn Game.players_at(self, table: Size) -> List<Player> {
+  require table < @seating.tables()
+  claim never panics
+
   List.filled_by(@seating.size_of(table), place => @players[@seating.seat_at(table, place)])
 }
 
@@ -209,6 +212,27 @@ fn supply_curve(traders: [Player], conditions: Conditions) -> List<Source> {
   curve.retain(source => source.ask.quantity > 0)
   curve.sort_by(source => source.ask.price)
   curve
+}
+
+// Two games that agree at one table still do once their markets have closed, whatever was offered,
+// stored or earned at the others. This is only here to be proved.
+pub fn tables_are_apart(take one: Game, take other: Game, table: Size) -> ProofOnly<Bool> {
+  proved require table < one.seating.tables() and agree_at(one, other, table)
+  claim result
+
+  prove identical(one.players_at(table), other.players_at(table))
+  reports = one.close_market()
+  other_reports = other.close_market()
+  proof_only(reports[table] == other_reports[table] and agree_at(one, other, table))
+}
+
+spec fn agree_at(one: Game, other: Game, table: Int) -> Bool {
+  one.seed == other.seed
+    and one.seating == other.seating
+    and one.period == other.period
+    and every seat, owner in one.players {
+      one.seating.table_of(seat) != table or owner == other.players[seat]
+    }
 }
 
 // Power bought equals power sold, and the grid trades within its offers. However hard the players

@@ -20,8 +20,8 @@ claim never uses weather.Weather.forecast except [game.Game.forecast]
 claim never uses game.Game.forecast except [room.Room.status]
 claim never uses room.Room.status except [room.Room.tell_status]
 
-// Everyone is told when the game moves on, which it can't do at will while a player is thinking.
-// Any other message to everyone is an announcement, and those have a limit.
+// Everyone is told when the game moves on, which only a teacher can make it do while a player is
+// thinking. Any other message to a group is an announcement, and those have a limit.
 claim never uses room.Room.tell_everyone except [
   room.Room.start,
   room.Room.close_period,

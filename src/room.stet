@@ -12,7 +12,7 @@ import ./display
 import ./game { Days, Game, differs_only_in_book }
 import ./market { Book, Offer }
 import ./player { Side, has_added, may_offer }
-import ./seating { max_class_size }
+import ./seating { Seating, max_class_size }
 import ./weather { max_players, min_players }
 
 const seed_count = 1 << 62  // too many for a player to search for the one that fits the weather
@@ -81,6 +81,9 @@ pub type Room {
   // Only `teach` makes a teacher, and nothing changes the key.
   claim every method except [run, teach] { @teacher == old @teacher }
   claim every method { @settings == old @settings }
+
+  // Only `start` begins a game.
+  claim every method except [run, start] { old @game is not none or @game is none }
 
   // Only these methods hand out a seat or mark it ready, and `run` says for whom.
   claim every method except [run, join, rejoin] {
@@ -319,9 +322,10 @@ fn Room.awaited(self) -> List<Name> {
 }
 
 fn Room.awaited_at(self, table: Size) -> List<Name> {
+  dealt = Seating { seats: @seats.size }
   var names = List<Name>()
   for at, seat in @seats {
-    if @table_of(at) == table and seat.is_awaited() { names.push(seat.name) }
+    if dealt.table_of(at) == table and seat.is_awaited() { names.push(seat.name) }
   }
 
   names
@@ -408,7 +412,7 @@ pub fn Room.run(edit self, edit tx: Tx, client: ClientId, command: Command, now:
   claim every seat in @seats {
     is_no_more_excused(old @seats, seat)
       or (command == :quit and was_held_by(old @seats, seat, client))
-      or (command == :close and succeeds and excuses_just_the_absent(old self, self))
+      or (command == :close and old @teacher == client and was_absent(old @seats, seat))
   }
 
   // Only the teacher closes a market on a player who is still awaited, whether or not they're
@@ -429,6 +433,12 @@ pub fn Room.run(edit self, edit tx: Tx, client: ClientId, command: Command, now:
     or (@teacher == client and command is :teach(key) and @settings.teacher_key == key)
   claim if @settings.teacher_key is not none and old @game is none and @game is not none {
     command is :start and old @teacher == client
+  }
+
+  // Without a class, the commands for one do nothing.
+  claim if @settings.teacher_key is none
+      and command is :teach(_) | :hold | :resume | :close | :end | :table(_) {
+    fails and identical(self, old self)
   }
 
   if command.needs_class() and not @is_class() { fail Mistake.unknown_command }
@@ -518,6 +528,9 @@ fn Room.quit(edit self, edit tx: Tx, client: ClientId) {
 }
 
 fn Room.start(edit self, edit tx: Tx, client: ClientId) {
+  claim if succeeds and @settings.teacher_key is not none { @teacher == client }
+  claim if fails { identical(self, old self) }
+
   starter = @starter_name(client)
   if @game is not none { fail Refusal.already_started }
   if @seats.size < min_players { fail Refusal.too_few_players }
@@ -828,6 +841,12 @@ spec fn excuses_just_the_absent(before: Room, after: Room) -> Bool {
     after.seats[at].is_excused
       == (was.is_excused
         or (has_moved_on(before, after) and was.client is none and not was.is_ready))
+  }
+}
+
+spec fn was_absent(before: [Seat], seat: Seat) -> Bool {
+  any was in before {
+    was.name == seat.name and was.client is none and not was.is_ready
   }
 }
 

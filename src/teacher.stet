@@ -56,6 +56,12 @@ fn Room.close_early(edit self, edit tx: Tx, client: ClientId, now: MonotonicTime
     == (old @teacher == client and old @timer is some(was) and now >= was.grace_ends_at)
   claim if succeeds { has_moved_on(old self, self) } else { identical(self, old self) }
 
+  // It ends the wait for the same players as running out of time does.
+  claim if @game is not none { excuses_just_the_absent(old self, self) }
+  claim every seat in @seats {
+    is_no_more_excused(old @seats, seat) or was_absent(old @seats, seat)
+  }
+
   @check_teacher(client)
   timer = @timer else fail Refusal.no_game
   if now < timer.grace_ends_at { fail Refusal.too_soon }
