@@ -42,6 +42,7 @@
 - A name is up to 16 letters, digits or underscores. Names and commands are read in lower case.
 - A mistyped command is answered with a line that begins `No:`, and the connection stays open. A line over 256 bytes closes it, and so does falling 256 KB behind in reading.
 - Joining, leaving, coming back and `ready` are announced at most 60 times a minute, counted afresh each period. In a class's game each table has its own 60, and the teacher has 60 for `hold` and `resume`. Past that they still take effect, and `status` shows them, but only whoever did it is told.
+- A class's watchers, and so its teacher, get every table's announcements, which can be 600 a minute. If several tables flood at once, one on a slow link can fall too far behind and have to connect again.
 - At most 500 clients can be connected. When that many are, a newcomer may displace a watcher who has never typed anything. No room is kept for players or the teacher.
 - A seated player's `teach` is refused whatever the key, and so is the teacher's `rejoin`. Neither closes the connection. A teacher who is replaced isn't told.
 - A class of six or fewer still has a table number, a summary and a "Table" column. Table 1 has the forecasts of a game of its size without `--class`.

@@ -1,6 +1,6 @@
 # Pump Tonight, Sell Tomorrow
 
-A sealed-bid market game for three to six players. Each owns a reservoir, buys cheap power to pump water uphill, and sells it back when the town needs it. Everyone's offers move the one market price, so a plan stops paying when everyone has it.
+A sealed-bid market game for three to six players, or for a class of up to 60. Each owns a reservoir, buys cheap power to pump water uphill, and sells it back when the town needs it. Everyone's offers move the one market price, so a plan stops paying when everyone has it.
 
 ## Running it
 
@@ -13,10 +13,11 @@ A sealed-bid market game for three to six players. Each owns a reservoir, buys c
 | `--days N` | 3 | A day is night, morning, afternoon and evening. At most 1000. |
 | `--seed N` | new for each game | Applies to every game, for a rematch: the same seed and number of players bring the same weather and forecasts. A game's seed is printed when it ends. |
 | `--turn-time TIME` | `3m` | How long a market waits for players who aren't ready. At least `1s`. |
+| `--class` | off | Lets a teacher run the games, at as many tables as it takes. See [Running a class](#running-a-class). |
 
 Whoever knows the seed, or has played it, can learn the weather and everyone's forecasts. So leave out `--seed` if those should be secret.
 
-A server holds 500 connections, and keeps no room for its players. If others fill it, a player who is cut off can't get back in.
+A server holds 500 connections, and keeps no room for its players or a teacher. If others fill it, whoever is cut off can't get back in.
 
 ## Playing
 
@@ -63,11 +64,38 @@ When a market closes because time is up, the next period refuses `buy`, `sell` a
 
 Connect again and type `rejoin KEY`. The others wait for you until time runs out on a period while you're away and not ready, and after that nobody does until you come back. A `ready` that you gave before the drop stands, so then it's the next market that waits. Nobody waits for a player who typed `quit`, until they come back.
 
+That counts from when the server learns of the loss. If a link dies silently, as when Wi-Fi goes out, its player is awaited like one who is thinking until TCP gives up, which can take many minutes. Every market until then waits out its time, and then one more does. The player can `rejoin` at any time, and a class's teacher can `close` each market.
+
 From the end of a game until the next one starts, `status` and each new connection show its standings.
+
+## Running a class
+
+With `--class`, the server prints `teacher key: KEY` as it starts. Connect, take no seat, and type `teach KEY`. You see only what any watcher sees. If you're cut off, nothing changes and a hold goes on, so connect and give the key again. Whoever gave it last is the teacher, so keep it off the projector.
+
+| The teacher types | To |
+|-|-|
+| `start` | begin the game, once 3 to 60 have a seat. Nobody else can |
+| `hold` | stop the clock. Offers and `ready` work as usual, but no market closes by itself |
+| `resume` | go on with the time that was left, or close the period now if everyone is ready |
+| `close` | end any hold, and make time run out now |
+| `end` | end the game and show the standings. The open period doesn't trade |
+
+In case it was meant for the last period, `close` is refused in any period's first 5 seconds, or the first quarter of the turn if that's shorter. That wait, and the pause for late offers, run on through a hold.
+
+At each `start`, the players are dealt in seat order, like cards, round the fewest tables of six at most. Each table has its own market, with the wind and demand of a game of its size, and each player has their own forecast. So that nobody learns the weather early, a period closes at all tables together.
+
+Players get their own table's results and announcements. Watchers get every announcement, and a summary in place of the results:
+
+    --- Day 1, night ---
+    Table  Players  Price  Without reservoirs  Bought  Sold
+      1          4    $14                  $8      50     0
+      2          3    $27                  $8     100     0
+
+Until the next game starts, anyone can type `table 2` for that table's latest results in full. The standings rank the whole class together, and give each player's table and each town's bill.
 
 ## What's proved
 
-**The market,** for any offers and any weather:
+**The market,** at each table, for any offers and any weather:
 
 - Power bought equals power sold in every period, counting the town, the wind and the plants.
 - Nobody buys above their bid or sells below their offer, and an offer that beats the price is filled in full.
@@ -88,10 +116,20 @@ From the end of a game until the next one starts, `status` and each new connecti
 
 **Your time:**
 
-- Once a period has opened, no command and no lost connection moves its closing time. Whenever the server checks the clock, it closes the market just if that time has come.
+- Once a period has opened, no lost connection and no command but the teacher's `resume` moves its closing time. Whenever the server checks the clock, it closes the market just if that time has come and there's no hold.
 - Losing your connection or coming back closes no market, and leaves everyone's offers and `ready` as they were.
-- No command closes a market while it's waiting for another player, whether or not they're connected.
-- Only your own `quit`, or time running out while you're away and not ready, stops later markets from waiting for you. Coming back undoes that.
+- No command but the teacher's `close` or `end` finishes a period while it's waiting for another player, whether or not they're connected.
+- Only your own `quit`, or time running out while you're away and not ready, by the clock or by `close`, stops later markets from waiting for you. Coming back undoes that.
+
+**A class:**
+
+- It's dealt round the fewest tables that hold it. Each has three to six players, and each player has one place.
+- Nothing offered at one table changes another table's price, water or profits.
+- Every table's market closes together, for the same period.
+- Nobody becomes the teacher except by giving the key, and the teacher has no seat.
+- No command from anyone else starts a game, stops or restarts its clock, ends a period during a hold, or cuts a period or the game short.
+- `resume` puts off the closing time by just as long as the hold lasted, and `end` trades nothing.
+- Without `--class`, the commands for a class are refused, and change nothing.
 
 **Your secrets:**
 
@@ -105,12 +143,14 @@ These proofs begin at a command that has been parsed. They end at the numbers in
 - Reading typed lines, printing the results, and carrying text over the right connection. Generated games of three to six are audited from the typed and printed text alone, which also checks the reservoir's limits, the supply curve, the standings and the town's bill.
 - That no other message gives away an offer, a forecast or a key. Generated play runs in two worlds that differ in a secret, and everyone else has to be told the same in both.
 - That the results show no bids, and don't say who made an offer that didn't sell.
-- That nobody can flood a player with messages.
+- That nobody can flood a player with messages, and that a teacher can't get one disconnected that way.
+- That in a class, each table is told its own results and announcements, and what the summary and the standings show. In two worlds that differ in one table's trades, another table has to be told the same.
+- That the seats are dealt like cards, and that the teacher's key is new for each run.
 - That the last standings are shown between games, however the game ended.
 - That ties are shared in proportion.
 - That a game uses `--seed` or else a fresh one, and that each player's forecast is different and near the truth.
-- That a market closes as soon as nobody is awaited or time is up, and that a lost connection holds up only one. A referee with a stopwatch follows generated play, and checks this and the pause to the millisecond.
+- That a market closes as soon as nobody is awaited or time is up, and that a lost connection holds up only one. A referee with a stopwatch follows generated play, and checks this, the pause, holds and the wait before `close` to the millisecond.
 - The plants' offers, and the price without reservoirs.
-- That the right key is accepted, and the rest of seats, timers, limits, lost connections, slow clients, and players who act at the same time.
+- That a seat's or the teacher's right key is accepted, and the rest of seats, timers, limits, lost connections, slow clients, and players who act at the same time.
 
 Overflow and indexes that aren't proved safe are checked at run time.
