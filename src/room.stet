@@ -85,6 +85,21 @@ pub type Room {
   // Only `start` begins a game.
   claim every method except [run, start] { old @game is not none or @game is none }
 
+  // Only these finish a period.
+  claim every method except [
+    run,
+    quit,
+    seal,
+    resume,
+    close_early,
+    end_early,
+    check_time,
+    run_out_of_time,
+    close_if_all_ready,
+    close_period,
+    end_game,
+  ] { not has_moved_on(old self, self) }
+
   // Only these methods hand out a seat or mark it ready, and `run` says for whom.
   claim every method except [run, join, rejoin] {
     every seat in @seats { is_held_as_before(old @seats, seat) }
@@ -602,6 +617,9 @@ fn Room.confirm_change(edit self, edit tx: Tx, client: ClientId, seat: Size, off
 
 fn Room.seal(edit self, edit tx: Tx, client: ClientId, now: MonotonicTime) {
   claim every seat in @seats { is_no_readier(old @seats, seat) or seat.client == client }
+  claim if has_moved_on(old self, self) {
+    awaits_only(old self, client) and not is_stopped(old self)
+  }
 
   seat = @seat_of(client) else fail Refusal.not_seated
   if @game is none { fail Refusal.no_game }

@@ -32,6 +32,8 @@ fn Room.hold(edit self, edit tx: Tx, client: ClientId, now: MonotonicTime) {
 }
 
 fn Room.resume(edit self, edit tx: Tx, client: ClientId, now: MonotonicTime) {
+  claim if has_moved_on(old self, self) { old @teacher == client and awaits_only(old self, client) }
+
   // The time left is what it was at `hold`.
   claim if succeeds and stays_open(old self, self) {
     old @timer is some(was)
