@@ -1,8 +1,8 @@
 # Notes
 
 ## Open questions
-- **May the teacher flood the class?** `hold` and `resume` tell everyone, and so do `start` and `end`, so repeating them would break rule 8. Rule 8 is kept. `hold` and `resume` count as announcements, and `start` is refused while a player is 128 KB behind in reading. Nobody who types by hand will meet either limit.
-- **What should a player be told when the whole class is ready during a hold?** The ticket's words give "Waiting for the other tables.", though it's the teacher who is awaited, and that's what they get. Watchers, and a class with one table, get "Waiting for the teacher."
+- **What if the reservoir can't honor yesterday's offers today?** The ticket has `again` make the same offers, which would break rule 3. Rule 3 is kept: `again` is refused whole, with the limit that a typed offer is told, and nothing changes. Making just the offers that fit would trade on a plan that the player didn't choose.
+- **Does `again` work in the pause after time runs out?** The ticket makes no exception, but that would break rule 9. Rule 9 is kept: where there are offers to repeat, `again` is refused as a late `buy` is.
 
 ## Rules that must always hold
 1. Power bought equals power sold in every period.
@@ -19,6 +19,8 @@
 12. Nothing offered at one table changes another table's price, water or profits.
 13. No table's period closes before another's.
 14. Only the teacher's key lets anyone start a class's game, stop its clock, or cut a period or the game short.
+15. `again` only ever repeats my own offers, from this game.
+16. A market comes out the same whether its offers were typed or repeated.
 
 ## Other rules
 - After a market closes, its offers to sell are shown without names, and its bids never are. What each player traded is public.
@@ -30,7 +32,7 @@
 - The town, the wind farm and the plants grow with the number of players at the table.
 - An offer is refused if the reservoir couldn't honor it along with the player's others, or if the player could end up buying from themselves.
 - Changing offers after `ready` takes back the `ready`. Others can see that the player is awaited again.
-- In the pause after time runs out, a refused `buy`, `sell` or `ready` changes nothing, and nobody else is told. The other commands work as usual, and the period closes at its usual time.
+- In the pause after time runs out, a refused `buy`, `sell`, `again` or `ready` changes nothing, and nobody else is told. The other commands work as usual, and the period closes at its usual time.
 - A line arrives when the server reads its end. The server reads nothing from a client while it's stuck sending to it.
 - Everyone gets a reminder 30 seconds before time is up, if a turn is longer than that. When it's up, offers count even without `ready`.
 - A player who disconnects before a game loses the seat. During one, the seat, its offers and any `ready` are kept, even after `quit`.
@@ -41,11 +43,14 @@
 - After a game, the players who are connected keep their seats for the next, and the others' keys stop working. Equal profits share a rank.
 - A name is up to 16 letters, digits or underscores. Names and commands are read in lower case.
 - A mistyped command is answered with a line that begins `No:`, and the connection stays open. A line over 256 bytes closes it, and so does falling 256 KB behind in reading.
-- Joining, leaving, coming back and `ready` are announced at most 60 times a minute, counted afresh each period. In a class's game each table has its own 60, and the teacher has 60 for `hold` and `resume`. Past that they still take effect, and `status` shows them, but only whoever did it is told.
+- Joining, leaving, coming back and `ready` are announced at most 60 times a minute, counted afresh each period. In a class's game each table has its own 60. Past that they still take effect, and `status` shows them, but only whoever did it is told.
+- The teacher's `hold` and `resume` have 60 announcements a minute of their own. Past that they still take effect, but only the teacher is told.
+- A class's `start` is refused while a player is more than 128 KB behind in reading.
 - A class's watchers, and so its teacher, get every table's announcements, which can be 600 a minute. If several tables flood at once, one on a slow link can fall too far behind and have to connect again.
 - At most 500 clients can be connected. When that many are, a newcomer may displace a watcher who has never typed anything. No room is kept for players or the teacher.
 - A seated player's `teach` is refused whatever the key, and so is the teacher's `rejoin`. Neither closes the connection. A teacher who is replaced isn't told.
 - A class of six or fewer still has a table number, a summary and a "Table" column. Table 1 has the forecasts of a game of its size without `--class`.
+- During a hold, when someone is ready and nobody in the class is awaited, players and watchers alike get "Waiting for the teacher."
 - A hold puts off the reminder along with the closing time, and a deserted game doesn't end during one.
 - `close` ends the game if no player has been connected since the period opened, as running out of time does. A `close` that's refused leaves a hold on.
 - A class's players are dealt afresh at each `start`, and those with equal profits are listed in seat order.
