@@ -502,10 +502,14 @@ test "a class that's ready during a hold waits for 'resume', and closes then" wi
     skip_news(seven)
     place_night_bids()
     all_ready(seven[..6])
+    expect send("bob", "status").ends_with("{stopped}Waiting for the other tables.\n")
     _ = send("gus", each("ready", "quit"))
     lesson.wait_until(100s)
-    expect send("teacher", "status").ends_with("{stopped}Waiting for the teacher.\n")
-    expect send("ann", "status").ends_with("{stopped}Waiting for the other tables.\n")
+    for name in ["teacher", "ann", "bob"] {
+      expect send(name, "status").ends_with("{stopped}Waiting for the teacher.\n")
+    }
+
+    expect send("bob", "ready") == "Waiting for the teacher.\n"
 
     told = send("teacher", "resume")
     expect told.starts_with("The market closes within 60 seconds.\n\n--- Day 1, night ---")

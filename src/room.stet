@@ -336,6 +336,8 @@ fn Room.awaited(self) -> List<Name> {
   @seats.filter(seat => seat.is_awaited()).map(seat => seat.name)
 }
 
+fn Room.are_all_ready(self) -> Bool { @awaited().is_empty() and @seats.any(seat => seat.is_ready) }
+
 fn Room.awaited_at(self, table: Size) -> List<Name> {
   dealt = Seating { seats: @seats.size }
   var names = List<Name>()
@@ -350,8 +352,8 @@ fn Room.awaited_at(self, table: Size) -> List<Name> {
 fn Room.describe_wait(self, table: Size?) -> Text {
   names = if table is some(own) { @awaited_at(own) } else { @awaited() }
   if not names.is_empty() { return "Waiting for 'ready' from {names.join(", ")}." }
+  if @is_held() and @are_all_ready() { return "Waiting for the teacher." }
   if table is not none and @seats.size > max_players { return "Waiting for the other tables." }
-  if @is_held() and @seats.any(seat => seat.is_ready) { return "Waiting for the teacher." }
   "Every player has gone away."
 }
 
@@ -673,7 +675,7 @@ fn Room.close_if_all_ready(edit self, edit tx: Tx) {
   claim every seat in @seats { not seat.is_ready or (old @seats).has(seat) }
 
   if @is_held() { return }
-  if @awaited().is_empty() and @seats.any(seat => seat.is_ready) { @close_period(edit tx) }
+  if @are_all_ready() { @close_period(edit tx) }
 }
 
 // The next period, if there is one, begins with the pause.
