@@ -110,6 +110,12 @@ pub fn Game.cancel_offers(edit self, seat: Size) {
   @players[seat].cancel_offers()
 }
 
+pub fn Game.repeat_offers(edit self, seat: Size) {
+  require seat < @players.size
+
+  @players[seat].repeat_offers()
+}
+
 // Finds each table's price, moves the water and the money, and opens the next period. Returns a
 // report for each table.
 pub fn Game.close_market(edit self) -> List<Report> {

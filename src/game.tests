@@ -137,3 +137,49 @@ test "each table of a class plays as a game of its size would alone" (
     }
   }
 }
+
+// The game after that seat has withdrawn its offers and typed these, unless one is refused.
+fn retyped(take game: Game, seat: Size, book: Book) -> Game? {
+  game.cancel_offers(seat)
+  for bid in book.bids {
+    game.place(seat, :buy, bid) catch _ { return none }
+  }
+
+  for ask in book.asks {
+    game.place(seat, :sell, ask) catch _ { return none }
+  }
+
+  game
+}
+
+test "a game goes the same whether yesterday's offers are repeated or typed again" (
+  seed: Int,
+  players: seating.ClassSize,
+  rounds: [Round; 12],
+) {
+  var repeated = new_game(seed, 3, players), typed = new_game(seed, 3, players)
+  var closed = List<List<Book>>()  // by period, and then by seat
+
+  // Everyone begins by pumping, so that there's water to sell and a reservoir can fill up.
+  opening: Round = List.filled_by(players, seat => (seat, :buy, 50 - seat / 2, 300))
+  for period, round in rounds {
+    for seat in 0..players {
+      yesterday = if period < 4 { Book {} } else { closed[period - 4][seat] }
+      if yesterday != Book {} and retyped(typed, seat, yesterday) is some(game) {
+        typed = game
+        repeated.repeat_offers(seat)
+      } else {
+        expect repeated.repeat_offers(seat) fails _
+      }
+    }
+
+    for (drawn, side, quantity, price) in if period == 0 { opening } else { round } {
+      typed.place(drawn % players, side, Offer { quantity, price }) catch _ { continue }
+      repeated.place(drawn % players, side, Offer { quantity, price })
+    }
+
+    closed.push(typed.players.map(owner => owner.book))
+    expect repeated.close_market() == typed.close_market()
+    expect repeated == typed
+  }
+}

@@ -1,6 +1,7 @@
 // A reservoir's owner, with their money and their secret offers for the coming period.
 import ./market { Book, Offer, Price, max_price, would_buy, would_sell }
 import ./reservoir { Reservoir }
+import ./weather { periods_per_day }
 
 pub type Side = buy | sell
 
@@ -9,6 +10,10 @@ pub type Player {
   pub readonly reservoir: Reservoir = Reservoir.new(),
   pub readonly profit: Int = 0,  // dollars
   pub readonly book: Book = Book {},
+
+  // The book as each of the last four periods closed, oldest first. It's frozen since every command
+  // copies the game.
+  pub readonly past_books: Frozen<List<Book>>,
 }
   // The reservoir can honor every offer, whatever the price turns out to be.
   claim @book.bids.sum(bid => bid.quantity) <= @reservoir.pump_limit()
@@ -19,7 +24,7 @@ pub type Player {
     every ask in @book.asks { bid.price < ask.price }
   }
 
-pub type BadOffer = too_much(side: Side, limit: Int) | trades_with_self
+pub type BadOffer = too_much(side: Side, limit: Int) | trades_with_self | nothing_to_repeat
 
 pub BadOffer is Shown {
   fn text(self) -> Text {
@@ -27,11 +32,14 @@ pub BadOffer is Shown {
       :too_much(:buy, limit) => "You can pump at most {limit} MWh in all this period."
       :too_much(:sell, limit) => "You can generate at most {limit} MWh in all this period."
       :trades_with_self => "Each price that you'd buy at must be below each that you'd sell at."
+      :nothing_to_repeat => "You had no offers at this time yesterday."
     }
   }
 }
 
-pub fn Player.new(name: Str) -> Player { Player { name } }
+pub fn Player.new(name: Str) -> Player {
+  Player { name, past_books: Frozen.of(List.filled(periods_per_day, Book {})) }
+}
 
 pub fn Player.place(edit self, side: Side, offer: Offer) {
   claim succeeds == may_offer(old self, side, offer)
@@ -63,6 +71,19 @@ pub fn Player.cancel_offers(edit self) {
   @book = Book {}
 }
 
+// Replaces the offers with those of this time yesterday, if the reservoir can still honor them all.
+pub fn Player.repeat_offers(edit self) {
+  yesterday = @past_books.value[0]
+  if yesterday == Book {} { fail BadOffer.nothing_to_repeat }
+
+  pump_limit = @reservoir.pump_limit()
+  turbine_limit = @reservoir.turbine_limit()
+  if total(yesterday.bids) > pump_limit { fail BadOffer.too_much(:buy, pump_limit) }
+  if total(yesterday.asks) > turbine_limit { fail BadOffer.too_much(:sell, turbine_limit) }
+
+  @book = yesterday
+}
+
 // Moves the water and the money for what the market filled. The other offers lapse.
 pub fn Player.settle(edit self, price: Price, bought: Int, sold: Int) {
   proved require 0 <= bought <= would_buy(@book, price)
@@ -72,6 +93,7 @@ pub fn Player.settle(edit self, price: Price, bought: Int, sold: Int) {
   claim @profit == old @profit + price * (sold - bought)
   claim @book == Book {}
 
+  @past_books = Frozen.of(@past_books.value[1..] + [@book])
   @book = Book {}
   @reservoir.move_water(pumped: bought, generated: sold)
   @profit += price * (sold - bought)

@@ -47,3 +47,59 @@ test "a player may buy low and sell high at once, but never from themselves" {
   ann.place(:sell, offer(10, 41))
   expect ann.place(:buy, offer(10, 41)) fails :trades_with_self
 }
+
+fn Player.pass(edit self, periods: Int) {
+  for _ in 0..periods { @settle(20, bought: 0, sold: 0) }
+}
+
+test "offers that didn't trade can be repeated four periods later, and at no other time" {
+  var ann = half_full()
+  ann.pass(4)
+  for bid in [offer(5, 3), offer(7, 9), offer(5, 3)] { ann.place(:buy, bid) }
+  for ask in [offer(4, 90), offer(6, 80)] { ann.place(:sell, ask) }
+  typed = ann.book
+  periods = each(1..=8)
+  ann.pass(periods)
+
+  if periods == 4 {
+    ann.repeat_offers()
+    expect ann.book == typed
+  } else {
+    expect ann.repeat_offers() fails :nothing_to_repeat
+  }
+}
+
+test "yesterday's bids need room in the reservoir, which the bids that they replace don't take" {
+  pumped_since = each(0, 1)
+  var ann = half_full()
+  ann.place(:buy, offer(1, 20))
+  ann.settle(20, bought: pumped_since, sold: 0)
+  ann.pass(2)
+  ann.place(:buy, offer(49, 5))
+
+  if pumped_since == 0 {
+    ann.repeat_offers()
+    expect ann.book == Book { bids: [offer(50, 30)] }
+  } else {
+    expect ann.repeat_offers() fails :too_much(:buy, 49)
+    expect ann.book == Book { bids: [offer(49, 5)] }
+  }
+}
+
+test "if there's too little water for yesterday's offers, none of them is repeated" {
+  sold = each(10, 11)
+  var ann = half_full()
+  ann.place(:buy, offer(5, 3))
+  for ask in [offer(20, 50), offer(10, 90)] { ann.place(:sell, ask) }
+  typed = ann.book
+  ann.settle(50, bought: 0, sold: sold)
+  ann.pass(3)
+
+  if sold == 10 {
+    ann.repeat_offers()
+    expect ann.book == typed
+  } else {
+    expect ann.repeat_offers() fails :too_much(:sell, 29)
+    expect ann.book == Book {}
+  }
+}
