@@ -37,8 +37,8 @@ fn join(name: Str) -> Text {
 }
 
 // Seats each player on a connection of the same name, once the teacher has given the key.
-fn with_class(names: [Text], scenario: fn()) {
-  options = "--listen 127.0.0.1:8090 --class --seed 7 --days 1 --turn-time 1m"
+fn with_class(names: [Text], days: Int = 1, scenario: fn()) {
+  options = "--listen 127.0.0.1:8090 --class --seed 7 --days {days} --turn-time 1m"
   scenarios.run(main.main, settings: options.words().list(), () => {
     expect send("teacher", "teach {teacher_key()}").ends_with("\nYou are the teacher.\n")
     for name in names { _ = join(name) }
@@ -112,7 +112,7 @@ const class_commands: List<Text> = ["teach KEY", "hold", "resume", "close", "end
 test "'help' lists a class's commands" with scenarios {
   with_class([], () => {
     help = send("watcher", "help")
-    for command in class_commands + ["join NAME", "start", "ready"] {
+    for command in class_commands + ["join NAME", "start", "again", "ready"] {
       expect help.count("\n  {command}  ") == 1
     }
   })
@@ -663,5 +663,36 @@ test "a teacher who keeps starting and ending games can't get a player disconnec
 
     skip_news(seven)
     expect send("teacher", "start").starts_with("The teacher started the game.")
+  })
+}
+
+// Repeating yesterday's offers
+
+test "at each table, 'again' repeats the offers that stood at the teacher's 'close'"
+    with scenarios {
+  with_class(seven, days: 2, () => {
+    lesson = Lesson { started: checkpoint() }
+    start_game(seven)
+    _ = send("ann", "buy 20 at 100")
+    _ = send("bob", "buy 10 at 60")
+    lesson.wait_until(10s)
+    _ = send("teacher", "close")
+    lesson.wait_until(20s)
+    for _ in 0..3 { all_ready(seven) }
+    skip_news(seven)
+    expect send("ann", "again") == "Your offers: buy 20 at $100.\n"
+    expect send("bob", "again") == "Your offers: buy 10 at $60.\n"
+
+    _ = send("teacher", "hold")
+    all_ready(seven[..6])
+    expect send("bob", "status").ends_with("\nWaiting for the other tables.\n")
+    all_ready(["gus"])
+    expect send("bob", "status").ends_with("\nWaiting for the teacher.\n")
+
+    _ = send("teacher", "resume")
+    for (name, row) in [("ann", "20     0   -$880  -$1,160"), ("bob", "10     0   -$440   -$580")] {
+      told = receive(name)
+      expect told.contains("night: the price is $44") and told.contains("{name}       {row}")
+    }
   })
 }

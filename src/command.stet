@@ -17,6 +17,7 @@ pub type Command =
   | rejoin(key: Text)
   | start
   | offer(Side, Offer)
+  | again
   | cancel
   | ready
   | status
@@ -33,8 +34,8 @@ pub type Command =
 pub fn Command.needs_class(self) -> Bool {
   match self {
     :teach(_) | :hold | :resume | :close | :end | :table(_) => true
-    :join(_) | :rejoin(_) | :start | :offer(_, _) | :cancel | :ready | :status | :help | :quit =>
-      false
+    :join(_) | :rejoin(_) | :start | :offer(_, _) | :again | :cancel | :ready => false
+    :status | :help | :quit => false
   }
 }
 
@@ -60,6 +61,7 @@ pub fn parse(line: [u8]) -> Command {
     ["start"] => :start
     ["buy", ..] => :offer(:buy, parse_offer(words[1..]) else fail Mistake.bad_offer)
     ["sell", ..] => :offer(:sell, parse_offer(words[1..]) else fail Mistake.bad_offer)
+    ["again"] => :again
     ["cancel"] => :cancel
     ["ready"] => :ready
     ["status"] => :status

@@ -36,6 +36,7 @@ const rules = """
 const game_commands = """
     buy 30 at 25    pump up to 30 MWh, if the price is $25 or less
     sell 30 at 90   generate up to 30 MWh, if the price is $90 or more
+    again           replace your offers with those you had at this time yesterday
     cancel          withdraw all your offers
     ready           seal your offers, or pass if you have none
     status          show where things stand

@@ -66,7 +66,8 @@ test "a mistake is explained, and the connection stays open" with scenarios {
     expect send("ann", "\r\njion\r\n") == "No: That isn't a command. Type 'help' for the list.\n"
     expect send("ann", "join bob\n") == "No: You already have a seat.\n"
     expect send("other", "join ANN\n").ends_with("No: That name is taken.\n")
-    expect send("other", "help\n").contains("join NAME")
+    help = send("other", "help\n")
+    expect help.contains("join NAME") and help.contains("\n  again  ")
   })
 }
 
@@ -221,7 +222,7 @@ test "nobody else hears of an offer to sell, a withdrawal or a refusal" with sce
 
 test "only a player in a game can trade" with scenarios {
   with_server(() => {
-    line = each("buy 1 at 1\n", "cancel\n", "ready\n")
+    line = each("buy 1 at 1\n", "again\n", "cancel\n", "ready\n")
     seat_players(["ann", "bob", "cat"])
     expect send("ann", line) == "No: The game hasn't started.\n"
     _ = send("ann", "start\n")
@@ -811,5 +812,128 @@ test "coming back keeps a 'ready'" with scenarios {
     close("cat")
     expect timed.rejoin_cat().ends_with("Waiting for 'ready' from ann, bob.\n")
     expect ann_and_bob_ready().contains("night: the price is")
+  })
+}
+
+// Repeating yesterday's offers
+
+const nothing_to_repeat = "No: You had no offers at this time yesterday.\n"
+const anns_bids = "Your offers: buy 30 at $100, buy 20 at $10.\n"
+const bobs_bid = "Your offers: buy 10 at $60.\n"
+
+// Closes that many periods with the offers as they stand. Returns what the teacher is told of the
+// first, and discards the rest.
+fn close_periods(count: Int) -> Text {
+  first = play_period()
+  for _ in 1..count { _ = play_period() }
+  skip_news()
+  first
+}
+
+// Plays the first of three days, and gives the scenario ann's key.
+fn with_second_night(scenario: fn(Str)) {
+  with_options(["--seed", "7", "--days", "3"], () => {
+    key = join("ann")
+    seat_players(["bob", "cat"])
+    skip_news()
+    _ = send("ann", "start\n")
+    expect send("ann", "again\n") == nothing_to_repeat
+
+    _ = send("ann", "buy 30 at 100\nbuy 20 at 10\n")
+    _ = send("bob", "buy 50 at 100\ncancel\nbuy 10 at 60\n")
+    _ = send("cat", "buy 5 at 5\ncancel\n")
+    expect close_periods(3).contains("night: the price is $14")
+
+    _ = send("ann", "sell 24 at 50\n")
+    evening = close_periods(1)
+    expect evening.contains("evening: the price is $84") and evening.contains("$2,016  $1,596")
+    scenario(key)
+  })
+}
+
+test "'again' repeats what each player had at this time yesterday, until the game ends"
+    with scenarios {
+  with_second_night(key => {
+    expect send("ann", "again\nagain\n") == anns_bids + anns_bids
+    _ = send("bob", "sell 8 at 20\nready\n")
+    expect send("bob", "again\n") == "{bobs_bid}Type 'ready' again when you're done.\n"
+
+    // Cat's bid and her `ready` stand.
+    _ = send("cat", "buy 5 at 5\nready\n")
+    expect send("cat", "again\n") == nothing_to_repeat
+    night = ann_and_bob_ready()
+    expect night.contains("Day 2, night: the price is $44")
+    expect night.contains("ann       30     0  -$1,320    $276")
+    expect night.contains("bob       10     0    -$440   -$580")
+    skip_news()
+    expect send("ann", "again\n") == nothing_to_repeat
+    _ = close_periods(2)
+
+    close("ann")
+    _ = send("ann", "rejoin {key}\n")
+    expect send("ann", "again\n") == "Your offers: sell 24 at $50.\n"
+    _ = send("ann", "buy 10 at 5\n")
+    evening = close_periods(1)
+    expect evening.contains("evening: the price is $130") and evening.contains("$3,120  $3,396")
+
+    expect send("ann", "again\n") == anns_bids and send("bob", "again\n") == bobs_bid
+    expect send("cat", "again\n") == "Your offers: buy 5 at $5.\n"
+    expect close_periods(3).contains("Day 3, night: the price is $27")
+    expect send("ann", "again\n") == "Your offers: buy 10 at $5, sell 24 at $50.\n"
+    ending = close_periods(1)
+    for line in [
+      "evening: the price is $105",
+      "1. ann  $5,106",
+      "2. cat      $0",
+      "3. bob   -$850",
+    ] {
+      expect ending.contains(line)
+    }
+
+    expect send("ann", "again\n") == "No: The game hasn't started.\n"
+    _ = send("ann", "start\n")
+    expect send("ann", "again\n") == nothing_to_repeat
+  })
+}
+
+test "repeated offers can be withdrawn, and then there are none to repeat tomorrow" with scenarios {
+  with_second_night(_ => {
+    expect send("ann", "again\ncancel\n") == "{anns_bids}You have no offers.\n"
+    expect close_periods(4).contains("ann        0")
+    expect send("ann", "again\n") == nothing_to_repeat
+  })
+}
+
+test "'again' can't sell water that's gone, and then leaves the offers and 'ready' alone"
+    with scenarios {
+  with_second_night(_ => {
+    _ = close_periods(3)
+    _ = send("ann", "buy 7 at 300\nready\n")
+    expect send("ann", "again\n") == "No: You can generate at most 0 MWh in all this period.\n"
+    _ = send("bob", "ready\n")
+    expect send("cat", "ready\n").contains("ann        7     0")
+  })
+}
+
+test "an 'again' that comes just too late repeats nothing in the next period" with scenarios {
+  with_second_night(_ => {
+    _ = send("ann", "again\n")
+    for answer in [nothing_to_repeat, nothing_to_repeat, too_late, too_late] {
+      _ = scenarios.write_bytes_until("ann", "", 4m, told => told.contains("Time is up."))
+      expect send("ann", "again\n") == answer
+      expect send("ann", "status\n").contains("You have no offers.")
+    }
+
+    wait(5s)
+    expect send("ann", "again\n") == anns_bids
+  })
+}
+
+test "players who type 'again' at once each get their own offers" with scenarios {
+  with_second_night(_ => {
+    replies =
+      simulate(only: [], () => tasks.map(["ann", "bob", "cat"], name => send(name, "again\n")))
+    expect replies == [anns_bids, bobs_bid, nothing_to_repeat]
+    expect receive("teacher") == ""
   })
 }

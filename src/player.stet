@@ -71,9 +71,12 @@ pub fn Player.cancel_offers(edit self) {
   @book = Book {}
 }
 
-// Replaces the offers with those of this time yesterday, if the reservoir can still honor them all.
+// The offers that the player had when this part of the previous day closed.
+pub fn Player.yesterday(self) -> read Book { @past_books.value[0] }
+
+// Replaces the offers with yesterday's, if the reservoir can still honor them all.
 pub fn Player.repeat_offers(edit self) {
-  yesterday = @past_books.value[0]
+  yesterday = @yesterday()
   if yesterday == Book {} { fail BadOffer.nothing_to_repeat }
 
   pump_limit = @reservoir.pump_limit()

@@ -464,6 +464,7 @@ pub fn Room.run(edit self, edit tx: Tx, client: ClientId, command: Command, now:
     :rejoin(key) => @rejoin(edit tx, client, key)
     :start => @start(edit tx, client)
     :offer(side, offer) => @place(edit tx, client, side, offer, now)
+    :again => @repeat(edit tx, client, now)
     :cancel => @cancel(edit tx, client)
     :ready => @seal(edit tx, client, now)
     :status => @tell_status(edit tx, client)
@@ -595,6 +596,17 @@ fn Room.place(
   if @is_paused(now) { fail Refusal.too_late }
   edit current = @game else fail Refusal.no_game
   current.place(seat, side, offer)
+  @confirm_change(edit tx, client, seat, display.offers(current.players[seat].book))
+}
+
+fn Room.repeat(edit self, edit tx: Tx, client: ClientId, now: MonotonicTime) {
+  seat = @seat_of(client) else fail Refusal.not_seated
+  is_paused = @is_paused(now)
+  edit current = @game else fail Refusal.no_game
+
+  // With nothing to repeat, it would be no use to type it again after the pause.
+  if is_paused and current.players[seat].yesterday() != Book {} { fail Refusal.too_late }
+  current.repeat_offers(seat)
   @confirm_change(edit tx, client, seat, display.offers(current.players[seat].book))
 }
 
