@@ -7,6 +7,7 @@ pub data Order { is_buy: Bool, quantity: Int, price: Int }
 type Account {
   name: Text,
   orders: List<Order> = [],
+  closed: List<List<Order>> = [],  // by period
   pumped: Int = 0,
   generated: Int = 0,
   profit: Int = 0,
@@ -21,17 +22,30 @@ fn Account.stored_tenths(self) -> Int { 8 * @pumped - 10 * @generated }
 // Records the order, and returns false if the server has to refuse it.
 pub fn Audit.place(edit self, seat: Int, order: Order) -> Bool {
   edit account = @accounts[seat]
-  orders = account.orders + [order]
+  if not account.can_offer(account.orders + [order]) { return false }
+
+  account.orders.push(order)
+  true
+}
+
+// Puts back the orders of four periods ago, and returns false if the server has to refuse that.
+pub fn Audit.again(edit self, seat: Int) -> Bool {
+  edit account = @accounts[seat]
+  orders = account.closed.get(account.closed.size - 4) else return false
+  if orders.is_empty() or not account.can_offer(orders) { return false }
+
+  account.orders = orders
+  true
+}
+
+fn Account.can_offer(self, orders: [Order]) -> Bool {
   buys = orders.filter(each => each.is_buy)
   sells = orders.filter(each => not each.is_buy)
   bought = buys.sum(buy => buy.quantity)
   sold = sells.sum(sell => sell.quantity)
-  if bought > 50 or account.stored_tenths() + 8 * bought > 800 { return false }
-  if sold > 50 or account.stored_tenths() - 10 * sold < 0 { return false }
-  if buys.any(buy => sells.any(sell => buy.price >= sell.price)) { return false }
-
-  account.orders.push(order)
-  true
+  if bought > 50 or @stored_tenths() + 8 * bought > 800 { return false }
+  if sold > 50 or @stored_tenths() - 10 * sold < 0 { return false }
+  not buys.any(buy => sells.any(sell => buy.price >= sell.price))
 }
 
 pub fn Audit.cancel(edit self, seat: Int) { @accounts[seat].orders.clear() }
@@ -67,7 +81,7 @@ pub fn Audit.check_results(edit self, text: Str) {
     all_bought += bought
     all_sold += sold
 
-    account.orders.clear()
+    account.closed.push(replace(edit account.orders, []))
     account.pumped += bought
     account.generated += sold
     account.profit += price * (sold - bought)

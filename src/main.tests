@@ -288,7 +288,7 @@ type Period = Int where 0 <= it <= 7
 type Seat = Int where 0 <= it <= 5
 type Lot = Int where 1 <= it <= 55
 type Dollars = Int where 0 <= it <= 300
-type Move = buy(Lot, Dollars) | sell(Lot, Dollars) | cancel
+type Move = buy(Lot, Dollars) | sell(Lot, Dollars) | again | cancel
 
 // Everyone begins by pumping, so that there's soon water to sell and a reservoir can fill up.
 fn audit_game(seed: Int, players: weather.PlayerCount, moves: [(Period, Seat, Move)]) {
@@ -318,6 +318,7 @@ fn type_move(edit audit: Audit, seat: Int, move: Move) {
       ("buy {quantity} at {price}", audit.place(seat, Order { is_buy: true, quantity, price }))
     :sell(quantity, price) =>
       ("sell {quantity} at {price}", audit.place(seat, Order { is_buy: false, quantity, price }))
+    :again => ("again", audit.again(seat))
     :cancel => {
       audit.cancel(seat)
       ("cancel", true)
@@ -346,6 +347,17 @@ test "six players fill up, tie and sell out, and what's printed keeps the rules"
       (4, seat, :buy(30, 20)),
       (7, seat, :sell(50 - 5 * seat, 0)),
     ])
+  }
+
+  audit_game(7, 6, moves)
+}
+
+test "six players repeat their first day, as far as they can, and what's printed keeps the rules"
+    with scenarios {
+  var moves = List<(Period, Seat, Move)>()
+  for seat in 0..6 {
+    moves.extend([(1, seat, :buy(10, 20 * seat)), (3, seat, :sell(35 - 6 * seat, 30 * seat))])
+    for period in 3..8 { moves.push((period, seat, :again)) }
   }
 
   audit_game(7, 6, moves)

@@ -47,6 +47,7 @@ type TableIndex = Int where 0 <= it <= 1
 type Step =
   | join(Person)
   | offer(Person, Side, Lot, Price)
+  | again(Person)
   | cancel(Person)
   | ready(Person)
   | status(Person)
@@ -166,6 +167,7 @@ fn World.play(edit self, step: Step) {
   match step {
     :join(person) => @send(person, :join(person.name))
     :offer(person, side, quantity, price) => @send(person, :offer(side, Offer { quantity, price }))
+    :again(person) => @send(person, :again)
     :cancel(person) => @send(person, :cancel)
     :ready(person) => @send(person, :ready)
     :status(person) => @send(person, :status)
@@ -199,7 +201,10 @@ fn World.told_to_all_but(self, people: [Person]) -> List<Text> {
 // Takes the step that the real world took, except that here the trader offers nothing, and only
 // takes back a `ready` as they did there.
 fn World.follow(edit self, real: World, step: Step, trader: Person) {
-  if not (step is :offer(person, _, _, _) and person == trader) { return @play(step) }
+  if not (step is :offer(person, _, _, _) | :again(person) and person == trader) {
+    return @play(step)
+  }
+
   seat = Int(trader)
   if real.room.seats[seat].is_ready != @room.seats[seat].is_ready { @send(trader, :cancel) }
 }
@@ -219,6 +224,38 @@ test "until the market closes, nobody can tell what another player has offered" 
     idle.follow(real, step, trader)
     expect real.told_to_all_but([trader]) == idle.told_to_all_but([trader])
   }
+}
+
+test "nobody's 'again' gives away what another player offered yesterday, or has repeated" (
+  steps: List<Step>,
+) {
+  trader = each(Person.ann, :bob, :cat)
+  is_class = each(false, true)
+  var real = World.with_water(7, 2, is_class: is_class)
+  var idle = World.with_water(7, 2, is_class: is_class)
+
+  // These bids are too low to trade, and so stay secret.
+  for seat, person in [Person.ann, :bob, :cat] {
+    bid = Step.offer(person, :buy, 5 + seat, 1)
+    real.play(bid)
+    idle.follow(real, bid, trader)
+  }
+
+  for _ in 0..4 {
+    real.close_market()
+    idle.close_market()
+  }
+
+  for step in Person.all.map(person => Step.again(person)) + steps {
+    if step is :wait { _ = tasks.sleep(80s) }
+    real.play(step)
+    if real.period() != 5 { break }
+
+    idle.follow(real, step, trader)
+    expect real.told_to_all_but([trader]) == idle.told_to_all_but([trader])
+  }
+
+  expect real.told[Int(trader)].count("Your offers: buy {5 + Int(trader)} at $1.") >= 2
 }
 
 test "whatever one table trades, another is told the same until the standings" (
