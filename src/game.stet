@@ -2,7 +2,9 @@
 // of them share the period.
 import ./grid { Source }
 import ./market { Book, Offer, Price, max_price, total_demand, total_supply, would_buy, would_sell }
-import ./player { Player, Side, has_added, may_offer }
+import ./player {
+  Player, Side, four_periods_ago, has_added, has_no_past, may_offer, may_repeat, remembers_book,
+}
 import ./reservoir
 import ./seating { Seating, max_class_size }
 import ./weather { Conditions, PlayerCount, Weather, periods_per_day }
@@ -25,6 +27,11 @@ pub type Game {
   // Nothing that happens in a game changes its weather or its tables.
   claim every method {
     @seed == old @seed and @days == old @days and @seating == old @seating
+  }
+
+  // Only a market's close changes what anyone can repeat.
+  claim every method except [close_market] {
+    every seat, owner in @players { owner.past_books == (old @players)[seat].past_books }
   }
 
 // What happened at one table in one period. All of it is public.
@@ -50,6 +57,7 @@ pub fn Game.new(seed: Int, days: Days, names: [Text]) -> Game {
       and owner.book == Book {}
       and owner.profit == 0
       and owner.reservoir.pumped == 0
+      and has_no_past(owner)
   }
 
   dealt = Seating { seats: names.size }
@@ -112,6 +120,13 @@ pub fn Game.cancel_offers(edit self, seat: Size) {
 
 pub fn Game.repeat_offers(edit self, seat: Size) {
   require seat < @players.size
+  claim succeeds == may_repeat((old @players)[seat])
+  claim if fails { identical(self, old self) }
+  claim if succeeds {
+    @players[seat].book == four_periods_ago((old @players)[seat])
+  }
+
+  claim differs_only_in_book(old self, self, seat)
 
   @players[seat].repeat_offers()
 }
@@ -149,6 +164,9 @@ pub fn Game.close_market(edit self) -> List<Report> {
 
   // No offer outlasts its period.
   claim every owner in @players { owner.book == Book {} }
+
+  // Each player remembers their own offers, whether or not they traded.
+  claim every seat, was in old @players { remembers_book(was, @players[seat]) }
 
   reports = List.filled_by(
     @seating.tables(),
@@ -232,6 +250,21 @@ pub fn tables_are_apart(take one: Game, take other: Game, table: Size) -> ProofO
   proof_only(reports[table] == other_reports[table] and agree_at(one, other, table))
 }
 
+// If a seat repeats its offers in one game, and has typed the same ones in another, the markets
+// come out the same and leave the same game. This is only here to be proved.
+pub fn repeating_is_typing(take repeated: Game, take typed: Game, seat: Size) -> ProofOnly<Bool> {
+  proved require seat < repeated.players.size and may_repeat(repeated.players[seat])
+  proved require differs_only_in_book(repeated, typed, seat)
+  proved require typed.players[seat].book == four_periods_ago(repeated.players[seat])
+  claim succeeds and result
+
+  repeated.repeat_offers(seat)
+  prove identical(repeated, typed)
+  reports = repeated.close_market()
+  typed_reports = typed.close_market()
+  proof_only(reports == typed_reports and repeated == typed)
+}
+
 spec fn agree_at(one: Game, other: Game, table: Int) -> Bool {
   one.seed == other.seed
     and one.seating == other.seating
@@ -270,8 +303,14 @@ spec fn is_settled(before: Player, after: Player, price: Int, bought: Int, sold:
     and after.profit == before.profit + price * (sold - bought)
 }
 
-// The two games are the same, except perhaps for this seat's offers.
+// The two games are the same, except perhaps for the offers that this seat has now.
 pub spec fn differs_only_in_book(one: Game, other: Game, seat: Int) -> Bool {
+  differs_only_in_offers(one, other, seat)
+    and every at, owner in one.players { other.players[at].past_books == owner.past_books }
+}
+
+// The two games are the same, except perhaps for this seat's offers, past and present.
+pub spec fn differs_only_in_offers(one: Game, other: Game, seat: Int) -> Bool {
   one.players.size == other.players.size
     and identical(other, Game { ..one, players: other.players })
     and every at, owner in one.players {
@@ -279,6 +318,6 @@ pub spec fn differs_only_in_book(one: Game, other: Game, seat: Int) -> Bool {
       twin.name == owner.name
         and twin.profit == owner.profit
         and twin.reservoir == owner.reservoir
-        and (at == seat or twin.book == owner.book)
+        and (at == seat or (twin.book == owner.book and twin.past_books == owner.past_books))
     }
 }

@@ -24,6 +24,13 @@ pub type Player {
     every ask in @book.asks { bid.price < ask.price }
   }
 
+  claim @past_books.value.size == 4
+  claim every past in @past_books.value {
+    every bid in past.bids {
+      every ask in past.asks { bid.price < ask.price }
+    }
+  }
+
 pub type BadOffer = too_much(side: Side, limit: Int) | trades_with_self | nothing_to_repeat
 
 pub BadOffer is Shown {
@@ -76,6 +83,11 @@ pub fn Player.yesterday(self) -> read Book { @past_books.value[0] }
 
 // Replaces the offers with yesterday's, if the reservoir can still honor them all.
 pub fn Player.repeat_offers(edit self) {
+  claim succeeds == may_repeat(old self)
+  claim if fails { identical(self, old self) }
+  claim if succeeds { @book == four_periods_ago(old self) }
+  claim identical(self, Player { ..old self, book: @book })
+
   yesterday = @yesterday()
   if yesterday == Book {} { fail BadOffer.nothing_to_repeat }
 
@@ -94,7 +106,7 @@ pub fn Player.settle(edit self, price: Price, bought: Int, sold: Int) {
   claim @reservoir.pumped == old @reservoir.pumped + bought
   claim @reservoir.generated == old @reservoir.generated + sold
   claim @profit == old @profit + price * (sold - bought)
-  claim @book == Book {}
+  claim @book == Book {} and remembers_book(old self, self)
 
   @past_books = Frozen.of(@past_books.value[1..] + [@book])
   @book = Book {}
@@ -118,4 +130,25 @@ pub spec fn has_added(before: Book, after: Book, side: Side, offer: Offer) -> Bo
     :buy => after.bids == before.bids + [offer] and after.asks == before.asks
     :sell => after.asks == before.asks + [offer] and after.bids == before.bids
   }
+}
+
+// There were offers, and the reservoir could honor them all now.
+pub spec fn may_repeat(owner: Player) -> Bool {
+  book = four_periods_ago(owner)
+  book.bids.size + book.asks.size > 0
+    and would_buy(book, 0) <= owner.reservoir.pump_limit()
+    and would_sell(book, max_price) <= owner.reservoir.turbine_limit()
+}
+
+pub spec fn four_periods_ago(owner: Player) -> Book {
+  owner.past_books.value[owner.past_books.value.size - 4]
+}
+
+// The player's own book has become the latest of their past ones, and the oldest is forgotten.
+pub spec fn remembers_book(before: Player, after: Player) -> Bool {
+  after.past_books.value == before.past_books.value[1..] + [before.book]
+}
+
+pub spec fn has_no_past(owner: Player) -> Bool {
+  every past in owner.past_books.value { past == Book {} }
 }

@@ -9,9 +9,9 @@ import shared_state { SharedState, Table, Tx, Visitor }
 import tasks
 import ./command { Command, Mistake, Name }
 import ./display
-import ./game { Days, Game, differs_only_in_book }
+import ./game { Days, Game, differs_only_in_book, differs_only_in_offers }
 import ./market { Book, Offer }
-import ./player { Side, has_added, may_offer }
+import ./player { Side, four_periods_ago, has_added, has_no_past, may_offer, may_repeat }
 import ./seating { Seating, max_class_size }
 import ./weather { max_players, min_players }
 
@@ -370,17 +370,19 @@ pub fn Room.run(edit self, edit tx: Tx, client: ClientId, command: Command, now:
   }
 
   claim before Game.cancel_offers(_, seat) { holds(old self, client, seat) and command == :cancel }
+  claim before Game.repeat_offers(_, seat) { holds(old self, client, seat) and command == :again }
 
   // Nothing that's allowed is refused, and whether it's allowed depends on nobody else's offers.
   claim if command is :offer(side, offer) {
     succeeds == may_place(old self, client, side, offer, now)
   }
 
+  claim if command is :again { succeeds == may_place_again(old self, client, now) }
   claim if command is :cancel { succeeds == is_playing(old self, client) }
   claim if command is :ready { succeeds == may_submit(old self, client, now) }
 
   // What comes in a pause leaves no trace, so it can't trade or close the market later.
-  claim if command is :offer(_, _) | :ready and is_in_pause(old self, now) {
+  claim if command is :offer(_, _) | :again | :ready and is_in_pause(old self, now) {
     fails and identical(self, old self)
   }
 
@@ -395,6 +397,16 @@ pub fn Room.run(edit self, edit tx: Tx, client: ClientId, command: Command, now:
     }
   }
 
+  claim if succeeds and command is :again {
+    any seat in 0..(old @seats).size {
+      holds(old self, client, seat)
+        and old @game is some(was)
+        and @game is some(current)
+        and differs_only_in_book(was, current, seat)
+        and current.players[seat].book == four_periods_ago(was.players[seat])
+    }
+  }
+
   claim if succeeds and command is :cancel {
     any seat in 0..(old @seats).size {
       holds(old self, client, seat)
@@ -406,10 +418,10 @@ pub fn Room.run(edit self, edit tx: Tx, client: ClientId, command: Command, now:
   }
 
   // Nobody else is sent anything about an offer or a withdrawal, whether or not it's accepted.
-  claim if command is :offer(_, _) | :cancel { tells_only(old self, self, client) }
+  claim if command is :offer(_, _) | :again | :cancel { tells_only(old self, self, client) }
 
   // Others can see who is awaited, so an offer does the same to that whatever its terms are.
-  claim if succeeds and command is :offer(_, _) | :cancel {
+  claim if succeeds and command is :offer(_, _) | :again | :cancel {
     (old self).seat_of(client) is some(own) and only_unseals(old self, self, own)
   }
 
@@ -549,6 +561,12 @@ fn Room.start(edit self, edit tx: Tx, client: ClientId) {
   claim if succeeds and @settings.teacher_key is not none { @teacher == client }
   claim if fails { identical(self, old self) }
 
+  // No offers are carried into a new game.
+  claim if succeeds {
+    @game is some(started)
+      and every owner in started.players { owner.book == Book {} and has_no_past(owner) }
+  }
+
   starter = @starter_name(client)
   if @game is not none { fail Refusal.already_started }
   if @seats.size < min_players { fail Refusal.too_few_players }
@@ -600,6 +618,9 @@ fn Room.place(
 }
 
 fn Room.repeat(edit self, edit tx: Tx, client: ClientId, now: MonotonicTime) {
+  claim tells_only(old self, self, client)
+  claim succeeds == may_place_again(old self, client, now)
+
   seat = @seat_of(client) else fail Refusal.not_seated
   is_paused = @is_paused(now)
   edit current = @game else fail Refusal.no_game
@@ -789,7 +810,7 @@ pub proof fn status_hides_offers(
   require identical(other, Room { ..one, game: other.game, outboxes: other.outboxes })
   require one.game is some(real)
     and other.game is some(changed)
-    and differs_only_in_book(real, changed, seat)
+    and differs_only_in_offers(real, changed, seat)
   require not holds(one, client, seat)
   claim one.status(client, now) == other.status(client, now)
 }
@@ -843,6 +864,13 @@ spec fn may_place(
     and room.seat_of(client) is some(own)
     and room.game is some(current)
     and may_offer(current.players[own], side, offer)
+}
+
+spec fn may_place_again(room: Room, client: ClientId, now: MonotonicTime) -> Bool {
+  not is_in_pause(room, now)
+    and room.seat_of(client) is some(own)
+    and room.game is some(current)
+    and may_repeat(current.players[own])
 }
 
 spec fn was_there(before: [Seat], seat: Seat) -> Bool {
