@@ -6,7 +6,8 @@ import exec
 import net
 import settings
 
-const days = 10
+const days = 20
+const days_typed = 10  // After these, the players repeat their offers with `again`.
 
 fn read_until(client: net.Conn, is_complete: fn(Str) -> Bool) -> Text {
   var told = ""
@@ -25,6 +26,7 @@ fn read_through(client: net.Conn, marker: Str) -> Text {
 // Pumps 50 MWh each night, and sells the 40 that it gives back each evening.
 fn offers(period: Int) -> Text {
   match period % 4 {
+    0 | 3 if period / 4 >= days_typed => "again\n"
     0 => "buy 1 at 300\n".repeat(50)
     3 => "sell 1 at 0\n".repeat(40)
     else => ""
