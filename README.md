@@ -29,6 +29,7 @@ Connect with any line-by-line client, such as `nc 127.0.0.1 9000`. Whoever doesn
 | `start` | begin the game, once three to six have a seat |
 | `buy 30 at 25` | pump up to 30 MWh, if the price is $25 or less |
 | `sell 30 at 90` | generate up to 30 MWh, if the price is $90 or more |
+| `again` | replace your offers with those you had at this time yesterday |
 | `cancel` | withdraw all your offers |
 | `ready` | seal your offers, or pass if you have none |
 | `rejoin KEY` | take your seat back after losing the connection |
@@ -56,9 +57,15 @@ Before each period you get your own rough forecast of the next four. When everyo
       bob       50     0  -$1,350  -$1,350  40.0 [~~~~~~~~~~          ]
       cat        0     0       $0       $0   0.0 [                    ]
 
+### Repeating yesterday's offers
+
+`again` makes the offers that you had when the same part of the previous day closed, whether or not they traded. They replace any that you have now, and take back your `ready`. From then on they're ordinary offers, and whatever you have when the period closes is what tomorrow's `again` repeats. They stay with your seat when you `rejoin`, and aren't carried into the next game.
+
+If you had no offers then, or your reservoir now lacks the room or the water for all of them, `again` is refused and nothing changes.
+
 ### If you're too late
 
-When a market closes because time is up, the next period refuses `buy`, `sell` and `ready` for its first 5 seconds, or for the first quarter of the turn if that's shorter, in case they were meant for the last one. There's no such pause when a game starts, or after a market that closed on `ready`. Any other offer counts for the period that's open when it arrives, whichever you meant it for.
+When a market closes because time is up, the next period refuses `buy`, `sell`, `again` and `ready` for its first 5 seconds, or for the first quarter of the turn if that's shorter, in case they were meant for the last one. There's no such pause when a game starts, or after a market that closed on `ready`. Any other offer counts for the period that's open when it arrives, whichever you meant it for.
 
 ### If you're cut off
 
@@ -108,10 +115,13 @@ Until the next game starts, anyone can type `table 2` for that table's latest re
 
 **Your offers:**
 
-- An offer or a `ready` that comes in a pause is refused, and changes nothing. When a pause begins and ends is only tested.
+- An offer, an `again` or a `ready` that comes in a pause is refused, and changes nothing. When a pause begins and ends is only tested.
 - Outside a pause, your offer is accepted just when it's within your reservoir's limit, along with your others, and couldn't have you buy from yourself. It's then held as you gave it.
 - `cancel` withdraws all your offers and nobody else's. No offer outlasts its period.
-- Only whoever holds a seat can place or withdraw its offers, or say `ready` for it.
+- `again` gives you just the offers that you had when the market closed four periods ago, in the same order, and changes nobody else's. A game starts with none to repeat.
+- Outside a pause, `again` is accepted just when you had offers then, and your reservoir can honor them all now.
+- A market comes out the same whether you repeated your offers or typed the same ones.
+- Only whoever holds a seat can place, repeat or withdraw its offers, or say `ready` for it.
 - Nobody gets a seat except by joining before a game, or by giving that seat's key. A key is made from 16 random bytes.
 
 **Your time:**
@@ -133,7 +143,7 @@ Until the next game starts, anyone can type `table 2` for that table's latest re
 
 **Your secrets:**
 
-- Placing or withdrawing an offer sends nothing to anyone else. What you've offered makes no difference to anyone else's `status`, or to whether their offers are accepted. But any change takes back your `ready`, and others can see that.
+- Placing, repeating or withdrawing an offer sends nothing to anyone else. What you've offered makes no difference to anyone else's `status`, or to whether their offers are accepted. But any change takes back your `ready`, and others can see that.
 - A seat's forecast is only worked out for its holder's status, which is addressed to nobody else.
 
 These proofs begin at a command that has been parsed. They end at the numbers in a market's results, and at the queue of text for each client. They say nothing of how long a reply takes, or of whether the seed could be worked out from the weather.
@@ -142,6 +152,7 @@ These proofs begin at a command that has been parsed. They end at the numbers in
 
 - Reading typed lines, printing the results, and carrying text over the right connection. Generated games of three to six are audited from the typed and printed text alone, which also checks the reservoir's limits, the supply curve, the standings and the town's bill.
 - That no other message gives away an offer, a forecast or a key. Generated play runs in two worlds that differ in a secret, and everyone else has to be told the same in both.
+- Which reason a refused `again` is given, and whom a class is said to be waiting for.
 - That the results show no bids, and don't say who made an offer that didn't sell.
 - That nobody can flood a player with messages, and that a teacher can't get one disconnected that way.
 - That in a class, each table is told its own results and announcements, and what the summary and the standings show. In two worlds that differ in one table's trades, another table has to be told the same.
