@@ -121,15 +121,16 @@ Until the next game starts, anyone can type `table 2` for that table's latest re
 - `again` gives you just the offers that you had when the market closed four periods ago, in the same order, and changes nobody else's. A game starts with none to repeat.
 - Outside a pause, `again` is accepted just when you had offers then, and your reservoir can honor them all now.
 - A market comes out the same whether you repeated your offers or typed the same ones.
-- Only whoever holds a seat can place, repeat or withdraw its offers, or say `ready` for it.
+- Only whoever holds a seat can place or withdraw its offers, or say `again` or `ready` for it. That the server never repeats your offers unasked isn't proved.
 - Nobody gets a seat except by joining before a game, or by giving that seat's key. A key is made from 16 random bytes.
 
 **Your time:**
 
-- Once a period has opened, no lost connection and no command but the teacher's `resume` moves its closing time. Whenever the server checks the clock, it closes the market just if that time has come and there's no hold.
+- Once a period has opened, no lost connection and no command but the teacher's `resume` moves its closing time.
+- Whenever the server checks the clock, it finishes the period if time is up and there's no hold, and otherwise leaves it open.
 - Losing your connection or coming back closes no market, and leaves everyone's offers and `ready` as they were.
 - No command but the teacher's `close` or `end` finishes a period while it's waiting for another player, whether or not they're connected.
-- Only your own `quit`, or time running out while you're away and not ready, by the clock or by `close`, stops later markets from waiting for you. Coming back undoes that.
+- Later markets stop waiting for you only if you `quit`, or if you're away and not ready when time runs out or the teacher types `close`. Coming back undoes that.
 
 **A class:**
 
@@ -137,8 +138,8 @@ Until the next game starts, anyone can type `table 2` for that table's latest re
 - Nothing offered at one table changes another table's price, water or profits.
 - Every table's market closes together, for the same period.
 - Nobody becomes the teacher except by giving the key, and the teacher has no seat.
-- No command from anyone else starts a game, stops or restarts its clock, ends a period during a hold, or cuts a period or the game short.
-- `resume` puts off the closing time by just as long as the hold lasted, and `end` trades nothing.
+- No command from anyone else starts a game, stops or restarts its clock, or finishes a period during a hold or while another player is awaited.
+- `resume` puts off the closing time by just as long as the hold lasted, and ending a game trades nothing. That `resume` and `end` do no more than that is only tested.
 - Without `--class`, the commands for a class are refused, and change nothing.
 
 **Your secrets:**
@@ -148,13 +149,15 @@ Until the next game starts, anyone can type `table 2` for that table's latest re
 
 These proofs begin at a command that has been parsed. They end at the numbers in a market's results, and at the queue of text for each client. They say nothing of how long a reply takes, or of whether the seed could be worked out from the weather.
 
+They say when a period may finish, but not what follows. That its market then trades, and that a game runs to its last evening unless the teacher ends it or every player has gone, is only tested.
+
 ## What's only tested
 
 - Reading typed lines, printing the results, and carrying text over the right connection. Generated games of three to six are audited from the typed and printed text alone, which also checks the reservoir's limits, the supply curve, the standings and the town's bill.
 - That no other message gives away an offer, a forecast or a key. Generated play runs in two worlds that differ in a secret, and everyone else has to be told the same in both.
 - Which reason a refused `again` is given, and whom a class is said to be waiting for.
 - That the results show no bids, and don't say who made an offer that didn't sell.
-- That nobody can flood a player with messages, and that a teacher can't get one disconnected that way.
+- The limits that keep anyone, even a teacher, from flooding a player with messages. A flood can still disconnect a player whose link is stalled or very slow, which is a bug: see [REVIEWS.md](REVIEWS.md).
 - That in a class, each table is told its own results and announcements, and what the summary and the standings show. In two worlds that differ in one table's trades, another table has to be told the same.
 - That the seats are dealt like cards, and that the teacher's key is new for each run.
 - That the last standings are shown between games, however the game ended.
