@@ -41,3 +41,36 @@ Each of these edits to a copy of src/room.stet left all 202 claims proved, thoug
 2. `close_period` ends the game a period early, so that a player's `ready` cuts it short. Tests catch it.
 3. `run_out_of_time` ends a game that isn't deserted, in place of closing its market. Tests catch it.
 4. `run` closes the market before it calls `end_early`, so that `end` trades. The tests weren't run on this one.
+
+## 2027-01-07, second review, at ed37649
+
+One very minor bug. The code is as the review above found it, so its bug and its questions stand. This one looked at connections, forecasts and options, and found no wrong price, trade, profit or water level.
+
+### Bug: when two connections race to `rejoin`, both can be closed and neither keeps the seat
+
+**Input.** Run the built server with `--seed 7`. ann, bob and cat join and start, and bob is cut off. He opens two connections. The first sends `rejoin KEY` twice in one write, as a double paste would, and the second sends it once straight afterwards.
+
+**Right answer.** One of them ends up with the seat. NOTES.md says "Using a key moves the seat from any connection that still holds it", and nobody hung up.
+
+**What happened.** In 20 tries of 20, both were told "Your seat has moved to another connection." and closed. The others got "bob is back." three times, and then "bob has gone away." His offers stood, and another `rejoin` worked. It never happened with one `rejoin` from each, or with 10 ms before the repeat, so a script could meet it but hardly a person.
+
+### For the owner to decide
+
+- **One student can keep a class from starting for minutes, and the teacher isn't told who.** This follows the rule that `start` is refused while a player is 128 KB behind. 58 others with 16-letter names were seated. The student kept sending `help` and read 100 bytes a second, through a 2 KB receive buffer. For the first four minutes, they also had another connection join and hang up once a second. From then on, every `start` got "No: A player has a lot left to read. Type 'start' again in a moment.", and still did when the trial stopped 339 s later. At 150 bytes a second it lasted 232 s. Should the refusal name the player, or apply only when the teacher has just ended a game?
+- **The time left can be overstated by nearly a minute.** From two minutes up, it's rounded up to whole minutes. With the default turn, `hold` at 59 s and then `resume` told everyone "The market closes within 3 minutes.", and it closed 121 s later. Should it give the seconds too?
+- **A player who comes back isn't shown the results that they missed.** In a class they can type `table 2`, but neither `rejoin` nor `status` says which table is theirs. Without `--class`, no command shows them. Should `rejoin`?
+
+### What was tried, and held
+
+All on the built server, over real sockets.
+
+- A link that dies silently, made by having the client's socket drop every packet. The server learned of it after 194 s in a quiet lobby, and after 939 s in a game. With the default options, six of the game's twelve markets waited out their time, which is the limit that README.md describes.
+- 24,000 forecasts, from 60 players over 100 days. No two in a period were the same, and none ran past the game's end. The errors stayed within their bounds, and no player's error in demand followed another's, in the same period or the next.
+- 40 clients in a class with two teachers, and 8 without `--class`, all acting at random and at once for a minute, with 1 s turns, shared keys and reset connections. Nothing panicked, all 4,695 copies of the results added up, and no seat was left behind.
+- 50,000 connections that sent `join` and were reset. The server stayed within 5 MB, and kept no socket or seat.
+- A class of 60 with 430 watchers who had stopped reading. A period took 1 s at most, though the server grew to 460 MB.
+- Clients that send their lines and hang up at once, or close just their sending side. Results that arrive while half a line is typed. A wrong key with the right one behind it. Telnet's negotiation, a byte order mark, backspaces, arrow keys and first words that resemble HTTP.
+- Freezing the server past a closing time with offers waiting, and shutting it down in mid-game.
+- Odd options, IPv6 and a port that's in use.
+
+Not tried: working out the seed from the weather. What README.md calls proved wasn't checked again.
