@@ -666,6 +666,21 @@ test "a teacher who keeps starting and ending games can't get a player disconnec
   })
 }
 
+// Slow readers
+
+test "a player who stops reading has her seat three minutes after the teacher's flood"
+    with scenarios {
+  with_class(seven[..3], () => {
+    for _ in 0..25 {
+      _ = send("teacher", "start\nend\n".repeat(20))
+      skip_news(["bob", "cat"])
+    }
+
+    wait(3m)
+    expect send("teacher", "status").ends_with("Seated: ann, bob, cat.\n")
+  })
+}
+
 // Repeating yesterday's offers
 
 test "at each table, 'again' repeats the offers that stood at the teacher's 'close'"

@@ -827,6 +827,26 @@ test "coming back keeps a 'ready'" with scenarios {
   })
 }
 
+// Slow readers
+
+test "a stranger who comes and goes for an hour costs no player their seat" with scenarios {
+  with_server(() => {
+    names = List.filled_by(5, seat => seat.zero_pad(16))
+    for name in names { _ = join(name) }
+    for _ in 0..60 {
+      for _ in 0..30 {
+        _ = send("eve", "join eve\n")
+        close("eve")
+      }
+
+      wait(1m)
+    }
+
+    expect receive("teacher").ends_with("Seated: {names.join(", ")}.\n")
+    for name in names { expect not write_bytes(name, "", 1s).is_closed() }
+  })
+}
+
 // Repeating yesterday's offers
 
 const nothing_to_repeat = "No: You had no offers at this time yesterday.\n"
