@@ -847,6 +847,72 @@ test "a stranger who comes and goes for an hour costs no player their seat" with
   })
 }
 
+const fell_behind = "You fell behind, so some news was skipped.\n"
+
+// How each message ends, in a game that only ann is left in.
+const message_ends: List<Text> = ["has gone away.\n", "from ann.\n", "as they are.\n", "]\n"]
+
+// The number of the period in each status in the text.
+fn periods_in(told: Str) -> List<Int> {
+  told.lines().filter_map(line => (try line.cut_text("(period ").1).cut(' ').0.to_int())
+}
+
+// A period passes each second, and ann reads only at the end of each stall. Returns how often she
+// is told that news was skipped.
+fn count_skips(stalls: [Duration]) -> Int {
+  var skips = 0
+  with_options(["--seed", "7", "--days", "1000", "--turn-time", "1s"], () => {
+    seat_players(["ann", "bob", "cat"])
+    started = checkpoint()
+    _ = send("bob", "start\nquit\n")
+    _ = send("cat", "quit\n")
+
+    var period = 0
+    for stall in stalls {
+      wait(stall, jumps: 10_000)  // With fewer, a long wait would pass over periods.
+      opened = 1 + (checkpoint().at - started.at - 100) / 1000
+      reply = write_bytes("ann", "", 2s)
+      expect not reply.is_closed()
+
+      // The network holds 64 KB, and the server what it's sending and one more outbox.
+      expect reply.bytes().size <= (64 + 2 * 256) << 10
+
+      // The news runs on without a gap, except where she's told of one.
+      for at, part in reply.bytes().utf8_lossy().split_text(fell_behind).list() {
+        periods = periods_in(part)
+        if at > 0 {
+          expect at == 1 and reply.bytes().size > 256 << 10
+          expect part.starts_with("\n=== Day") and periods[0] >= opened
+          period = periods[0] - 1
+          skips += 1
+        }
+
+        expect periods == List.filled_by(periods.size, i => period + 1 + i)
+        expect part.count("\nYour forecast") == periods.size
+        expect message_ends.any(end => part.ends_with(end))
+        period += periods.size
+      }
+
+      expect period >= opened
+    }
+  })
+
+  skips
+}
+
+type StallSeconds = Int where 0 <= it <= 300
+
+test "however long a player doesn't read, she keeps her seat and is told of any gap in the news" (
+  stalls: [StallSeconds; 2],
+) with scenarios {
+  _ = count_skips(stalls.map(seconds => 1s * seconds))
+}
+
+test "a player is told that news was skipped each time she falls behind, and only then"
+    with scenarios {
+  expect count_skips([5m, 2m, 20m, 0s]) == 2
+}
+
 // Repeating yesterday's offers
 
 const nothing_to_repeat = "No: You had no offers at this time yesterday.\n"

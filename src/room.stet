@@ -127,6 +127,12 @@ pub type Room {
     every seat in @seats { is_no_more_excused(old @seats, seat) }
   }
 
+  // However much a player is sent, they keep their seat and their connection. Only these methods
+  // take either away, and `run` and `disconnect` say whose.
+  claim every method except [run, rejoin, quit, disconnect, vacate, dismiss] {
+    every holder: ClientId { keeps_seat(old self, self, holder) }
+  }
+
 fn Room.visit_tables(edit self, edit visitor: Visitor) { @outboxes.visit(edit visitor) }
 
 pub fn new(settings: Settings) -> SharedState<Room> {
@@ -261,6 +267,7 @@ pub fn Room.disconnect(edit self, edit tx: Tx, client: ClientId) {
   // were.
   claim identical(@game, old @game) and @timer == old @timer
   claim if @game is not none { has_same_readiness(old @seats, @seats) }
+  claim every holder: ClientId { holder == client or keeps_seat(old self, self, holder) }
 
   @outboxes.remove(client)
   if @seat_of(client) is some(seat) { @vacate(edit tx, client, seat) }
@@ -430,6 +437,13 @@ pub fn Room.run(edit self, edit tx: Tx, client: ClientId, command: Command, now:
     is_held_as_before(old @seats, seat)
       or (seat.client == client and command == :join(seat.name) and old @game is none)
       or (seat.client == client and command == :rejoin(seat.key) and was_there(old @seats, seat))
+  }
+
+  // Nothing that's typed costs a player their seat or connection, but their `quit` or their key.
+  claim every holder: ClientId {
+    keeps_seat(old self, self, holder)
+      or (command == :quit and holder == client)
+      or (command is :rejoin(key) and is_key_of(old self, holder, key))
   }
 
   // Nobody says `ready` for another.
@@ -841,8 +855,28 @@ spec fn holds(room: Room, client: ClientId, seat: Int) -> Bool {
   0 <= seat < room.seats.size and room.seats[seat].client == client
 }
 
+spec fn is_seated(room: Room, client: ClientId) -> Bool {
+  any seat in room.seats { seat.client == client }
+}
+
+// The server has decided to close this connection.
+spec fn is_dismissed(room: Room, client: ClientId) -> Bool {
+  room.outboxes.get(client) is some(outbox) and outbox.is_last
+}
+
+// If the client had a seat, it still has one, and hasn't been dismissed since.
+spec fn keeps_seat(before: Room, after: Room, client: ClientId) -> Bool {
+  if is_seated(before, client) {
+    is_seated(after, client) and (is_dismissed(before, client) or not is_dismissed(after, client))
+  }
+}
+
+spec fn is_key_of(room: Room, client: ClientId, key: Str) -> Bool {
+  any seat in room.seats { seat.client == client and seat.key == key }
+}
+
 spec fn is_playing(room: Room, client: ClientId) -> Bool {
-  room.game is not none and any seat in room.seats { seat.client == client }
+  room.game is not none and is_seated(room, client)
 }
 
 spec fn is_in_pause(room: Room, now: MonotonicTime) -> Bool {
