@@ -12,7 +12,7 @@
 5. Nobody is passed over: a bid above the price, or an offer below it, is filled in full.
 6. Until the market closes, nobody else learns what I've offered. The server never sends my forecast to anyone else, and nobody trades in my name without my key.
 7. The same seed and number of players bring the same wind, demand and forecasts, whatever anyone trades.
-8. Nobody can get a seated player disconnected by flooding them with messages.
+8. Nothing that others type can get me disconnected from my seat, unless they have my key.
 9. What I offer in the pause after time runs out never trades.
 10. If I'm cut off, I have until time is up to come back, and one lost connection holds up one market at most.
 11. Nobody can keep a market open past its time by leaving or coming back.
@@ -21,6 +21,7 @@
 14. Only the teacher's key lets anyone start a class's game, stop its clock, or cut a period or the game short.
 15. `again` only ever repeats my own offers, from this game.
 16. A market comes out the same whether its offers were typed or repeated.
+17. A slow reader holds up nobody more than a player who is thinking does, and what the server keeps for them stays bounded.
 
 ## Other rules
 - After a market closes, its offers to sell are shown without names, and its bids never are. What each player traded is public.
@@ -42,7 +43,10 @@
 - A game ends early once no player has been connected for a whole period.
 - After a game, the players who are connected keep their seats for the next, and the others' keys stop working. Equal profits share a rank.
 - A name is up to 16 letters, digits or underscores. Names and commands are read in lower case.
-- A mistyped command is answered with a line that begins `No:`, and the connection stays open. A line over 256 bytes closes it, and so does falling 256 KB behind in reading.
+- A mistyped command is answered with a line that begins `No:`, and the connection stays open. A line over 256 bytes closes it.
+- How far behind a client is counts the text that's waiting its turn, and not what the server is already sending or the network holds. A player has caught up once the network has taken all that came before the gap.
+- Until then, the replies to their own commands are skipped too. A seat's key and a connection's last message never are.
+- A stalled connection whose seat has moved stays open until it reads or hangs up.
 - Joining, leaving, coming back and `ready` are announced at most 60 times a minute, counted afresh each period. In a class's game each table has its own 60. Past that they still take effect, and `status` shows them, but only whoever did it is told.
 - The teacher's `hold` and `resume` have 60 announcements a minute of their own. Past that they still take effect, but only the teacher is told.
 - A class's `start` is refused while a player is more than 128 KB behind in reading.

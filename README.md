@@ -75,6 +75,12 @@ That counts from when the server learns of the loss. If a link dies silently, as
 
 From the end of a game until the next one starts, `status` and each new connection show its standings.
 
+### If you read slowly
+
+You're never disconnected from a seat for reading slowly, or not at all. Once you're 256 KB behind, whole messages are skipped. When you catch up, you get "You fell behind, so some news was skipped." and your `status`, and the news goes on from there. Your offers and `ready` stand meanwhile, and you're awaited like a player who is thinking. While the server is stuck sending to you, it doesn't read what you type.
+
+A watcher or a teacher is disconnected for falling 256 KB behind, or for leaving the server stuck sending to them for a minute.
+
 ## Running a class
 
 With `--class`, the server prints `teacher key: KEY` as it starts. Connect, take no seat, and type `teach KEY`. You see only what any watcher sees. If you're cut off, nothing changes and a hold goes on, so connect and give the key again. Whoever gave it last is the teacher, so keep it off the projector.
@@ -123,6 +129,7 @@ Until the next game starts, anyone can type `table 2` for that table's latest re
 - A market comes out the same whether you repeated your offers or typed the same ones.
 - Only whoever holds a seat can place or withdraw its offers, or say `again` or `ready` for it. That the server never repeats your offers unasked isn't proved.
 - Nobody gets a seat except by joining before a game, or by giving that seat's key. A key is made from 16 random bytes.
+- However much you're sent, the server never decides to close your connection or take your seat, unless you type `quit` or someone gives your key. That no time limit on the connection closes it is only tested.
 
 **Your time:**
 
@@ -157,7 +164,8 @@ They say when a period may finish, but not what follows. That its market then tr
 - That no other message gives away an offer, a forecast or a key. Generated play runs in two worlds that differ in a secret, and everyone else has to be told the same in both.
 - Which reason a refused `again` is given, and whom a class is said to be waiting for.
 - That the results show no bids, and don't say who made an offer that didn't sell.
-- The limits that keep anyone, even a teacher, from flooding a player with messages. A flood can still disconnect a player whose link is stalled or very slow, which is a bug: see [REVIEWS.md](REVIEWS.md).
+- The limits that keep anyone, even a teacher, from flooding a player with messages.
+- What a slow reader is sent: whole messages, a line at each gap in the news, and no more than the limit allows.
 - That in a class, each table is told its own results and announcements, and what the summary and the standings show. In two worlds that differ in one table's trades, another table has to be told the same.
 - That the seats are dealt like cards, and that the teacher's key is new for each run.
 - That the last standings are shown between games, however the game ended.

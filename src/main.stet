@@ -39,6 +39,9 @@ claim never uses room.Room.tell_table except [
 
 claim never uses room.Room.tell_watchers except [room.Room.close_period, room.Room.announce]
 
+// Only a seat's key and a connection's last message may take an outbox over its limit.
+claim never uses room.Room.enqueue except [room.Room.tell, room.Room.join, room.Room.dismiss]
+
 // Runs a sealed-bid power market for three to six reservoir owners, or for a class of up to 60.
 data Options is cli.Cli {
   listen: net.Address,       // where players connect

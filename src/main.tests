@@ -913,6 +913,49 @@ test "a player is told that news was skipped each time she falls behind, and onl
   expect count_skips([5m, 2m, 20m, 0s]) == 2
 }
 
+// Dan has made an offer and is ready. Then he reads nothing, while ann floods him for three hours.
+fn with_dan_far_behind(scenario: fn(Str)) {
+  with_options(["--seed", "7", "--turn-time", "4h"], () => {
+    rejoin = start_game_with_dan()
+    _ = send("dan", "ready\n")
+    for _ in 0..180 {
+      _ = send("ann", "ready\ncancel\n".repeat(60))
+      wait(1m)
+      skip_news()
+    }
+
+    scenario(rejoin)
+  })
+}
+
+test "the offers and 'ready' of a player who is far behind stand" with scenarios {
+  with_dan_far_behind(_ => {
+    expect play_period().contains("dan        7")
+    told = receive("dan")
+    expect told.contains("{fell_behind}\n=== Day 1, morning") and told.contains("profit -$")
+    expect not told.contains("the price is")
+  })
+}
+
+test "a player who is far behind can hang up, and come back with nothing to catch up on"
+    with scenarios {
+  with_dan_far_behind(rejoin => {
+    close("dan")
+    expect receive("teacher") == "dan has gone away.\n"
+    told = send("dan", rejoin)
+    expect told.contains("Your offers: buy 7 at $33.") and not told.contains(fell_behind)
+  })
+}
+
+test "a shutdown doesn't wait long for a player who is far behind" with scenarios {
+  with_dan_far_behind(_ => {
+    since = checkpoint()
+    send_sigterm()
+    expect since.exit_codes() == [0]
+    expect checkpoint().at - since.at <= 4000
+  })
+}
+
 // Repeating yesterday's offers
 
 const nothing_to_repeat = "No: You had no offers at this time yesterday.\n"

@@ -16,7 +16,7 @@ import ./seating { Seating, max_class_size }
 import ./weather { max_players, min_players }
 
 const seed_count = 1 << 62  // too many for a player to search for the one that fits the weather
-const max_outbox_size = 256 << 10  // A client that falls further behind is disconnected.
+const max_outbox_size = 256 << 10  // Past this, news is skipped or a watcher is disconnected.
 const announcement_limit = WindowLimit { n: 60, per: 1m }  // far more than six people cause
 const reminder_time = 30s  // before the market closes
 const max_grace = 5s
@@ -27,8 +27,11 @@ pub shared port Shared = SharedState<Room>
 
 pub type ClientId = distinct Int
 
-// If `is_last` is set, the connection ends once the text has been sent.
-pub data Outbox { text: Text = "", is_last: Bool = false }
+pub data Outbox {
+  text: Text = "",
+  is_last: Bool = false,      // The connection ends once the text has been sent.
+  is_skipping: Bool = false,  // Its player gets no more news until the text has been sent.
+}
 
 // Only a class has a teacher's key.
 pub data Settings { days: Days, seed: Int?, turn_time: Duration, teacher_key: Text? = none }
@@ -193,17 +196,41 @@ fn Room.is_far_behind(self, seat: Seat) -> Bool {
 }
 
 pub fn Room.take_outbox(edit self, client: ClientId) -> Outbox {
-  replace(edit @outboxes.at_to_edit(client), Outbox {})
+  edit outbox = @outboxes.at_to_edit(client)
+  text = replace(edit outbox.text, "")
+  Outbox { ..outbox, text }
 }
 
+// Sends a message, unless the client is too far behind. Then a player misses it, and anyone else is
+// disconnected.
 pub fn Room.tell(edit self, edit tx: Tx, client: ClientId, message: Str) {
   claim tells_only(old self, self, client)
 
+  outbox = @outboxes.at(client)  // Editing it would copy its text, even for a skipped message.
+  if outbox.is_last or outbox.is_skipping { return }
+
+  if outbox.text.size + message.size <= max_outbox_size {
+    @enqueue(edit tx, client, message)
+  } else if @has_seat(client) {
+    @outboxes.at_to_edit(client).is_skipping = true
+  } else {
+    @dismiss(edit tx, client, "You fell too far behind.")
+  }
+}
+
+// Sends a message, however far behind the client is.
+fn Room.enqueue(edit self, edit tx: Tx, client: ClientId, message: Str) {
   edit outbox = @outboxes.at_to_edit(client)
   if outbox.is_last { return }
-  outbox.is_last = outbox.text.size + message.size > max_outbox_size
-  outbox.text.add(if outbox.is_last { "You fell too far behind.\n" } else { "{message}\n" })
+  outbox.text.add("{message}\n")
   tx.wake_all(output_for(client))
+}
+
+// Starts the news again, for a player who has been sent all that came before the gap.
+pub fn Room.catch_up(edit self, edit tx: Tx, client: ClientId) {
+  @outboxes.at_to_edit(client).is_skipping = false
+  @tell(edit tx, client, "You fell behind, so some news was skipped.")
+  @tell_status(edit tx, client)
 }
 
 fn Room.tell_everyone(edit self, edit tx: Tx, message: Str) {
@@ -226,7 +253,7 @@ fn Room.tell_watchers(edit self, edit tx: Tx, message: Str) {
 
 // Tells everyone what a client did, or if it was at a table, just that table and the watchers. A
 // client can do such things as fast as it likes, so past a limit only that client is told, or it
-// could flood the others until they were disconnected.
+// could flood the others until they missed news.
 fn Room.announce(
   edit self,
   edit tx: Tx,
@@ -247,7 +274,7 @@ fn Room.announce(
 }
 
 fn Room.dismiss(edit self, edit tx: Tx, client: ClientId, message: Str) {
-  @tell(edit tx, client, message)
+  @enqueue(edit tx, client, message)
   @outboxes.at_to_edit(client).is_last = true
 }
 
@@ -290,6 +317,8 @@ fn Room.seat_of(self, client: ClientId) -> Size? {
 
   @seats.find_where(seat => seat.client == client)
 }
+
+pub fn Room.has_seat(self, client: ClientId) -> Bool { @seat_of(client) is not none }
 
 // A seat is only at a table during a class's game.
 fn Room.table_of(self, seat: Size) -> Size? {
@@ -529,7 +558,9 @@ fn Room.join(edit self, edit tx: Tx, client: ClientId, name: Name) {
 
   key = codec.hex(Random.bytes(16))
   @seats.push(Seat { name, key, client })
-  @tell(edit tx, client, "If you're cut off in a game, connect again and type: rejoin {key}")
+
+  // The key is only told once, so it mustn't be skipped.
+  @enqueue(edit tx, client, "If you're cut off in a game, connect again and type: rejoin {key}")
   @announce(edit tx, client, "{name} joined. {@describe_seats()}")
 }
 
@@ -737,7 +768,12 @@ fn Room.close_period(edit self, edit tx: Tx, pause: Duration = 0s) {
     table => display.results(current.players_at(table), reports[table]),
   )
   if @is_class() {
-    for table, text in results { @tell_table(edit tx, table, text) }
+    for table, text in results {
+      invariant every holder: ClientId { keeps_seat(old self, self, holder) }
+
+      @tell_table(edit tx, table, text)
+    }
+
     @tell_watchers(edit tx, display.summary(reports))
     @last_results = results
   } else {

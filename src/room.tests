@@ -4,7 +4,7 @@ import ./weather { Weather }
 
 fn empty_room(seed: Int?) -> Room { Room { settings: Settings { days: 1, seed, turn_time: 3m } } }
 
-test "a client that stops reading is dropped, and the others miss nothing" {
+test "a watcher who stops reading is dropped, and the others miss nothing" {
   var room = empty_room(7), tx = Tx.for_test()
   deaf = room.connect(edit tx)
   reader = room.connect(edit tx)
@@ -18,6 +18,37 @@ test "a client that stops reading is dropped, and the others miss nothing" {
   outbox = room.take_outbox(deaf)
   expect outbox.is_last and outbox.text.ends_with("x\nYou fell too far behind.\n")
   expect outbox.text.size < max_outbox_size + 100
+}
+
+test "a player misses whole messages from 256 KB on, even short ones, until she catches up" {
+  var room = empty_room(7), tx = Tx.for_test()
+  ann = room.connect(edit tx)
+  room.join(edit tx, ann, "ann")
+  _ = room.take_outbox(ann)
+  news = "x".repeat(999)
+  for _ in 0..300 { room.tell_everyone(edit tx, news) }
+  room.tell_everyone(edit tx, "This would fit.")
+  expect room.take_outbox(ann) == Outbox { text: "{news}\n".repeat(262), is_skipping: true }
+
+  room.tell_everyone(edit tx, "She's still reading.")
+  room.catch_up(edit tx, ann)
+  room.tell_everyone(edit tx, "More.")
+  expect room.take_outbox(ann)
+    == Outbox { text: "You fell behind, so some news was skipped.\nSeated: ann.\nMore.\n" }
+}
+
+test "however far behind a player is, she's told her key, and why her connection ends" {
+  var room = empty_room(7), tx = Tx.for_test()
+  ann = room.connect(edit tx)
+  _ = room.take_outbox(ann)
+  room.tell(edit tx, ann, "x".repeat(max_outbox_size))
+  room.join(edit tx, ann, "ann")
+  key = room.seats[0].key
+  room.rejoin(edit tx, room.connect(edit tx), key)
+
+  outbox = room.take_outbox(ann)
+  expect outbox.text.ends_with("rejoin {key}\nYour seat has moved to another connection.\n")
+  expect outbox.is_last
 }
 
 test "unless a seed is given, each game has its own, which is told only at the end" {
@@ -355,7 +386,7 @@ test "whatever happens, a player is shown their own forecast and no other" (
   }
 }
 
-// Floods. A player who is sent too much is disconnected, and may miss a market.
+// Floods. A player who is sent too much misses news.
 
 // Returns all that a fourth player, who types nothing, is told while the others repeat the routine.
 fn told_during(routine: [Step], has_started: Bool) -> Text {

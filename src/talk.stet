@@ -28,8 +28,15 @@ pub fn handle_connection(edit connection: listener.Connection) {
   visit = Visit { client: shared_state.change(Shared, (state, tx) => state.connect(edit tx)) }
   loop {
     outbox = shared_state.change(Shared, (state, _) => state.take_outbox(visit.client))
+
+    // A player may take any time to read. Anyone else has the listener's limit.
+    has_seat = shared_state.read(Shared, state => state.has_seat(visit.client))
+    connection.write_timeout = if has_seat { forever } else { none }
     connection.send(outbox.text)
     if outbox.is_last { return }
+    if outbox.is_skipping {
+      shared_state.change(Shared, (state, tx) => state.catch_up(edit tx, visit.client))
+    }
 
     connection.mark_idle()
     line = connection.read_line_or(
