@@ -37,8 +37,8 @@ fn join(name: Str) -> Text {
 }
 
 // Seats each player on a connection of the same name, once the teacher has given the key.
-fn with_class(names: [Text], days: Int = 1, scenario: fn()) {
-  options = "--listen 127.0.0.1:8090 --class --seed 7 --days {days} --turn-time 1m"
+fn with_class(names: [Text], days: Int = 1, turn_time: Duration = 1m, scenario: fn()) {
+  options = "--listen 127.0.0.1:8090 --class --seed 7 --days {days} --turn-time {turn_time}"
   scenarios.run(main.main, settings: options.words().list(), () => {
     expect send("teacher", "teach {teacher_key()}").ends_with("\nYou are the teacher.\n")
     for name in names { _ = join(name) }
@@ -668,16 +668,52 @@ test "a teacher who keeps starting and ending games can't get a player disconnec
 
 // Slow readers
 
-test "a player who stops reading has her seat three minutes after the teacher's flood"
-    with scenarios {
-  with_class(seven[..3], () => {
-    for _ in 0..25 {
-      _ = send("teacher", "start\nend\n".repeat(20))
-      skip_news(["bob", "cat"])
+const fell_behind = "You fell behind, so some news was skipped.\n"
+
+// Ann and the watcher read nothing while the teacher starts and ends that many games, or for three
+// minutes after. The scenario gets the line that takes ann's seat back.
+fn with_flood(games: Int, scenario: fn(Str)) {
+  with_class([], days: 3, turn_time: 10m, () => {
+    rejoin = join("ann")
+    for name in ["bob", "cat"] { _ = join(name) }
+    skip_news(seven[..3])
+    for _ in 0..games {
+      expect send("teacher", "start").starts_with("The teacher started the game.")
+      expect send("teacher", "end").starts_with("The teacher has ended the game.")
+      for name in ["bob", "cat"] { _ = receive(name) }
     }
 
     wait(3m)
     expect send("teacher", "status").ends_with("Seated: ann, bob, cat.\n")
+    scenario(rejoin)
+  })
+}
+
+test "after 3,000 games that she didn't read, a player catches up and plays the next"
+    with scenarios {
+  with_flood(3000, _ => {
+    expect write_bytes("watcher", "", 1s).is_closed()
+    start_game(["bob", "cat"])
+    told = write_bytes("ann", "", 1s).bytes().utf8_lossy()
+    expect told.ends_with("\n{fell_behind}{send("ann", "status")}")
+
+    _ = send("ann", "buy 50 at 100")
+    all_ready(seven[..3])
+    night = receive("ann")
+    expect night.contains("Day 1, night: the price is $20")
+    expect night.contains("ann       50     0  -$1,000  -$1,000")
+  })
+}
+
+test "a player who is far behind can move her seat to a connection that isn't" with scenarios {
+  with_flood(3000, rejoin => {
+    start_game(["bob", "cat", "phone"])
+    told = send("phone", rejoin)
+    expect told == "ann is back.\n{send("phone", "status")}"
+
+    stalled = write_bytes("ann", "", 1s)
+    expect stalled.bytes().ends_with("\nYour seat has moved to another connection.\n")
+    expect stalled.is_closed()
   })
 }
 
