@@ -417,6 +417,11 @@ pub fn Room.run(edit self, edit tx: Tx, client: ClientId, command: Command, now:
   claim if command is :cancel { succeeds == is_playing(old self, client) }
   claim if command is :ready { succeeds == may_submit(old self, client, now) }
 
+  // Nothing that another player does or leaves unread keeps a game from starting, but leaving.
+  claim if command is :start {
+    succeeds == may_start(old self, client) and (fails or @game is not none)
+  }
+
   // What comes in a pause leaves no trace, so it can't trade or close the market later.
   claim if command is :offer(_, _) | :again | :ready and is_in_pause(old self, now) {
     fails and identical(self, old self)
@@ -921,6 +926,16 @@ spec fn is_in_pause(room: Room, now: MonotonicTime) -> Bool {
 
 spec fn may_submit(room: Room, client: ClientId, now: MonotonicTime) -> Bool {
   is_playing(room, client) and not is_in_pause(room, now)
+}
+
+spec fn may_start(room: Room, client: ClientId) -> Bool {
+  room.game is none
+    and room.seats.size >= 3
+    and if room.settings.teacher_key is none {
+      is_seated(room, client)
+    } else {
+      room.teacher == client
+    }
 }
 
 spec fn may_place(

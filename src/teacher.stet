@@ -19,6 +19,8 @@ fn Room.check_teacher(self, client: ClientId) {
 
 // The class's own announcements go by table, so these two have an allowance to themselves.
 fn Room.hold(edit self, edit tx: Tx, client: ClientId, now: MonotonicTime) {
+  claim succeeds == (old @teacher == client and old @timer is not none and not is_stopped(old self))
+
   // It stops the clock where it is, and closes no market.
   claim identical(@game, old @game) and @timer?.closes_at == old @timer?.closes_at
   claim if succeeds { @timer?.held_since == now }
@@ -32,6 +34,7 @@ fn Room.hold(edit self, edit tx: Tx, client: ClientId, now: MonotonicTime) {
 }
 
 fn Room.resume(edit self, edit tx: Tx, client: ClientId, now: MonotonicTime) {
+  claim succeeds == (old @teacher == client and is_stopped(old self))
   claim if has_moved_on(old self, self) { old @teacher == client and awaits_only(old self, client) }
 
   // The time left is what it was at `hold`.
@@ -72,6 +75,8 @@ fn Room.close_early(edit self, edit tx: Tx, client: ClientId, now: MonotonicTime
 }
 
 fn Room.end_early(edit self, edit tx: Tx, client: ClientId) {
+  claim succeeds == (old @teacher == client and old @game is not none)
+
   // The open period doesn't trade.
   claim Game.close_market never called
   claim if succeeds { @game is none and @timer is none }
