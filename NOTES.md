@@ -49,7 +49,6 @@
 - A stalled connection whose seat has moved stays open until it reads or hangs up.
 - Joining, leaving, coming back and `ready` are announced at most 60 times a minute, counted afresh each period. In a class's game each table has its own 60. Past that they still take effect, and `status` shows them, but only whoever did it is told.
 - The teacher's `hold` and `resume` have 60 announcements a minute of their own. Past that they still take effect, but only the teacher is told.
-- A class's `start` is refused while a player is more than 128 KB behind in reading.
 - A class's watchers, and so its teacher, get every table's announcements, which can be 600 a minute. If several tables flood at once, one on a slow link can fall too far behind and have to connect again.
 - At most 500 clients can be connected. When that many are, a newcomer may displace a watcher who has never typed anything. No room is kept for players or the teacher.
 - A seated player's `teach` is refused whatever the key, and so is the teacher's `rejoin`. Neither closes the connection. A teacher who is replaced isn't told.

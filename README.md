@@ -144,6 +144,7 @@ Until the next game starts, anyone can type `table 2` for that table's latest re
 - It's dealt round the fewest tables that hold it. Each has three to six players, and each player has one place.
 - Nothing offered at one table changes another table's price, water or profits.
 - Every table's market closes together, for the same period.
+- Between games, the teacher's `start` begins one whenever three have a seat. How far behind a player is in reading has no bearing on that, or on whether `hold`, `resume`, `close` or `end` is accepted.
 - Nobody becomes the teacher except by giving the key, and the teacher has no seat.
 - No command from anyone else starts a game, stops or restarts its clock, or finishes a period during a hold or while another player is awaited.
 - `resume` puts off the closing time by just as long as the hold lasted, and ending a game trades nothing. That `resume` and `end` do no more than that is only tested.
@@ -164,7 +165,7 @@ They say when a period may finish, but not what follows. That its market then tr
 - That no other message gives away an offer, a forecast or a key. Generated play runs in two worlds that differ in a secret, and everyone else has to be told the same in both.
 - Which reason a refused `again` is given, and whom a class is said to be waiting for.
 - That the results show no bids, and don't say who made an offer that didn't sell.
-- The limits that keep anyone, even a teacher, from flooding a player with messages.
+- The limits on announcements. A teacher's `start` and `end` have none.
 - What a slow reader is sent: whole messages, a line at each gap in the news, and no more than the limit allows.
 - That in a class, each table is told its own results and announcements, and what the summary and the standings show. In two worlds that differ in one table's trades, another table has to be told the same.
 - That the seats are dealt like cards, and that the teacher's key is new for each run.

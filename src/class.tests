@@ -656,12 +656,13 @@ test "a teacher who keeps starting and ending games can't get a player disconnec
     with scenarios {
   with_lesson(_ => {
     // Ann is on a slow link, and reads nothing for these few seconds.
-    var told = ""
-    for _ in 0..20 { told = send("teacher", "end\nstart\n".repeat(20)) }
-    expect not write_bytes("ann", "", 1s).is_closed()
-    expect told.contains("No: A player has a lot left to read. Type 'start' again in a moment.")
+    for _ in 0..20 {
+      expect not send("teacher", "end\nstart\n".repeat(20)).contains("No:")
+    }
 
-    skip_news(seven)
+    expect not write_bytes("ann", "", 1s).is_closed()
+
+    _ = send("teacher", "end")
     expect send("teacher", "start").starts_with("The teacher started the game.")
   })
 }

@@ -157,7 +157,6 @@ pub type Refusal =
   | already_held
   | not_held
   | too_soon
-  | player_behind
   | no_results
 
 pub Refusal is Shown {
@@ -179,7 +178,6 @@ pub Refusal is Shown {
       :not_held => "The clock isn't stopped."
       :too_soon => "This period has only just opened. "
         + "If you mean to close it too, type 'close' again in a moment."
-      :player_behind => "A player has a lot left to read. Type 'start' again in a moment."
       :no_results => "There are no results for that table."
     }
   }
@@ -190,10 +188,6 @@ pub Refusal is Shown {
 pub fn output_for(client: ClientId) -> tasks.Notify { output_added.derive(Int(client)) }
 
 pub fn Room.has_output(self, client: ClientId) -> Bool { @outboxes.at(client).text != "" }
-
-fn Room.is_far_behind(self, seat: Seat) -> Bool {
-  seat.client is some(client) and @outboxes.at(client).text.size > max_outbox_size / 2
-}
 
 pub fn Room.take_outbox(edit self, client: ClientId) -> Outbox {
   edit outbox = @outboxes.at_to_edit(client)
@@ -572,6 +566,9 @@ fn Room.join(edit self, edit tx: Tx, client: ClientId, name: Name) {
 fn Room.rejoin(edit self, edit tx: Tx, client: ClientId, key: Str) {
   // Coming back leaves the offers and every `ready` as they were.
   claim identical(@game, old @game) and has_same_readiness(old @seats, @seats)
+  claim every holder: ClientId {
+    keeps_seat(old self, self, holder) or is_key_of(old self, holder, key)
+  }
 
   @check_may_sit(client)
   seat = @seats.find_where(each => sha256.constant_time_eq(each.key, key))
@@ -590,6 +587,7 @@ fn Room.rejoin(edit self, edit tx: Tx, client: ClientId, key: Str) {
 }
 
 fn Room.quit(edit self, edit tx: Tx, client: ClientId) {
+  claim every holder: ClientId { holder == client or keeps_seat(old self, self, holder) }
   claim every seat in @seats {
     is_no_more_excused(old @seats, seat) or was_held_by(old @seats, seat, client)
   }
@@ -620,9 +618,6 @@ fn Room.start(edit self, edit tx: Tx, client: ClientId) {
   starter = @starter_name(client)
   if @game is not none { fail Refusal.already_started }
   if @seats.size < min_players { fail Refusal.too_few_players }
-
-  // A teacher can `start` and `end` as fast as they like, which would otherwise flood the players.
-  if @is_class() and @seats.any(seat => @is_far_behind(seat)) { fail Refusal.player_behind }
 
   seed = @settings.seed else Random.below(seed_count)
   current = Game.new(seed, @settings.days, @seats.map(each => Text(each.name)))
