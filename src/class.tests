@@ -485,6 +485,21 @@ test "a hold outlasts the teacher's connection, and 'resume' gives back the time
   })
 }
 
+test "'resume' gives everyone the time left to the second" with scenarios {
+  with_class(seven[..3], turn_time: 3m, () => {
+    lesson = Lesson { started: checkpoint() }
+    start_game(seven[..3])
+    lesson.wait_until(59.01s)
+    _ = send("teacher", "hold")
+    lesson.wait_until(100s)
+    skip_news(seven[..3])
+
+    time_left = "The market closes within 2 minutes 1 second.\n"
+    expect send("teacher", "resume") == time_left
+    for name in ["ann", "bob", "cat", "watcher"] { expect receive(name) == time_left }
+  })
+}
+
 test "a reminder that came before a hold doesn't come again" with scenarios {
   with_lesson(lesson => {
     lesson.wait_until(45.01s)

@@ -568,6 +568,21 @@ test "a turn of 30 seconds or less has no reminder" with scenarios {
   })
 }
 
+test "a period opens with its time in minutes and seconds" with scenarios {
+  (turn, shown) = each(
+    ("121s", "2 minutes 1 second"),
+    ("150s", "2 minutes 30 seconds"),
+    ("120s", "2 minutes"),
+    ("119s", "119 seconds"),
+    ("", "3 minutes"),
+  )
+  options: List<Text> = if turn == "" { [] } else { ["--turn-time", turn] }
+  with_options(options, () => {
+    seat_players(["ann", "bob", "cat"])
+    expect send("ann", "start\n").contains("\nThe market closes within {shown}.\n")
+  })
+}
+
 test "the server refuses a turn or a game of a length that it can't run" with scenarios {
   scenarios.run(main, autostart: false, () => {
     option = each("--turn-time 999ms", "--days 0", "--days 1001")
