@@ -35,6 +35,7 @@
 - Changing offers after `ready` takes back the `ready`. Others can see that the player is awaited again.
 - In the pause after time runs out, a refused `buy`, `sell`, `again` or `ready` changes nothing, and nobody else is told. The other commands work as usual, and the period closes at its usual time.
 - A line arrives when the server reads its end. The server reads nothing from a client while it's stuck sending to it.
+- The time left is rounded up to the second. From two minutes up it's given as minutes and then any seconds, and below that as seconds.
 - Everyone gets a reminder 30 seconds before time is up, if a turn is longer than that. When it's up, offers count even without `ready`.
 - A player who disconnects before a game loses the seat. During one, the seat, its offers and any `ready` are kept, even after `quit`.
 - A link that dies silently isn't lost until the server learns of it, and rule 10 counts from then. Until then its player is awaited like one who is thinking.

@@ -96,7 +96,8 @@ pub fn time_left(left: Duration) -> Text {
     return "The market closes within {seconds.with_noun("second", "seconds")}."
   }
 
-  "The market closes within {seconds.ceil_div(60)} minutes."
+  rest = if seconds % 60 == 0 { "" } else { " {(seconds % 60).with_noun("second")}" }
+  "The market closes within {seconds / 60} minutes{rest}."
 }
 
 pub fn table_mates(table: Size, traders: [Player]) -> Text {

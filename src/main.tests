@@ -154,7 +154,7 @@ test "each player is shown their own forecast, and asking again doesn't sharpen 
       Your reservoir [                    ] 0.0 of 80 MWh, profit $0
       You can buy up to 50 MWh, or sell up to 0.
       You have no offers.
-      The market closes within 3 minutes.
+      The market closes within 2 minutes 59 seconds.
       Waiting for 'ready' from ann, bob, cat.
 
       """
@@ -163,7 +163,7 @@ test "each player is shown their own forecast, and asking again doesn't sharpen 
     expect send("teacher", "status\n") == """
 
       === Day 1, night (period 1 of 4) ===
-      The market closes within 3 minutes.
+      The market closes within 2 minutes 59 seconds.
       Waiting for 'ready' from ann, bob, cat.
 
       """
@@ -196,11 +196,21 @@ test "an offer that was withdrawn doesn't trade, and the others' offers still do
   })
 }
 
+// Returns a status whose time left has just changed, and so will stay the same for a few more
+// sends.
+fn status_at_new_second(connection: Str) -> Text {
+  first = send(connection, "status\n")
+  loop {
+    status = send(connection, "status\n")
+    if status != first { return status }
+  }
+}
+
 test "nobody else can tell that an offer was made" with scenarios {
   with_server(() => {
     start_game()
     other = each("bob", "teacher")
-    before = send(other, "status\n")
+    before = status_at_new_second(other)
     _ = send("ann", "buy 30 at 25\n")
     expect send(other, "status\n") == before
   })
@@ -212,8 +222,8 @@ test "nobody else hears of an offer to sell, a withdrawal or a refusal" with sce
     _ = play_period(ann: "buy 50 at 100")
     skip_news()
     other = each("bob", "teacher")
-    before = send(other, "status\n")
     for line in ["sell 30 at 90", "sell 30 at 91", "buy 5 at 95", "sell 5 at 9x", "cancel"] {
+      before = status_at_new_second(other)
       expect send("ann", "{line}\n") != ""
       expect send(other, "status\n") == before
     }
