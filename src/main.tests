@@ -546,6 +546,30 @@ test "of the connections that use one key at once, just one keeps the seat" with
   })
 }
 
+test "of two racing connections just one keeps the seat, even if one gives the key twice"
+    with scenarios {
+  with_options(["--seed", "7"], () => {
+    keys = ["ann", "bob", "cat"].map(name => join(name))
+    _ = send("ann", "start\n")
+    _ = send("bob", "buy 10 at 60\n")
+    close("bob")
+
+    rejoin = "rejoin {keys[1]}\n"
+    phones = ["first", "second"]
+    for phone in phones { _ = receive(phone) }
+    replies = simulate(
+      only: [],
+      () => tasks.map_index(2, at => write_bytes(phones[at], rejoin.repeat(2 - at), 1s)),
+    )
+
+    loser = replies.find_where(reply => reply.is_closed()) else panic("both are open")
+    expect replies[loser].bytes().ends_with("Your seat has moved to another connection.\n")
+    expect not replies[1 - loser].is_closed()
+    expect send(phones[1 - loser], "status\n").contains("Your offers: buy 10 at $60.")
+    expect receive("ann").ends_with("bob is back.\n")
+  })
+}
+
 test "after a reminder, the market closes on time with the offers as they stand" with scenarios {
   with_server(() => {
     start_game()
