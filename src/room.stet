@@ -394,6 +394,9 @@ fn Room.describe_wait_for(self, client: ClientId) -> Text {
 // Commands
 
 pub fn Room.run(edit self, edit tx: Tx, client: ClientId, command: Command, now: MonotonicTime) {
+  // Once the server has decided to close a connection, no further line from it counts.
+  proved require not is_dismissed(self, client)
+
   // Only a seat's holder changes its offers, and only in the way that they asked.
   claim before Game.place(_, seat, side, offer) {
     holds(old self, client, seat) and command == :offer(side, offer)
@@ -465,6 +468,11 @@ pub fn Room.run(edit self, edit tx: Tx, client: ClientId, command: Command, now:
     is_held_as_before(old @seats, seat)
       or (seat.client == client and command == :join(seat.name) and old @game is none)
       or (seat.client == client and command == :rejoin(seat.key) and was_there(old @seats, seat))
+  }
+
+  // A seat never goes to a connection that's about to be closed.
+  claim if is_seated(self, client) and not is_seated(old self, client) {
+    not is_dismissed(self, client)
   }
 
   // Nothing that's typed costs a player their seat or connection, but their `quit` or their key.
