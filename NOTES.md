@@ -41,6 +41,7 @@
 - A link that dies silently isn't lost until the server learns of it, and rule 10 counts from then. Until then its player is awaited like one who is thinking.
 - A player whom the server disconnects, as for a line that's too long, is awaited like any other who is cut off. Each new drop after coming back starts a new wait.
 - Using a key moves the seat from any connection that still holds it. A wrong key closes the connection.
+- Once the server has decided to close a connection, no further line from it counts.
 - A game ends early once no player has been connected for a whole period.
 - After a game, the players who are connected keep their seats for the next, and the others' keys stop working. Equal profits share a rank.
 - A name is up to 16 letters, digits or underscores. Names and commands are read in lower case.

@@ -189,6 +189,8 @@ pub fn output_for(client: ClientId) -> tasks.Notify { output_added.derive(Int(cl
 
 pub fn Room.has_output(self, client: ClientId) -> Bool { @outboxes.at(client).text != "" }
 
+pub fn Room.is_closing(self, client: ClientId) -> Bool { @outboxes.at(client).is_last }
+
 pub fn Room.take_outbox(edit self, client: ClientId) -> Outbox {
   edit outbox = @outboxes.at_to_edit(client)
   text = replace(edit outbox.text, "")

@@ -58,7 +58,10 @@ fn obey(client: ClientId, line: [u8]) {
 
   {
     typed = command.parse(line)
-    shared_state.change(Shared, (state, tx) => state.run(edit tx, client, typed, Clock.monotonic()))
+    shared_state.change(Shared, (state, tx) => {
+      // Another client may have got this one dismissed while its line was being read.
+      if not state.is_closing(client) { state.run(edit tx, client, typed, Clock.monotonic()) }
+    })
   } catch e {
     reason = "No: {e}"
     shared_state.change(Shared, (state, tx) => state.tell(edit tx, client, reason))
