@@ -1127,3 +1127,20 @@ test "players who type 'again' at once each get their own offers" with scenarios
     expect receive("teacher") == ""
   })
 }
+
+test "when time runs out, nobody's offers are repeated for them" with scenarios {
+  with_options(["--seed", "7", "--days", "2", "--turn-time", "20s"], () => {
+    start_game()
+    expect play_period(ann: "buy 30 at 100", bob: "buy 10 at 60").contains("the price is $14")
+    _ = close_periods(3)
+
+    close("ann")
+    _ = send("cat", "ready\n")
+    wait(20s)
+    night = receive("teacher")
+    expect night.contains("Day 2, night: the price is $44")
+    for (name, profit) in [("ann", "-$420"), ("bob", "-$140"), ("cat", "   $0")] {
+      expect night.contains("{name}        0     0      $0   {profit}")
+    }
+  })
+}
