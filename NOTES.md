@@ -22,6 +22,7 @@
 15. `again` only ever repeats my own offers, from this game.
 16. A market comes out the same whether its offers were typed or repeated.
 17. A slow reader holds up nobody more than a player who is thinking does, and what the server keeps for them stays bounded.
+18. My offers are repeated only when I type `again`.
 
 ## Other rules
 - After a market closes, its offers to sell are shown without names, and its bids never are. What each player traded is public.

@@ -127,7 +127,8 @@ Until the next game starts, anyone can type `table 2` for that table's latest re
 - `again` gives you just the offers that you had when the market closed four periods ago, in the same order, and changes nobody else's. A game starts with none to repeat.
 - Outside a pause, `again` is accepted just when you had offers then, and your reservoir can honor them all now.
 - A market comes out the same whether you repeated your offers or typed the same ones.
-- Only whoever holds a seat can place or withdraw its offers, or say `again` or `ready` for it. That the server never repeats your offers unasked isn't proved.
+- Only whoever holds a seat can place or withdraw its offers, or say `again` or `ready` for it.
+- Your offers are repeated only on an `again` that was read from your connection. No other command repeats them, and nor does a lost connection or the clock. However a market closes, it trades the offers as they stood.
 - Nobody gets a seat except by joining before a game, or by giving that seat's key. A key is made from 16 random bytes.
 - However much you're sent, the server never decides to close your connection or take your seat, unless you type `quit` or someone gives your key. That no time limit on the connection closes it is only tested.
 - No command counts from a connection that the server has decided to close, so no seat goes to one.

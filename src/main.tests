@@ -1144,3 +1144,50 @@ test "when time runs out, nobody's offers are repeated for them" with scenarios 
     }
   })
 }
+
+// What a player does in one period.
+type Conduct = think | ready | look | hang_up | quit | come_back | again
+
+type SecondDay = [[Conduct; 3]; 4]  // by period and seat
+
+test "whoever is away or silent, only those who type 'again' trade on the second day" (
+  day: SecondDay,
+) with scenarios {
+  with_options(["--seed", "7", "--days", "2", "--turn-time", "1m"], () => {
+    names: List<Text> = ["ann", "bob", "cat"]
+    keys = names.map(name => join(name))
+    _ = send("ann", "start\n")
+    for _ in 0..4 {
+      _ = play_period("buy 1 at 300", "buy 2 at 300", "buy 3 at 300")
+    }
+
+    var is_here = [true, true, true]
+    for conducts in day {
+      var bought = [0, 0, 0], told = ""
+      for seat, conduct in conducts {
+        name = names[seat]
+        match conduct {
+          :think | :hang_up => _ = receive(name)
+          :ready | :again | :quit => _ = send(name, "{conduct.name}\n")
+          :look => _ = send(name, "\nstatus\nhelp\nagain please\n")
+          :come_back => _ = send(name, "rejoin {keys[seat]}\n")
+        }
+
+        if conduct is :hang_up | :quit { close(name) }
+        if conduct is :hang_up | :quit | :come_back { is_here[seat] = conduct is :come_back }
+        if conduct is :again and is_here[seat] { bought[seat] = 1 + seat }
+        told.add(receive("teacher"))
+        if told.contains("the price is") { break }
+      }
+
+      if not told.contains("the price is") {
+        reply = scenarios.write_bytes_until("teacher", "", 1m, news => news.contains("\n=== "))
+        told = reply.bytes().utf8_lossy()
+      }
+
+      if told.contains("No player came back") { return }
+      for seat, name in names { expect told.contains("  {name}        {bought[seat]}     0") }
+      wait(5s)  // until any pause is over
+    }
+  })
+}

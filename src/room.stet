@@ -103,6 +103,9 @@ pub type Room {
     end_game,
   ] { not has_moved_on(old self, self) }
 
+  // Only these give a seat offers, and `run` says when.
+  claim every method except [run, place, repeat] { adds_no_offers(old self, self) }
+
   // Only these methods hand out a seat or mark it ready, and `run` says for whom.
   claim every method except [run, join, rejoin] {
     every seat in @seats { is_held_as_before(old @seats, seat) }
@@ -406,6 +409,10 @@ pub fn Room.run(edit self, edit tx: Tx, client: ClientId, command: Command, now:
 
   claim before Game.cancel_offers(_, seat) { holds(old self, client, seat) and command == :cancel }
   claim before Game.repeat_offers(_, seat) { holds(old self, client, seat) and command == :again }
+
+  // No other command adds an offer, even for a market that it closes.
+  claim command is :offer(_, _) | :again or adds_no_offers(old self, self)
+  claim before Game.close_market(closing) { old @game == closing }
 
   // Nothing that's allowed is refused, and whether it's allowed depends on nobody else's offers.
   claim if command is :offer(side, offer) {
@@ -828,6 +835,10 @@ fn Room.check_time(edit self, edit tx: Tx, now: MonotonicTime) {
     has_moved_on(old self, self) == (now >= was.closes_at and was.held_since is none)
   }
 
+  // Time runs out on the offers as they stood.
+  claim never uses Game.close_market except [Room.run_out_of_time]
+  claim before Room.run_out_of_time(room, _) { room.game == old @game }
+
   // The wait for a player ends just when time runs out while they're away and not ready.
   claim if @game is not none { excuses_just_the_absent(old self, self) }
 
@@ -846,6 +857,8 @@ fn Room.check_time(edit self, edit tx: Tx, now: MonotonicTime) {
 }
 
 fn Room.run_out_of_time(edit self, edit tx: Tx) {
+  claim before Game.close_market(closing) { old @game == closing }
+
   if @timer is some(timer) and timer.is_deserted {
     @tell_everyone(edit tx, "No player came back, so the game ends here.")
     return @end_game(edit tx)
@@ -961,6 +974,16 @@ spec fn may_place_again(room: Room, client: ClientId, now: MonotonicTime) -> Boo
     and room.seat_of(client) is some(own)
     and room.game is some(current)
     and may_repeat(current.players[own])
+}
+
+// Each seat has no offers, or just those that it had.
+spec fn adds_no_offers(before: Room, after: Room) -> Bool {
+  if after.game is some(current) {
+    every seat, owner in current.players {
+      owner.book == Book {}
+        or (before.game is some(was) and was.players.get(seat)?.book == owner.book)
+    }
+  }
 }
 
 spec fn was_there(before: [Seat], seat: Seat) -> Bool {

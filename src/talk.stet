@@ -25,6 +25,13 @@ fn disconnect(client: ClientId) {
 }
 
 pub fn handle_connection(edit connection: listener.Connection) {
+  // It only obeys the line that it has just read, and in the name of its own client.
+  claim before obey(sender, typed) {
+    room.Room.connect returned sender
+      and last listener.Connection.read_line_or returned some(arrived)
+      and arrived == typed
+  }
+
   visit = Visit { client: shared_state.change(Shared, (state, tx) => state.connect(edit tx)) }
   loop {
     outbox = shared_state.change(Shared, (state, _) => state.take_outbox(visit.client))
