@@ -168,7 +168,7 @@ They say when a period may finish, but not what follows. That its market then tr
 - Which reason a refused `again` is given, and whom a class is said to be waiting for.
 - That the results show no bids, and don't say who made an offer that didn't sell.
 - The limits on announcements. A teacher's `start` and `end` have none.
-- What a slow reader is sent: whole messages, a line at each gap in the news, and no more than the limit allows.
+- What a slow reader is sent: whole messages, a line at each gap in the news, and no more than the limit allows. slow/flood.stet floods one over real sockets, and is run by hand.
 - That in a class, each table is told its own results and announcements, and what the summary and the standings show. In two worlds that differ in one table's trades, another table has to be told the same.
 - That the seats are dealt like cards, and that the teacher's key is new for each run.
 - That the last standings are shown between games, however the game ended.
