@@ -1,8 +1,7 @@
 # Notes
 
 ## Open questions
-- **What if the reservoir can't honor yesterday's offers today?** The ticket has `again` make the same offers, which would break rule 3. Rule 3 is kept: `again` is refused whole, with the limit that a typed offer is told, and nothing changes. Making just the offers that fit would trade on a plan that the player didn't choose.
-- **Does `again` work in the pause after time runs out?** The ticket makes no exception, but that would break rule 9. Rule 9 is kept: where there are offers to repeat, `again` is refused as a late `buy` is.
+- **Should a line count if it was typed long before the server read it?** The server reads nothing from a player while it's stuck sending to them, which can last any number of periods. An offer that they type meanwhile counts for the period that's open when it's read, as any late offer does.
 
 ## Rules that must always hold
 1. Power bought equals power sold in every period.
@@ -35,6 +34,8 @@
 - An offer is refused if the reservoir couldn't honor it along with the player's others, or if the player could end up buying from themselves.
 - Changing offers after `ready` takes back the `ready`. Others can see that the player is awaited again.
 - In the pause after time runs out, a refused `buy`, `sell`, `again` or `ready` changes nothing, and nobody else is told. The other commands work as usual, and the period closes at its usual time.
+- No pause follows a market that closed on `ready`.
+- `again` is refused whole when the reservoir can't honor it, with the limit that a typed offer is told. It's refused in the pause too, as a late `buy` is, unless it's refused for having nothing to repeat.
 - A line arrives when the server reads its end. The server reads nothing from a client while it's stuck sending to it.
 - The time left is rounded up to the second. From two minutes up it's given as minutes and then any seconds, and below that as seconds.
 - Everyone gets a reminder 30 seconds before time is up, if a turn is longer than that. When it's up, offers count even without `ready`.
@@ -43,6 +44,8 @@
 - A player whom the server disconnects, as for a line that's too long, is awaited like any other who is cut off. Each new drop after coming back starts a new wait.
 - Using a key moves the seat from any connection that still holds it. A wrong key closes the connection.
 - Once the server has decided to close a connection, no further line from it counts.
+- `rejoin` shows the status, and not the results that were missed.
+- One person can take many seats, and only a restart removes a player who stays connected.
 - A game ends early once no player has been connected for a whole period.
 - After a game, the players who are connected keep their seats for the next, and the others' keys stop working. Equal profits share a rank.
 - A name is up to 16 letters, digits or underscores. Names and commands are read in lower case.

@@ -19,6 +19,8 @@ Whoever knows the seed, or has played it, can learn the weather and everyone's f
 
 A server holds 500 connections, and keeps no room for its players or a teacher. If others fill it, whoever is cut off can't get back in.
 
+One person can take many seats, and only a restart removes a player who stays connected.
+
 ## Playing
 
 Connect with any line-by-line client, such as `nc 127.0.0.1 9000`. Whoever doesn't join, such as a teacher, watches.
@@ -69,7 +71,7 @@ When a market closes because time is up, the next period refuses `buy`, `sell`, 
 
 ### If you're cut off
 
-Connect again and type `rejoin KEY`. The others wait for you until time runs out on a period while you're away and not ready, and after that nobody does until you come back. A `ready` that you gave before the drop stands, so then it's the next market that waits. Nobody waits for a player who typed `quit`, until they come back.
+Connect again and type `rejoin KEY`. You're shown your status, and not the results that you missed. The others wait for you until time runs out on a period while you're away and not ready, and after that nobody does until you come back. A `ready` that you gave before the drop stands, so then it's the next market that waits. Nobody waits for a player who typed `quit`, until they come back.
 
 That counts from when the server learns of the loss. If a link dies silently, as when Wi-Fi goes out, its player is awaited like one who is thinking until TCP gives up, which can take many minutes. Every market until then waits out its time, and then one more does. The player can `rejoin` at any time, and a class's teacher can `close` each market.
 
