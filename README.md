@@ -132,7 +132,7 @@ Until the next game starts, anyone can type `table 2` for that table's latest re
 - Only whoever holds a seat can place or withdraw its offers, or say `again` or `ready` for it.
 - Your offers are repeated only on an `again` that was read from your connection. No other command repeats them, and nor does a lost connection or the clock. However a market closes, it trades the offers as they stood.
 - Nobody gets a seat except by joining before a game, or by giving that seat's key. A key is made from 16 random bytes.
-- However much you're sent, the server never decides to close your connection or take your seat, unless you type `quit` or someone gives your key. That no time limit on the connection closes it is only tested.
+- No amount of news, and no command but your `quit` or one that gives your key, takes your seat or has your connection closed. That the connection has no time limit for reading is only tested.
 - No command counts from a connection that the server has decided to close, so no seat goes to one.
 
 **Your time:**

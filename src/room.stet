@@ -423,7 +423,7 @@ pub fn Room.run(edit self, edit tx: Tx, client: ClientId, command: Command, now:
   claim if command is :cancel { succeeds == is_playing(old self, client) }
   claim if command is :ready { succeeds == may_submit(old self, client, now) }
 
-  // Nothing that another player does or leaves unread keeps a game from starting, but leaving.
+  // Whether a game starts doesn't depend on how much any player has left to read.
   claim if command is :start {
     succeeds == may_start(old self, client) and (fails or @game is not none)
   }
