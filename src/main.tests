@@ -1,97 +1,76 @@
-// These tests run the real main on a simulated network and clock, so a wait takes no time and a
-// race can be repeated.
+// The game without a class.
 import tasks
-import server/scenarios { Checkpoint, checkpoint, close, send_sigterm, wait, write_bytes }
+import server/scenarios { checkpoint, close, send_sigterm, wait, write_bytes }
 import ./audit { Audit, Order }
-
-fn with_options(options: [Text], scenario: fn()) {
-  scenarios.run(main, settings: ["--listen", "127.0.0.1:8090"] + options, scenario)
+import ./scenes/helpers {
+  Stopwatch, fell_behind, join, receive, seat_players, send, skip_news, start_game, trio,
+  with_server,
 }
 
-fn with_server(scenario: fn()) { with_options(["--seed", "7", "--days", "1"], scenario) }
-
-// Sends text on the named connection, which stays open, and returns what arrives within a second.
-fn send(connection: Str, text: Str) -> Text {
-  write_bytes(connection, text, 1s).bytes().utf8_lossy()
+// Ann, bob and cat have started a game.
+fn with_game(options: Str = "--seed 7 --days 1", scenario: fn()) {
+  with_server(options, () => {
+    seat_players(trio)
+    start_game()
+    scenario()
+  })
 }
 
-fn receive(connection: Str) -> Text { send(connection, "") }
-
-// Seats each player on a connection of the same name, and discards what they've been told.
-fn seat_players(names: [Str]) {
-  for name in names {
-    expect send(name, "join {name}\n").contains("{name} joined.")
-  }
-
-  for name in names { _ = receive(name) }
-}
-
-// Discards what the players and the teacher, who only watches, have been told.
-fn skip_news() {
-  for name in ["ann", "bob", "cat", "teacher"] { _ = receive(name) }
-}
-
-fn start_game() {
-  seat_players(["ann", "bob", "cat"])
-  expect send("ann", "start\n").starts_with("ann started the game.")
-  skip_news()
-}
-
-// Each player sends their line and then `ready`. Returns all that the teacher is told.
+// Each player sends their line and then `ready`. Returns all that the watcher is told.
 fn play_period(ann: Str = "", bob: Str = "", cat: Str = "") -> Text {
-  _ = send("ann", "{ann}\nready\n")
-  _ = send("bob", "{bob}\nready\n")
-  _ = send("cat", "{cat}\nready\n")
-  receive("teacher")
+  _ = send("ann", "{ann}\nready")
+  _ = send("bob", "{bob}\nready")
+  _ = send("cat", "{cat}\nready")
+  receive("watcher")
 }
 
 test "everyone hears who takes a seat and who gives one up" with scenarios {
   with_server(() => {
-    expect receive("teacher").ends_with("Nobody has a seat yet.\n")
+    expect receive("watcher").ends_with("Nobody has a seat yet.\n")
     seat_players(["ann", "bob"])
-    expect receive("teacher") == "ann joined. Seated: ann.\nbob joined. Seated: ann, bob.\n"
+    expect receive("watcher") == "ann joined. Seated: ann.\nbob joined. Seated: ann, bob.\n"
 
     close("ann")
     expect receive("bob") == "ann left. Seated: bob.\n"
 
     reply = write_bytes("bob", "quit\njoin cat\n", 1s)
     expect reply.bytes() == "Goodbye.\n" and reply.is_closed()
-    expect receive("teacher") == "ann left. Seated: bob.\nbob left. Nobody has a seat yet.\n"
+    expect receive("watcher") == "ann left. Seated: bob.\nbob left. Nobody has a seat yet.\n"
   })
 }
 
 test "a mistake is explained, and the connection stays open" with scenarios {
   with_server(() => {
     seat_players(["ann"])
-    expect send("ann", "\r\njion\r\n") == "No: That isn't a command. Type 'help' for the list.\n"
-    expect send("ann", "join bob\n") == "No: You already have a seat.\n"
-    expect send("other", "join ANN\n").ends_with("No: That name is taken.\n")
-    help = send("other", "help\n")
+    expect send("ann", "\r\njion\r") == "No: That isn't a command. Type 'help' for the list.\n"
+    expect send("ann", "join bob") == "No: You already have a seat.\n"
+    expect send("other", "join ANN").ends_with("No: That name is taken.\n")
+    help = send("other", "help")
     expect help.contains("join NAME") and help.contains("\n  again  ")
   })
 }
 
 test "of seven who join at once, six get a seat" with scenarios {
   with_server(() => {
-    replies = simulate(only: [], () => tasks.map_index(7, i => send("p{i}", "join p{i}\n")))
+    replies = simulate(only: [], () => tasks.map_index(7, i => send("p{i}", "join p{i}")))
     expect replies.count(reply => reply.contains("No: All 6 seats are taken")) == 1
-    expect receive("teacher").count(", p") == 5
+    expect receive("watcher").count(", p") == 5
   })
 }
 
 test "a browser's request or an endless line is turned away" with scenarios {
   with_server(() => {
     expect write_bytes("browser", "POST / HTTP/1.1\r\n\r\njoin ann\n", 1s).is_closed()
-    expect receive("teacher").ends_with("Nobody has a seat yet.\n")
+    expect receive("watcher").ends_with("Nobody has a seat yet.\n")
 
-    reply = write_bytes("teacher", "x".repeat(300), 1s)
+    reply = write_bytes("watcher", "x".repeat(300), 1s)
     expect reply.bytes() == "That line is too long.\n" and reply.is_closed()
   })
 }
 
 test "a line may have 256 bytes, and no more" with scenarios {
   with_server(() => {
-    expect send("ann", "{"join ann".pad_end(256)}\n").contains("ann joined.")
+    expect send("ann", "{"join ann".pad_end(256)}").contains("ann joined.")
     expect write_bytes("bob", "{"join bob".pad_end(257)}\n", 1s).is_closed()
     expect receive("ann") == ""
   })
@@ -99,16 +78,15 @@ test "a line may have 256 bytes, and no more" with scenarios {
 
 test "a crowd fills the server at 500, and displaces only a watcher who never typed"
     with scenarios {
-  with_server(() => {
-    start_game()
-    replies = tasks.map_index(496, i => send("fan-{i}", "status\n"))
+  with_game(() => {
+    replies = tasks.map_index(496, i => send("fan-{i}", "status"))
     expect replies.all(reply => reply.contains("period 1 of 4"))
     wait(10s)
 
-    expect send("late", "status\n").contains("period 1 of 4")
-    expect write_bytes("teacher", "", 1s).is_closed()
-    expect send("later", "status\n") == "The server is full.\n"
-    expect send("ann", "ready\n") == "ann is ready. Waiting for 'ready' from bob, cat.\n"
+    expect send("late", "status").contains("period 1 of 4")
+    expect write_bytes("watcher", "", 1s).is_closed()
+    expect send("later", "status") == "The server is full.\n"
+    expect send("ann", "ready") == "ann is ready. Waiting for 'ready' from bob, cat.\n"
   })
 }
 
@@ -127,22 +105,22 @@ test "a player starts the game once three have a seat, and then the seats are fi
     with scenarios {
   with_server(() => {
     seat_players(["ann", "bob"])
-    expect send("ann", "start\n") == "No: A game needs at least 3 players.\n"
+    expect send("ann", "start") == "No: A game needs at least 3 players.\n"
     seat_players(["cat"])
     skip_news()
-    expect send("teacher", "start\n") == "No: Only a player can do that, and you have no seat.\n"
+    expect send("watcher", "start") == "No: Only a player can do that, and you have no seat.\n"
 
-    expect send("cat", "start\nstart\n").ends_with("No: The game has already started.\n")
+    expect send("cat", "start\nstart").ends_with("No: The game has already started.\n")
     close("bob")
-    expect receive("teacher").ends_with("bob has gone away.\n")
-    expect send("teacher", "join bob\n")
+    expect receive("watcher").ends_with("bob has gone away.\n")
+    expect send("watcher", "join bob")
       == "No: A game is under way. If you were cut off from it, type 'rejoin KEY'.\n"
   })
 }
 
 test "each player is shown their own forecast, and asking again doesn't sharpen it" with scenarios {
-  with_server(() => {
-    start_game()
+  with_game(() => {
+    wait(1s)
     briefing = """
 
       === Day 1, night (period 1 of 4) ===
@@ -158,9 +136,9 @@ test "each player is shown their own forecast, and asking again doesn't sharpen 
       Waiting for 'ready' from ann, bob, cat.
 
       """
-    expect send("ann", "status\nstatus\n") == briefing + briefing
-    expect send("bob", "status\n").contains("night (now)       319       253")
-    expect send("teacher", "status\n") == """
+    expect send("ann", "status\nstatus") == briefing + briefing
+    expect send("bob", "status").contains("night (now)       319       253")
+    expect send("watcher", "status") == """
 
       === Day 1, night (period 1 of 4) ===
       The market closes within 2 minutes 59 seconds.
@@ -171,23 +149,21 @@ test "each player is shown their own forecast, and asking again doesn't sharpen 
 }
 
 test "a player builds up offers, and may withdraw them" with scenarios {
-  with_server(() => {
-    start_game()
-    expect send("ann", "buy 30 at 25\n") == "Your offers: buy 30 at $25.\n"
-    expect send("ann", "buy 21 at 9\n") == "No: You can pump at most 50 MWh in all this period.\n"
-    expect send("ann", "sell 1 at 90\n").starts_with("No: You can generate at most 0 MWh")
-    expect send("ann", "buy 20 at 9\n") == "Your offers: buy 30 at $25, buy 20 at $9.\n"
-    expect send("ann", "cancel\n") == "You have no offers.\n"
+  with_game(() => {
+    expect send("ann", "buy 30 at 25") == "Your offers: buy 30 at $25.\n"
+    expect send("ann", "buy 21 at 9") == "No: You can pump at most 50 MWh in all this period.\n"
+    expect send("ann", "sell 1 at 90").starts_with("No: You can generate at most 0 MWh")
+    expect send("ann", "buy 20 at 9") == "Your offers: buy 30 at $25, buy 20 at $9.\n"
+    expect send("ann", "cancel") == "You have no offers.\n"
   })
 }
 
 test "an offer that was withdrawn doesn't trade, and the others' offers still do" with scenarios {
-  with_server(() => {
-    start_game()
+  with_game(() => {
     names = ["ann", "bob", "cat"]
-    for name in names { _ = send(name, "buy 10 at 300\n") }
+    for name in names { _ = send(name, "buy 10 at 300") }
     withdrew = names[each(0..3)]
-    expect send(withdrew, "cancel\n") == "You have no offers.\n"
+    expect send(withdrew, "cancel") == "You have no offers.\n"
 
     night = play_period()
     for name in names {
@@ -199,50 +175,47 @@ test "an offer that was withdrawn doesn't trade, and the others' offers still do
 // Returns a status whose time left has just changed, and so will stay the same for a few more
 // sends.
 fn status_at_new_second(connection: Str) -> Text {
-  first = send(connection, "status\n")
+  first = send(connection, "status")
   loop {
-    status = send(connection, "status\n")
+    status = send(connection, "status")
     if status != first { return status }
   }
 }
 
 test "nobody else can tell that an offer was made" with scenarios {
-  with_server(() => {
-    start_game()
-    other = each("bob", "teacher")
+  with_game(() => {
+    other = each("bob", "watcher")
     before = status_at_new_second(other)
-    _ = send("ann", "buy 30 at 25\n")
-    expect send(other, "status\n") == before
+    _ = send("ann", "buy 30 at 25")
+    expect send(other, "status") == before
   })
 }
 
 test "nobody else hears of an offer to sell, a withdrawal or a refusal" with scenarios {
-  with_server(() => {
-    start_game()
+  with_game(() => {
     _ = play_period(ann: "buy 50 at 100")
     skip_news()
-    other = each("bob", "teacher")
+    other = each("bob", "watcher")
     for line in ["sell 30 at 90", "sell 30 at 91", "buy 5 at 95", "sell 5 at 9x", "cancel"] {
       before = status_at_new_second(other)
-      expect send("ann", "{line}\n") != ""
-      expect send(other, "status\n") == before
+      expect send("ann", "{line}") != ""
+      expect send(other, "status") == before
     }
   })
 }
 
 test "only a player in a game can trade" with scenarios {
   with_server(() => {
-    line = each("buy 1 at 1\n", "again\n", "cancel\n", "ready\n")
-    seat_players(["ann", "bob", "cat"])
+    line = each("buy 1 at 1", "again", "cancel", "ready")
+    seat_players(trio)
     expect send("ann", line) == "No: The game hasn't started.\n"
-    _ = send("ann", "start\n")
-    expect send("teacher", line).ends_with("No: Only a player can do that, and you have no seat.\n")
+    _ = send("ann", "start")
+    expect send("watcher", line).ends_with("No: Only a player can do that, and you have no seat.\n")
   })
 }
 
 test "a day of trading, from the first pump to the standings and a new game" with scenarios {
-  with_server(() => {
-    start_game()
+  with_game(() => {
     night = play_period(ann: "buy 50 at 100", bob: "buy 50 at 30", cat: "buy 50 at 26")
     expect night.contains("--- Day 1, night: the price is $27 ---\nSupply curve")
     expect night.contains("""
@@ -288,7 +261,7 @@ test "a day of trading, from the first pump to the standings and a new game" wit
       """)
 
     skip_news()
-    again = send("ann", "start\n")
+    again = send("ann", "start")
     expect again.contains("0.0 of 80 MWh, profit $0")
     expect again.contains("Waiting for 'ready' from ann, bob, cat.")
   })
@@ -304,18 +277,18 @@ type Move = buy(Lot, Dollars) | sell(Lot, Dollars) | again | cancel
 fn audit_game(seed: Int, players: weather.PlayerCount, moves: [(Period, Seat, Move)]) {
   names = List.filled_by(players, seat => "p{seat}")
   opening = List.filled_by(players, seat => (Period(0), Seat(seat), Move.buy(44 + seat, 300)))
-  with_options(["--seed", "{seed}", "--days", "2"], () => {
+  with_server("--seed {seed} --days 2", () => {
     var audit = Audit(names)
-    for name in names { _ = send(name, "join {name}\n") }
-    _ = send(names[0], "start\n")
-    _ = receive("teacher")
+    for name in names { _ = send(name, "join {name}") }
+    _ = send(names[0], "start")
+    _ = receive("watcher")
     for period in 0..8 {
       for (_, seat, move) in (opening + moves).filter(each => each.0 == period) {
         type_move(edit audit, seat % players, move)
       }
 
-      for name in names { _ = send(name, "ready\n") }
-      told = receive("teacher")
+      for name in names { _ = send(name, "ready") }
+      told = receive("watcher")
       audit.check_results(told)
       if period == 7 { audit.check_standings(told) }
     }
@@ -335,7 +308,7 @@ fn type_move(edit audit: Audit, seat: Int, move: Move) {
     }
   }
 
-  expect send("p{seat}", "{line}\n").contains("No:") == not is_allowed
+  expect send("p{seat}", "{line}").contains("No:") == not is_allowed
 }
 
 test "what's printed keeps the rules, given what was typed" (
@@ -374,21 +347,18 @@ test "six players repeat their first day, as far as they can, and what's printed
 }
 
 test "changing an offer after 'ready' holds the market open" with scenarios {
-  with_server(() => {
-    start_game()
-    expect send("ann", "ready\n{each("cancel", "buy 5 at 5")}\n").contains("Type 'ready' again")
-    _ = send("bob", "ready\n")
-    expect send("cat", "ready\n").ends_with("cat is ready. Waiting for 'ready' from ann.\n")
-    expect send("cat", "ready\n") == "Waiting for 'ready' from ann.\n"
+  with_game(() => {
+    expect send("ann", "ready\n{each("cancel", "buy 5 at 5")}").contains("Type 'ready' again")
+    _ = send("bob", "ready")
+    expect send("cat", "ready").ends_with("cat is ready. Waiting for 'ready' from ann.\n")
+    expect send("cat", "ready") == "Waiting for 'ready' from ann.\n"
   })
 }
 
 test "players who trade at once all see the market close once, the same way" with scenarios {
-  with_server(() => {
-    start_game()
+  with_game(() => {
     names = ["ann", "bob", "cat"]
-    replies =
-      simulate(only: [], () => tasks.map(names, name => send(name, "buy 50 at 20\nready\n")))
+    replies = simulate(only: [], () => tasks.map(names, name => send(name, "buy 50 at 20\nready")))
     for at, name in names {
       told = replies[at] + receive(name)
       expect told.count("the price is") == 1 and told.contains("night: the price is $20")
@@ -399,19 +369,18 @@ test "players who trade at once all see the market close once, the same way" wit
 
 test "an offer that races the last 'ready' is filled once, in the period that took it"
     with scenarios {
-  with_server(() => {
-    start_game()
-    _ = send("ann", "ready\n")
-    _ = send("bob", "ready\n")
+  with_game(() => {
+    _ = send("ann", "ready")
+    _ = send("bob", "ready")
     skip_news()
     (reply, _) = simulate(
       only: [],
-      () => tasks.all(() => send("ann", "buy 10 at 300\n"), () => send("cat", "ready\n")),
+      () => tasks.all(() => send("ann", "buy 10 at 300"), () => send("cat", "ready")),
     )
 
     // Either it held the night open, or it's for the morning.
     held_open = reply.contains("Type 'ready' again")
-    expect receive("teacher").contains("night: the price is") == not held_open
+    expect receive("watcher").contains("night: the price is") == not held_open
     next = play_period()
     expect next.contains(if held_open { "night: the price is" } else { "morning: the price is" })
     expect next.contains("ann       10") and play_period().contains("ann        0")
@@ -419,34 +388,31 @@ test "an offer that races the last 'ready' is filled once, in the period that to
 }
 
 test "nobody waits for a player who has quit, whose offers stand" with scenarios {
-  with_server(() => {
-    start_game()
-    _ = send("ann", "ready\n")
-    _ = send("bob", "ready\n")
-    _ = send("cat", "buy 10 at 50\nquit\n")
+  with_game(() => {
+    _ = send("ann", "ready")
+    _ = send("bob", "ready")
+    _ = send("cat", "buy 10 at 50\nquit")
     close("cat")
-    expect receive("teacher").contains("cat       10")
+    expect receive("watcher").contains("cat       10")
 
     for _ in 0..3 {
-      _ = send("ann", "ready\n")
-      _ = send("bob", "ready\n")
+      _ = send("ann", "ready")
+      _ = send("bob", "ready")
     }
 
-    told = receive("teacher")
+    told = receive("watcher")
     expect told.contains("1. ann") and told.contains("1. bob") and told.contains("3. cat")
     expect told.contains("Seated: ann, bob. ")
   })
 }
 
 test "a player who floods the room can't knock the others off and play on alone" with scenarios {
-  with_server(() => {
-    start_game()
-
+  with_game(() => {
     // Bob and cat are on slow links, and read nothing for these few seconds.
     for _ in 0..16 { _ = send("ann", "ready\ncancel\n".repeat(500)) }
     for name in ["bob", "cat"] { expect not write_bytes(name, "", 1s).is_closed() }
 
-    expect send("ann", "ready\n") == "ann is ready. Waiting for 'ready' from bob, cat.\n"
+    expect send("ann", "ready") == "ann is ready. Waiting for 'ready' from bob, cat.\n"
   })
 }
 
@@ -456,7 +422,7 @@ test "a stranger who keeps joining and leaving is announced 60 times a minute" w
     for _ in 0..2 {
       wait(1m)
       for _ in 0..40 {
-        expect send("eve", "join eve\nquit\n").contains("eve joined.")
+        expect send("eve", "join eve\nquit").contains("eve joined.")
         close("eve")
       }
 
@@ -466,47 +432,41 @@ test "a stranger who keeps joining and leaving is announced 60 times a minute" w
 }
 
 test "a flood ends with its period, and holds back no results" with scenarios {
-  with_server(() => {
-    start_game()
+  with_game(() => {
     _ = send("ann", "ready\ncancel\n".repeat(100))
-    expect receive("teacher").count("ann is ready.") == 60
+    expect receive("watcher").count("ann is ready.") == 60
 
     expect play_period().starts_with("\n--- Day 1, night: the price is")
     expect play_period().count(" is ready.") == 3
   })
 }
 
-// Seats a player on a connection of the same name, and returns their key.
-fn join(name: Str) -> Text {
-  (_, rest) = send(name, "join {name}\n").cut_text("type: rejoin ")
-  (rest else panic("{name} wasn't given a key")).lines()[0]
-}
-
-// Starts a game in which dan has made an offer, and returns the line that takes his seat back.
+// Starts a game in which dan, who joined first, has made an offer. Returns his key.
 fn start_game_with_dan() -> Text {
   key = join("dan")
+  seat_players(trio)
   start_game()
-  _ = send("dan", "buy 7 at 33\n")
-  "rejoin {key}\n"
+  _ = send("dan", "buy 7 at 33")
+  key
 }
 
 test "a player who is cut off comes back to the same offers" with scenarios {
   with_server(() => {
-    rejoin = start_game_with_dan()
+    key = start_game_with_dan()
     close("dan")
-    expect send("phone", rejoin).contains("Your offers: buy 7 at $33.")
-    expect receive("teacher") == "dan has gone away.\ndan is back.\n"
+    expect send("phone", "rejoin {key}").contains("Your offers: buy 7 at $33.")
+    expect receive("watcher") == "dan has gone away.\ndan is back.\n"
     expect play_period().ends_with("Waiting for 'ready' from dan.\n")
-    expect send("phone", "ready\n").contains("dan        7")
+    expect send("phone", "ready").contains("dan        7")
   })
 }
 
 test "a wrong key closes the connection, and nobody can hold two seats" with scenarios {
   with_server(() => {
-    rejoin = start_game_with_dan()
-    reply = write_bytes("thief", "rejoin {"0".repeat(32)}\n{rejoin}", 1s)
+    key = start_game_with_dan()
+    reply = write_bytes("thief", "rejoin {"0".repeat(32)}\nrejoin {key}\n", 1s)
     expect reply.bytes().ends_with("No seat has that key.\n") and reply.is_closed()
-    expect send("ann", rejoin) == "No: You already have a seat.\n"
+    expect send("ann", "rejoin {key}") == "No: You already have a seat.\n"
   })
 }
 
@@ -516,7 +476,7 @@ test "a key is new each time, and is no good once its seat has been given up" wi
     close("ann")
     key = join("ann")
     expect key.size == 32 and key != old_key
-    expect send("thief", "rejoin {old_key}\n").ends_with("No seat has that key.\n")
+    expect send("thief", "rejoin {old_key}").ends_with("No seat has that key.\n")
   })
 }
 
@@ -525,33 +485,33 @@ test "nothing short of the whole key takes a seat" with scenarios {
     key = join("ann")
     near_misses: List<Text> = ["ann", key[..31], key[1..], "{key}0", "{key[..31]}x", "x{key[1..]}"]
     for at, guess in near_misses {
-      expect send("thief-{at}", "rejoin {guess}\n").ends_with("No seat has that key.\n")
+      expect send("thief-{at}", "rejoin {guess}").ends_with("No seat has that key.\n")
     }
 
     expect receive("ann") == ""
-    expect send("phone", "rejoin {key}\n").contains("ann is back.")
+    expect send("phone", "rejoin {key}").contains("ann is back.")
   })
 }
 
 test "of the connections that use one key at once, just one keeps the seat" with scenarios {
   with_server(() => {
-    rejoin = start_game_with_dan()
-    replies = simulate(only: [], () => tasks.map_index(3, i => send("phone-{i}", rejoin)))
+    key = start_game_with_dan()
+    replies = simulate(only: [], () => tasks.map_index(3, i => send("phone-{i}", "rejoin {key}")))
     expect replies.count(reply => reply.contains("Your seat has moved")) == 2
 
     previous = write_bytes("dan", "", 1s)
     expect previous.bytes() == "Your seat has moved to another connection.\n"
     expect previous.is_closed()
-    expect receive("teacher") == "dan is back.\n".repeat(3)
+    expect receive("watcher") == "dan is back.\n".repeat(3)
   })
 }
 
 test "of two racing connections just one keeps the seat, even if one gives the key twice"
     with scenarios {
-  with_options(["--seed", "7"], () => {
+  with_server("--seed 7", () => {
     keys = ["ann", "bob", "cat"].map(name => join(name))
-    _ = send("ann", "start\n")
-    _ = send("bob", "buy 10 at 60\n")
+    _ = send("ann", "start")
+    _ = send("bob", "buy 10 at 60")
     close("bob")
 
     rejoin = "rejoin {keys[1]}\n"
@@ -565,39 +525,38 @@ test "of two racing connections just one keeps the seat, even if one gives the k
     loser = replies.find_where(reply => reply.is_closed()) else panic("both are open")
     expect replies[loser].bytes().ends_with("Your seat has moved to another connection.\n")
     expect not replies[1 - loser].is_closed()
-    expect send(phones[1 - loser], "status\n").contains("Your offers: buy 10 at $60.")
+    expect send(phones[1 - loser], "status").contains("Your offers: buy 10 at $60.")
     expect receive("ann").ends_with("bob is back.\n")
   })
 }
 
 test "after a reminder, the market closes on time with the offers as they stand" with scenarios {
-  with_server(() => {
-    start_game()
-    _ = send("ann", "buy 10 at 50\n")
-    wait(140s)
-    expect receive("teacher") == ""
-    wait(10s)
-    expect receive("teacher")
+  with_timed_game(3m, (stopwatch, _) => {
+    _ = send("ann", "buy 10 at 50")
+    stopwatch.wait_until(149.8s)
+    expect receive("watcher") == ""
+    stopwatch.wait_until(150.1s)
+    expect receive("watcher")
       == "The market closes within 30 seconds. Waiting for 'ready' from ann, bob, cat.\n"
 
-    wait(20s)
-    expect receive("teacher") == ""
-    wait(10s)
-    told = receive("teacher")
+    stopwatch.wait_until(179.8s)
+    expect receive("watcher") == ""
+    stopwatch.wait_until(180.1s)
+    told = receive("watcher")
     expect told.starts_with("Time is up.") and told.contains("ann       10")
   })
 }
 
 test "a turn of 30 seconds or less has no reminder" with scenarios {
   seconds = each(10, 30)
-  with_options(["--turn-time", "{seconds}s"], () => {
-    seat_players(["ann", "bob", "cat"])
-    expect send("ann", "start\n").ends_with(
+  with_server("--turn-time {seconds}s", () => {
+    seat_players(trio)
+    expect send("ann", "start").ends_with(
       "The market closes within {seconds} seconds.\nWaiting for 'ready' from ann, bob, cat.\n"
     )
-    wait(1s * (seconds - 2))
+    wait(1s * seconds - 500ms)
     expect receive("ann") == ""
-    wait(2s)
+    wait(1s)
     expect receive("ann").starts_with("Time is up.")
   })
 }
@@ -610,10 +569,9 @@ test "a period opens with its time in minutes and seconds" with scenarios {
     ("119s", "119 seconds"),
     ("", "3 minutes"),
   )
-  options: List<Text> = if turn == "" { [] } else { ["--turn-time", turn] }
-  with_options(options, () => {
-    seat_players(["ann", "bob", "cat"])
-    expect send("ann", "start\n").contains("\nThe market closes within {shown}.\n")
+  with_server(if turn == "" { "" } else { "--turn-time {turn}" }, () => {
+    seat_players(trio)
+    expect send("ann", "start").contains("\nThe market closes within {shown}.\n")
   })
 }
 
@@ -625,30 +583,29 @@ test "the server refuses a turn or a game of a length that it can't run" with sc
 }
 
 test "a market that closes early leaves the next one its full time" with scenarios {
-  with_server(() => {
-    start_game()
+  with_game(() => {
     wait(100s)
     expect play_period().contains("period 2 of 4")
-    wait(140s)
-    expect receive("teacher") == ""
-    wait(45s)
-    expect receive("teacher").count("the price is") == 1
+    wait(145s)
+    expect receive("watcher") == ""
+    wait(40s)
+    expect receive("watcher").count("the price is") == 1
   })
 }
 
 test "a game ends once no player has been there for a whole period" with scenarios {
   with_server(() => {
-    rejoin = start_game_with_dan()
+    key = start_game_with_dan()
     for name in ["ann", "bob", "cat", "dan"] { close(name) }
     wait(200s)
-    expect send("phone", rejoin).contains("period 2 of 4")
+    expect send("phone", "rejoin {key}").contains("period 2 of 4")
     close("phone")
     wait(200s)
-    expect receive("teacher").contains("period 3 of 4")
+    expect receive("watcher").contains("period 3 of 4")
 
     wait(200s)
-    expect receive("teacher").contains("No player came back, so the game ends here.")
-    expect send("eve", "join eve\n").ends_with("eve joined. Seated: eve.\n")
+    expect receive("watcher").contains("No player came back, so the game ends here.")
+    expect send("eve", "join eve").ends_with("eve joined. Seated: eve.\n")
   })
 }
 
@@ -657,45 +614,35 @@ test "a game ends once no player has been there for a whole period" with scenari
 const too_late = "No: Time ran out on the last period, so that didn't count. "
   + "If you mean it for this one, type it again in a moment.\n"
 
-// Times count from `start`.
-data TimedGame { started: Checkpoint, cat_key: Text }
-
-fn with_timed_game(turn_time: Duration, scenario: fn(TimedGame)) {
-  with_options(["--seed", "7", "--days", "1", "--turn-time", "{turn_time}"], () => {
+// The scenario gets a stopwatch that runs from `start`, and cat's key.
+fn with_timed_game(turn_time: Duration, scenario: fn(Stopwatch, Str)) {
+  with_server("--seed 7 --days 1 --turn-time {turn_time}", () => {
     seat_players(["ann", "bob"])
     cat_key = join("cat")
     skip_news()
-    timed = TimedGame { started: checkpoint(), cat_key }
-    expect send("ann", "start\n").starts_with("ann started the game.")
-    for name in ["bob", "cat", "teacher"] { _ = receive(name) }
-    scenario(timed)
+    stopwatch = Stopwatch.start()
+    start_game()
+    scenario(stopwatch, cat_key)
   })
 }
 
-fn TimedGame.elapsed(self) -> Duration { Duration.from_ms(checkpoint().at - @started.at) }
-
-fn TimedGame.wait_until(self, time: Duration) {
-  expect @elapsed() <= time
-  wait(time - @elapsed())
-}
-
-// Expects the teacher to see the next results at that time, and returns all that they're told.
-fn TimedGame.results_at(self, time: Duration) -> Text {
-  reply = scenarios.write_bytes_until("teacher", "", 2m, told => told.contains("the price is"))
-  expect time <= @elapsed() <= time + 200ms  // A read returns 100 ms after its text has arrived.
+// Expects the watcher to see the next results at that time, and returns all that they're told.
+fn results_at(stopwatch: Stopwatch, time: Duration) -> Text {
+  reply = scenarios.write_bytes_until("watcher", "", 2m, told => told.contains("the price is"))
+  expect time <= stopwatch.elapsed() <= time + 200ms  // A read returns 100 ms after its text.
   reply.bytes().utf8_lossy()
 }
 
 test "a bid and a 'ready' that come just too late are refused, and nobody else hears"
     with scenarios {
-  with_timed_game(1m, timed => {
-    _ = timed.results_at(60s)
+  with_timed_game(1m, (stopwatch, _) => {
+    _ = results_at(stopwatch, 60s)
     for name in ["ann", "bob", "cat"] { _ = receive(name) }
-    timed.wait_until(61s)
-    expect send("ann", "buy 50 at 100\nready\n") == too_late + too_late
+    stopwatch.wait_until(61s)
+    expect send("ann", "buy 50 at 100\nready") == too_late + too_late
     expect receive("bob") == "" and receive("cat") == ""
 
-    timed.wait_until(66s)
+    stopwatch.wait_until(66s)
     morning = play_period()
     expect morning.contains("morning: the price is $44") and morning.contains("ann        0")
   })
@@ -703,77 +650,74 @@ test "a bid and a 'ready' that come just too late are refused, and nobody else h
 
 test "a bid counts once the pause is over, and no pause follows a market that closed on 'ready'"
     with scenarios {
-  with_timed_game(1m, timed => {
-    timed.wait_until(64s)
-    expect send("ann", "buy 50 at 100\n").ends_with(too_late)
-    timed.wait_until(66s)
-    expect send("ann", "buy 50 at 100\n") == "Your offers: buy 50 at $100.\n"
+  with_timed_game(1m, (stopwatch, _) => {
+    stopwatch.wait_until(64s)
+    expect send("ann", "buy 50 at 100").ends_with(too_late)
+    stopwatch.wait_until(66s)
+    expect send("ann", "buy 50 at 100") == "Your offers: buy 50 at $100.\n"
 
     morning = play_period()
     expect morning.contains("morning: the price is $55")
     expect morning.contains("ann       50     0  -$2,750  -$2,750")
-    expect send("ann", "sell 40 at 0\n").ends_with("Your offers: sell 40 at $0.\n")
+    expect send("ann", "sell 40 at 0").ends_with("Your offers: sell 40 at $0.\n")
   })
 }
 
 test "a short turn pauses for a quarter of its time, and still closes on time" with scenarios {
-  with_timed_game(4s, timed => {
-    _ = timed.results_at(4s)
-    timed.wait_until(4.5s)
-    expect send("ann", "buy 10 at 100\n").ends_with(too_late)
-    timed.wait_until(5.5s)
-    expect send("ann", "buy 10 at 100\n") == "Your offers: buy 10 at $100.\n"
-    expect timed.results_at(8s).contains("morning: the price is")
+  with_timed_game(4s, (stopwatch, _) => {
+    _ = results_at(stopwatch, 4s)
+    stopwatch.wait_until(4.5s)
+    expect send("ann", "buy 10 at 100").ends_with(too_late)
+    stopwatch.wait_until(5.5s)
+    expect send("ann", "buy 10 at 100") == "Your offers: buy 10 at $100.\n"
+    expect results_at(stopwatch, 8s).contains("morning: the price is")
   })
 }
 
 test "a pause leaves the other commands alone, and doesn't carry over to a new game"
     with scenarios {
-  with_timed_game(1m, timed => {
-    timed.wait_until(61s)
-    expect send("ann", "cancel\n").ends_with("from ann, bob, cat.\nYou have no offers.\n")
-    expect send("ann", "status\n").contains("The market closes within 59 seconds.")
-    expect send("teacher", "ready\n")
-      .ends_with("Only a player can do that, and you have no seat.\n")
+  with_timed_game(1m, (stopwatch, _) => {
+    stopwatch.wait_until(61s)
+    expect send("ann", "cancel").ends_with("from ann, bob, cat.\nYou have no offers.\n")
+    expect send("ann", "status").contains("The market closes within 59 seconds.")
+    expect send("watcher", "ready").ends_with("Only a player can do that, and you have no seat.\n")
 
-    timed.wait_until(240.1s)
-    expect send("ann", "start\nbuy 5 at 5\n").ends_with("Your offers: buy 5 at $5.\n")
+    stopwatch.wait_until(240.1s)
+    expect send("ann", "start\nbuy 5 at 5").ends_with("Your offers: buy 5 at $5.\n")
   })
 }
 
-// Returns all that the teacher is told.
+// Returns all that the watcher is told.
 fn ann_and_bob_ready() -> Text {
-  for name in ["ann", "bob"] { _ = send(name, "ready\n") }
-  receive("teacher")
+  for name in ["ann", "bob"] { _ = send(name, "ready") }
+  receive("watcher")
 }
-
-fn TimedGame.rejoin_cat(self) -> Text { send("cat", "rejoin {@cat_key}\n") }
 
 test "a market waits for a player who is cut off, who can come back and trade in it"
     with scenarios {
-  with_timed_game(1m, timed => {
+  with_timed_game(1m, (stopwatch, cat_key) => {
     _ = ann_and_bob_ready()
-    timed.wait_until(10s)
+    stopwatch.wait_until(10s)
     close("cat")
-    expect receive("teacher") == "cat has gone away.\n"
-    expect send("ann", "status\n").ends_with("Waiting for 'ready' from cat.\n")
+    expect receive("watcher") == "cat has gone away.\n"
+    expect send("ann", "status").ends_with("Waiting for 'ready' from cat.\n")
 
-    timed.wait_until(40s)
-    expect timed.rejoin_cat().contains("period 1 of 4")
-    night = send("cat", "buy 50 at 100\nready\n")
+    stopwatch.wait_until(40s)
+    expect send("cat", "rejoin {cat_key}").contains("period 1 of 4")
+    night = send("cat", "buy 50 at 100\nready")
     expect night.contains("night: the price is $20")
     expect night.contains("cat       50     0  -$1,000  -$1,000")
   })
 }
 
 test "a player who stays away holds up one market, and no more" with scenarios {
-  with_timed_game(1m, timed => {
+  with_timed_game(1m, (stopwatch, _) => {
     _ = ann_and_bob_ready()
-    timed.wait_until(10s)
+    stopwatch.wait_until(10s)
     close("cat")
-    expect timed.results_at(60s).contains("night: the price is $8")
+    expect results_at(stopwatch, 60s).contains("night: the price is $8")
 
-    timed.wait_until(66s)
+    stopwatch.wait_until(66s)
     for period in ["morning", "afternoon", "evening"] {
       expect ann_and_bob_ready().contains("{period}: the price is")
     }
@@ -781,58 +725,54 @@ test "a player who stays away holds up one market, and no more" with scenarios {
 }
 
 test "a 'ready' outlasts its connection, so it's the next market that waits" with scenarios {
-  with_timed_game(1m, timed => {
-    _ = send("cat", "ready\n")
+  with_timed_game(1m, (stopwatch, _) => {
+    _ = send("cat", "ready")
     close("cat")
-    _ = send("ann", "ready\n")
-    morning_opens = timed.elapsed()
-    expect send("bob", "ready\n").contains("night: the price is")
+    _ = send("ann", "ready")
+    morning_opens = stopwatch.elapsed()
+    expect send("bob", "ready").contains("night: the price is")
 
     expect ann_and_bob_ready().ends_with("bob is ready. Waiting for 'ready' from cat.\n")
-    expect timed.results_at(morning_opens + 1m).contains("morning: the price is")
+    expect results_at(stopwatch, morning_opens + 1m).contains("morning: the price is")
   })
 }
 
 test "no market waits for a player who has quit, until they come back" with scenarios {
-  with_timed_game(1m, timed => {
-    _ = send("cat", "ready\nquit\n")
+  with_timed_game(1m, (_, cat_key) => {
+    _ = send("cat", "ready\nquit")
     close("cat")
     expect ann_and_bob_ready().contains("night: the price is")
     expect ann_and_bob_ready().contains("morning: the price is")
 
-    _ = timed.rejoin_cat()
+    _ = send("cat", "rejoin {cat_key}")
     expect ann_and_bob_ready().ends_with("bob is ready. Waiting for 'ready' from cat.\n")
   })
 }
 
 test "a player whom the server disconnects is awaited too" with scenarios {
-  with_timed_game(1m, timed => {
+  with_timed_game(1m, (stopwatch, _) => {
     expect write_bytes("cat", "x".repeat(300), 1s).is_closed()
     expect ann_and_bob_ready().ends_with("bob is ready. Waiting for 'ready' from cat.\n")
-    expect timed.results_at(60s).contains("night: the price is")
+    expect results_at(stopwatch, 60s).contains("night: the price is")
   })
 }
 
 test "of a 'ready', a 'quit' and a drop at once, only the drop holds up the market" with scenarios {
-  with_timed_game(1m, timed => {
+  with_timed_game(1m, (stopwatch, _) => {
     _ = simulate(
       only: [],
-      () => tasks.all(
-        () => send("ann", "ready\n"),
-        () => send("bob", "quit\n"),
-        () => close("cat"),
-      ),
+      () => tasks.all(() => send("ann", "ready"), () => send("bob", "quit"), () => close("cat")),
     )
-    expect send("teacher", "status\n").ends_with("Waiting for 'ready' from cat.\n")
-    expect timed.results_at(60s).ends_with("Waiting for 'ready' from ann.\n")
+    expect send("watcher", "status").ends_with("Waiting for 'ready' from cat.\n")
+    expect results_at(stopwatch, 60s).ends_with("Waiting for 'ready' from ann.\n")
   })
 }
 
 test "a player who was away at the end sees the standings, until another game starts"
     with scenarios {
-  with_timed_game(1m, timed => {
+  with_timed_game(1m, (stopwatch, _) => {
     close("cat")
-    timed.wait_until(66s)
+    stopwatch.wait_until(66s)
     for _ in 0..3 { _ = ann_and_bob_ready() }
 
     lobby = """
@@ -848,30 +788,30 @@ test "a player who was away at the end sees the standings, until another game st
 
       """
     expect receive("cat").ends_with(lobby)
-    expect send("cat", "status\n") == lobby
+    expect send("cat", "status") == lobby
 
-    _ = send("cat", "join cat\nstart\n")
+    _ = send("cat", "join cat\nstart")
     greeting = receive("newcomer")
     expect greeting.contains("period 1 of 4") and not greeting.contains("The game is over")
   })
 }
 
 test "coming back doesn't move the closing time" with scenarios {
-  with_timed_game(1m, timed => {
+  with_timed_game(1m, (stopwatch, cat_key) => {
     _ = ann_and_bob_ready()
-    timed.wait_until(10s)
+    stopwatch.wait_until(10s)
     close("cat")
-    timed.wait_until(50s)
-    expect timed.rejoin_cat().contains("cat is back.")
-    expect timed.results_at(60s).contains("night: the price is")
+    stopwatch.wait_until(50s)
+    expect send("cat", "rejoin {cat_key}").contains("cat is back.")
+    expect results_at(stopwatch, 60s).contains("night: the price is")
   })
 }
 
 test "coming back keeps a 'ready'" with scenarios {
-  with_timed_game(1m, timed => {
-    _ = send("cat", "ready\n")
+  with_timed_game(1m, (_, cat_key) => {
+    _ = send("cat", "ready")
     close("cat")
-    expect timed.rejoin_cat().ends_with("Waiting for 'ready' from ann, bob.\n")
+    expect send("cat", "rejoin {cat_key}").ends_with("Waiting for 'ready' from ann, bob.\n")
     expect ann_and_bob_ready().contains("night: the price is")
   })
 }
@@ -884,19 +824,17 @@ test "a stranger who comes and goes for an hour costs no player their seat" with
     for name in names { _ = join(name) }
     for _ in 0..60 {
       for _ in 0..30 {
-        _ = send("eve", "join eve\n")
+        _ = send("eve", "join eve")
         close("eve")
       }
 
       wait(1m)
     }
 
-    expect receive("teacher").ends_with("Seated: {names.join(", ")}.\n")
+    expect receive("watcher").ends_with("Seated: {names.join(", ")}.\n")
     for name in names { expect not write_bytes(name, "", 1s).is_closed() }
   })
 }
-
-const fell_behind = "You fell behind, so some news was skipped.\n"
 
 // How each message ends, in a game that only ann is left in.
 const message_ends: List<Text> = ["has gone away.\n", "from ann.\n", "as they are.\n", "]\n"]
@@ -910,16 +848,16 @@ fn periods_in(told: Str) -> List<Int> {
 // is told that news was skipped.
 fn count_skips(stalls: [Duration]) -> Int {
   var skips = 0
-  with_options(["--seed", "7", "--days", "1000", "--turn-time", "1s"], () => {
-    seat_players(["ann", "bob", "cat"])
-    started = checkpoint()
-    _ = send("bob", "start\nquit\n")
-    _ = send("cat", "quit\n")
+  with_server("--seed 7 --days 1000 --turn-time 1s", () => {
+    seat_players(trio)
+    stopwatch = Stopwatch.start()
+    _ = send("bob", "start\nquit")
+    _ = send("cat", "quit")
 
     var period = 0
     for stall in stalls {
       wait(stall, jumps: 10_000)  // With fewer, a long wait would pass over periods.
-      opened = 1 + (checkpoint().at - started.at - 100) / 1000
+      opened = 1 + (stopwatch.elapsed().ms() - 100) / 1000
       reply = write_bytes("ann", "", 2s)
       expect not reply.is_closed()
 
@@ -964,16 +902,16 @@ test "a player is told that news was skipped each time she falls behind, and onl
 
 // Dan has made an offer and is ready. Then he reads nothing, while ann floods him for three hours.
 fn with_dan_far_behind(scenario: fn(Str)) {
-  with_options(["--seed", "7", "--turn-time", "4h"], () => {
-    rejoin = start_game_with_dan()
-    _ = send("dan", "ready\n")
+  with_server("--seed 7 --turn-time 4h", () => {
+    key = start_game_with_dan()
+    _ = send("dan", "ready")
     for _ in 0..180 {
       _ = send("ann", "ready\ncancel\n".repeat(60))
       wait(1m)
       skip_news()
     }
 
-    scenario(rejoin)
+    scenario(key)
   })
 }
 
@@ -988,10 +926,10 @@ test "the offers and 'ready' of a player who is far behind stand" with scenarios
 
 test "a player who is far behind can hang up, and come back with nothing to catch up on"
     with scenarios {
-  with_dan_far_behind(rejoin => {
+  with_dan_far_behind(key => {
     close("dan")
-    expect receive("teacher") == "dan has gone away.\n"
-    told = send("dan", rejoin)
+    expect receive("watcher") == "dan has gone away.\n"
+    told = send("dan", "rejoin {key}")
     expect told.contains("Your offers: buy 7 at $33.") and not told.contains(fell_behind)
   })
 }
@@ -1011,7 +949,7 @@ const nothing_to_repeat = "No: You had no offers at this time yesterday.\n"
 const anns_bids = "Your offers: buy 30 at $100, buy 20 at $10.\n"
 const bobs_bid = "Your offers: buy 10 at $60.\n"
 
-// Closes that many periods with the offers as they stand. Returns what the teacher is told of the
+// Closes that many periods with the offers as they stand. Returns what the watcher is told of the
 // first, and discards the rest.
 fn close_periods(count: Int) -> Text {
   first = play_period()
@@ -1022,19 +960,19 @@ fn close_periods(count: Int) -> Text {
 
 // Plays the first of three days, and gives the scenario ann's key.
 fn with_second_night(scenario: fn(Str)) {
-  with_options(["--seed", "7", "--days", "3"], () => {
+  with_server("--seed 7 --days 3", () => {
     key = join("ann")
     seat_players(["bob", "cat"])
     skip_news()
-    _ = send("ann", "start\n")
-    expect send("ann", "again\n") == nothing_to_repeat
+    _ = send("ann", "start")
+    expect send("ann", "again") == nothing_to_repeat
 
-    _ = send("ann", "buy 30 at 100\nbuy 20 at 10\n")
-    _ = send("bob", "buy 50 at 100\ncancel\nbuy 10 at 60\n")
-    _ = send("cat", "buy 5 at 5\ncancel\n")
+    _ = send("ann", "buy 30 at 100\nbuy 20 at 10")
+    _ = send("bob", "buy 50 at 100\ncancel\nbuy 10 at 60")
+    _ = send("cat", "buy 5 at 5\ncancel")
     expect close_periods(3).contains("night: the price is $14")
 
-    _ = send("ann", "sell 24 at 50\n")
+    _ = send("ann", "sell 24 at 50")
     evening = close_periods(1)
     expect evening.contains("evening: the price is $84") and evening.contains("$2,016  $1,596")
     scenario(key)
@@ -1044,32 +982,32 @@ fn with_second_night(scenario: fn(Str)) {
 test "'again' repeats what each player had at this time yesterday, until the game ends"
     with scenarios {
   with_second_night(key => {
-    expect send("ann", "again\nagain\n") == anns_bids + anns_bids
-    _ = send("bob", "sell 8 at 20\nready\n")
-    expect send("bob", "again\n") == "{bobs_bid}Type 'ready' again when you're done.\n"
+    expect send("ann", "again\nagain") == anns_bids + anns_bids
+    _ = send("bob", "sell 8 at 20\nready")
+    expect send("bob", "again") == "{bobs_bid}Type 'ready' again when you're done.\n"
 
     // Cat's bid and her `ready` stand.
-    _ = send("cat", "buy 5 at 5\nready\n")
-    expect send("cat", "again\n") == nothing_to_repeat
+    _ = send("cat", "buy 5 at 5\nready")
+    expect send("cat", "again") == nothing_to_repeat
     night = ann_and_bob_ready()
     expect night.contains("Day 2, night: the price is $44")
     expect night.contains("ann       30     0  -$1,320    $276")
     expect night.contains("bob       10     0    -$440   -$580")
     skip_news()
-    expect send("ann", "again\n") == nothing_to_repeat
+    expect send("ann", "again") == nothing_to_repeat
     _ = close_periods(2)
 
     close("ann")
-    _ = send("ann", "rejoin {key}\n")
-    expect send("ann", "again\n") == "Your offers: sell 24 at $50.\n"
-    _ = send("ann", "buy 10 at 5\n")
+    _ = send("ann", "rejoin {key}")
+    expect send("ann", "again") == "Your offers: sell 24 at $50.\n"
+    _ = send("ann", "buy 10 at 5")
     evening = close_periods(1)
     expect evening.contains("evening: the price is $130") and evening.contains("$3,120  $3,396")
 
-    expect send("ann", "again\n") == anns_bids and send("bob", "again\n") == bobs_bid
-    expect send("cat", "again\n") == "Your offers: buy 5 at $5.\n"
+    expect send("ann", "again") == anns_bids and send("bob", "again") == bobs_bid
+    expect send("cat", "again") == "Your offers: buy 5 at $5.\n"
     expect close_periods(3).contains("Day 3, night: the price is $27")
-    expect send("ann", "again\n") == "Your offers: buy 10 at $5, sell 24 at $50.\n"
+    expect send("ann", "again") == "Your offers: buy 10 at $5, sell 24 at $50.\n"
     ending = close_periods(1)
     for line in [
       "evening: the price is $105",
@@ -1080,17 +1018,17 @@ test "'again' repeats what each player had at this time yesterday, until the gam
       expect ending.contains(line)
     }
 
-    expect send("ann", "again\n") == "No: The game hasn't started.\n"
-    _ = send("ann", "start\n")
-    expect send("ann", "again\n") == nothing_to_repeat
+    expect send("ann", "again") == "No: The game hasn't started.\n"
+    _ = send("ann", "start")
+    expect send("ann", "again") == nothing_to_repeat
   })
 }
 
 test "repeated offers can be withdrawn, and then there are none to repeat tomorrow" with scenarios {
   with_second_night(_ => {
-    expect send("ann", "again\ncancel\n") == "{anns_bids}You have no offers.\n"
+    expect send("ann", "again\ncancel") == "{anns_bids}You have no offers.\n"
     expect close_periods(4).contains("ann        0")
-    expect send("ann", "again\n") == nothing_to_repeat
+    expect send("ann", "again") == nothing_to_repeat
   })
 }
 
@@ -1098,46 +1036,45 @@ test "'again' can't sell water that's gone, and then leaves the offers and 'read
     with scenarios {
   with_second_night(_ => {
     _ = close_periods(3)
-    _ = send("ann", "buy 7 at 300\nready\n")
-    expect send("ann", "again\n") == "No: You can generate at most 0 MWh in all this period.\n"
-    _ = send("bob", "ready\n")
-    expect send("cat", "ready\n").contains("ann        7     0")
+    _ = send("ann", "buy 7 at 300\nready")
+    expect send("ann", "again") == "No: You can generate at most 0 MWh in all this period.\n"
+    _ = send("bob", "ready")
+    expect send("cat", "ready").contains("ann        7     0")
   })
 }
 
 test "an 'again' that comes just too late repeats nothing in the next period" with scenarios {
   with_second_night(_ => {
-    _ = send("ann", "again\n")
+    _ = send("ann", "again")
     for answer in [nothing_to_repeat, nothing_to_repeat, too_late, too_late] {
       _ = scenarios.write_bytes_until("ann", "", 4m, told => told.contains("Time is up."))
-      expect send("ann", "again\n") == answer
-      expect send("ann", "status\n").contains("You have no offers.")
+      expect send("ann", "again") == answer
+      expect send("ann", "status").contains("You have no offers.")
     }
 
     wait(5s)
-    expect send("ann", "again\n") == anns_bids
+    expect send("ann", "again") == anns_bids
   })
 }
 
 test "players who type 'again' at once each get their own offers" with scenarios {
   with_second_night(_ => {
     replies =
-      simulate(only: [], () => tasks.map(["ann", "bob", "cat"], name => send(name, "again\n")))
+      simulate(only: [], () => tasks.map(["ann", "bob", "cat"], name => send(name, "again")))
     expect replies == [anns_bids, bobs_bid, nothing_to_repeat]
-    expect receive("teacher") == ""
+    expect receive("watcher") == ""
   })
 }
 
 test "when time runs out, nobody's offers are repeated for them" with scenarios {
-  with_options(["--seed", "7", "--days", "2", "--turn-time", "20s"], () => {
-    start_game()
+  with_game("--seed 7 --days 2 --turn-time 20s", () => {
     expect play_period(ann: "buy 30 at 100", bob: "buy 10 at 60").contains("the price is $14")
     _ = close_periods(3)
 
     close("ann")
-    _ = send("cat", "ready\n")
+    _ = send("cat", "ready")
     wait(20s)
-    night = receive("teacher")
+    night = receive("watcher")
     expect night.contains("Day 2, night: the price is $44")
     for (name, profit) in [("ann", "-$420"), ("bob", "-$140"), ("cat", "   $0")] {
       expect night.contains("{name}        0     0      $0   {profit}")
@@ -1153,10 +1090,10 @@ type SecondDay = [[Conduct; 3]; 4]  // by period and seat
 test "whoever is away or silent, only those who type 'again' trade on the second day" (
   day: SecondDay,
 ) with scenarios {
-  with_options(["--seed", "7", "--days", "2", "--turn-time", "1m"], () => {
+  with_server("--seed 7 --days 2 --turn-time 1m", () => {
     names: List<Text> = ["ann", "bob", "cat"]
     keys = names.map(name => join(name))
-    _ = send("ann", "start\n")
+    _ = send("ann", "start")
     for _ in 0..4 {
       _ = play_period("buy 1 at 300", "buy 2 at 300", "buy 3 at 300")
     }
@@ -1168,20 +1105,20 @@ test "whoever is away or silent, only those who type 'again' trade on the second
         name = names[seat]
         match conduct {
           :think | :hang_up => _ = receive(name)
-          :ready | :again | :quit => _ = send(name, "{conduct.name}\n")
-          :look => _ = send(name, "\nstatus\nhelp\nagain please\n")
-          :come_back => _ = send(name, "rejoin {keys[seat]}\n")
+          :ready | :again | :quit => _ = send(name, "{conduct.name}")
+          :look => _ = send(name, "\nstatus\nhelp\nagain please")
+          :come_back => _ = send(name, "rejoin {keys[seat]}")
         }
 
         if conduct is :hang_up | :quit { close(name) }
         if conduct is :hang_up | :quit | :come_back { is_here[seat] = conduct is :come_back }
         if conduct is :again and is_here[seat] { bought[seat] = 1 + seat }
-        told.add(receive("teacher"))
+        told.add(receive("watcher"))
         if told.contains("the price is") { break }
       }
 
       if not told.contains("the price is") {
-        reply = scenarios.write_bytes_until("teacher", "", 1m, news => news.contains("\n=== "))
+        reply = scenarios.write_bytes_until("watcher", "", 1m, news => news.contains("\n=== "))
         told = reply.bytes().utf8_lossy()
       }
 

@@ -1,51 +1,14 @@
-// A class, on the real main with a simulated network and clock.
+// A class: its teacher, its tables and its clock.
 import tasks
-import server/scenarios { Checkpoint, checkpoint, close, wait, write_bytes }
-import ./audit { Audit, Order }
-import ./main
+import server/scenarios { checkpoint, close, wait, write_bytes }
+import ../audit { Audit, Order }
+import ./helpers {
+  Stopwatch, fell_behind, join, printed, receive, seat_players, send, skip_news, start_game,
+  teacher_key, trio, with_class, with_server,
+}
 
 const seven: List<Text> = ["ann", "bob", "cat", "dan", "eve", "fay", "gus"]
 const not_teacher = "No: Only the teacher can do that.\n"
-
-// Sends a line on the named connection, and returns what arrives. It waits only briefly, so that
-// a whole class can act within a second or two.
-fn send(connection: Str, line: Str) -> Text {
-  write_bytes(connection, "{line}\n", 20ms).bytes().utf8_lossy()
-}
-
-fn receive(connection: Str) -> Text { write_bytes(connection, "", 20ms).bytes().utf8_lossy() }
-
-fn skip_news(names: [Text]) {
-  for name in names + ["teacher", "watcher"] { _ = receive(name) }
-}
-
-// All that the server has printed, once it's listening.
-fn printed() -> Text {
-  _ = receive("watcher")
-  Checkpoint {}.output()
-}
-
-fn teacher_key() -> Text {
-  (_, rest) = printed().cut_text("\nteacher key: ")
-  (rest else panic("no key was printed")).trim()
-}
-
-// Seats a player on a connection of the same name, and returns the line that takes the seat back.
-fn join(name: Str) -> Text {
-  (_, rest) = send(name, "join {name}").cut_text("type: ")
-  (rest else panic("{name} wasn't given a key")).lines()[0]
-}
-
-// Seats each player on a connection of the same name, once the teacher has given the key.
-fn with_class(names: [Text], days: Int = 1, turn_time: Duration = 1m, scenario: fn()) {
-  options = "--listen 127.0.0.1:8090 --class --seed 7 --days {days} --turn-time {turn_time}"
-  scenarios.run(main.main, settings: options.words().list(), () => {
-    expect send("teacher", "teach {teacher_key()}").ends_with("\nYou are the teacher.\n")
-    for name in names { _ = join(name) }
-    skip_news(names)
-    scenario()
-  })
-}
 
 // The teacher
 
@@ -73,10 +36,10 @@ test "only the teacher starts a class's game, which needs three players" with sc
 
 test "a player can't teach, and the teacher can't take a seat" with scenarios {
   with_class([], () => {
-    rejoin = join("ann")
+    key = join("ann")
     skip_news([])
     expect send("ann", "teach {teacher_key()}") == "No: You already have a seat.\n"
-    for line in ["join tom", rejoin] {
+    for line in ["join tom", "rejoin {key}"] {
       expect send("teacher", line) == "No: The teacher can't take a seat.\n"
     }
 
@@ -85,7 +48,7 @@ test "a player can't teach, and the teacher can't take a seat" with scenarios {
 }
 
 test "anything short of the teacher's key closes the connection" with scenarios {
-  with_class(seven[..3], () => {
+  with_class(trio, () => {
     key = teacher_key()
     near_misses: List<Text> = ["x", key[..31], key[1..], "{key}0", "{key[..31]}x", "x{key[1..]}"]
     for at, guess in near_misses {
@@ -119,7 +82,7 @@ test "'help' lists a class's commands" with scenarios {
 }
 
 test "without --class there's no key, and the teacher's commands are unknown" with scenarios {
-  scenarios.run(main.main, settings: ["--listen", "127.0.0.1:8090"], () => {
+  with_server("", () => {
     expect printed() == "listening on 127.0.0.1:8090\n"
     for line in ["teach x", "hold", "resume", "close", "end", "table 1"] {
       expect send("watcher", line) == "No: That isn't a command. Type 'help' for the list.\n"
@@ -145,12 +108,6 @@ fn numbered(count: Int) -> List<Text> { List.filled_by(count, seat => "p{seat}")
 
 fn all_ready(names: [Text]) {
   for name in names { expect not send(name, "ready").contains("No:") }
-}
-
-// Starts the game, and discards what everyone is told of that.
-fn start_game(names: [Text]) {
-  expect send("teacher", "start").starts_with("The teacher started the game.")
-  skip_news(names)
 }
 
 fn place_night_bids() {
@@ -361,11 +318,11 @@ test "a table that's ready waits for the others, who hear nothing of it" with sc
 
 test "during a game, only a player's table and the watchers hear them come and go" with scenarios {
   with_class(seven, () => {
-    rejoin = join("hal")
+    key = join("hal")
     skip_news([])
     start_game(seven)
     close("hal")
-    _ = send("phone", rejoin)
+    _ = send("phone", "rejoin {key}")
     _ = send("phone", "quit")
     for name in ["bob", "teacher", "watcher"] {
       expect receive(name) == "hal has gone away.\nhal is back.\nhal has gone away.\n"
@@ -421,22 +378,13 @@ test "a class that trades at once sees each table close once, and together" with
 
 const stopped = "The teacher has stopped the clock.\n"
 
-// Times count from when `start` is sent. It arrives a millisecond later, and the time left is
-// rounded up, so a test that reads that time acts just after the second.
-data Lesson { started: Checkpoint }
-
-fn with_lesson(scenario: fn(Lesson)) {
+// Seven have started a game, and the stopwatch runs from its `start`.
+fn with_lesson(scenario: fn(Stopwatch)) {
   with_class(seven, () => {
-    lesson = Lesson { started: checkpoint() }
+    stopwatch = Stopwatch.start()
     start_game(seven)
-    scenario(lesson)
+    scenario(stopwatch)
   })
-}
-
-fn Lesson.wait_until(self, time: Duration) {
-  elapsed = Duration.from_ms(checkpoint().at - @started.at)
-  expect elapsed <= time
-  wait(time - elapsed)
 }
 
 test "a new teacher takes over, and nobody else can work the clock" with scenarios {
@@ -454,14 +402,14 @@ test "a new teacher takes over, and nobody else can work the clock" with scenari
 
 test "a hold outlasts the teacher's connection, and 'resume' gives back the time that was left"
     with scenarios {
-  with_lesson(lesson => {
+  with_lesson(stopwatch => {
     expect send("teacher", "resume") == "No: The clock isn't stopped.\n"
-    lesson.wait_until(20.01s)
+    stopwatch.wait_until(20.01s)
     expect send("teacher", "hold") == stopped
     expect send("teacher", "hold") == "No: The clock is already stopped.\n"
-    lesson.wait_until(30s)
+    stopwatch.wait_until(30s)
     close("teacher")
-    lesson.wait_until(90s)
+    stopwatch.wait_until(90s)
     expect send("teacher", "teach {teacher_key()}").ends_with("You are the teacher.\n")
     expect send("teacher", "status") == """
 
@@ -472,27 +420,27 @@ test "a hold outlasts the teacher's connection, and 'resume' gives back the time
       """
     expect receive("ann") == stopped
 
-    lesson.wait_until(100s)
+    stopwatch.wait_until(100s)
     expect send("teacher", "resume") == "The market closes within 40 seconds.\n"
-    lesson.wait_until(109.8s)
+    stopwatch.wait_until(109.8s)
     expect receive("ann") == "The market closes within 40 seconds.\n"
-    lesson.wait_until(110.1s)
+    stopwatch.wait_until(110.1s)
     expect receive("ann").starts_with("The market closes within 30 seconds. Waiting")
-    lesson.wait_until(139.8s)
+    stopwatch.wait_until(139.8s)
     expect receive("ann") == ""
-    lesson.wait_until(140.1s)
+    stopwatch.wait_until(140.1s)
     expect receive("ann").contains("night: the price is $8")
   })
 }
 
 test "'resume' gives everyone the time left to the second" with scenarios {
-  with_class(seven[..3], turn_time: 3m, () => {
-    lesson = Lesson { started: checkpoint() }
-    start_game(seven[..3])
-    lesson.wait_until(59.01s)
+  with_class(trio, turn_time: 3m, () => {
+    stopwatch = Stopwatch.start()
+    start_game()
+    stopwatch.wait_until(59.01s)
     _ = send("teacher", "hold")
-    lesson.wait_until(100s)
-    skip_news(seven[..3])
+    stopwatch.wait_until(100s)
+    skip_news()
 
     time_left = "The market closes within 2 minutes 1 second.\n"
     expect send("teacher", "resume") == time_left
@@ -501,25 +449,26 @@ test "'resume' gives everyone the time left to the second" with scenarios {
 }
 
 test "a reminder that came before a hold doesn't come again" with scenarios {
-  with_lesson(lesson => {
-    lesson.wait_until(45.01s)
+  with_lesson(stopwatch => {
+    stopwatch.wait_until(45.01s)
     _ = send("teacher", "hold")
-    lesson.wait_until(55s)
+    stopwatch.wait_until(55s)
     expect send("teacher", "resume") == "The market closes within 15 seconds.\n"
-    lesson.wait_until(69.8s)
+    stopwatch.wait_until(69.8s)
     expect receive("teacher") == ""
   })
 }
 
 test "a class that's ready during a hold waits for 'resume', and closes then" with scenarios {
-  with_lesson(lesson => {
+  with_lesson(stopwatch => {
+    stopwatch.wait_until(2.5s)
     _ = send("teacher", "hold")
     skip_news(seven)
     place_night_bids()
     all_ready(seven[..6])
     expect send("bob", "status").ends_with("{stopped}Waiting for the other tables.\n")
     _ = send("gus", each("ready", "quit"))
-    lesson.wait_until(100s)
+    stopwatch.wait_until(100s)
     for name in ["teacher", "ann", "bob"] {
       expect send(name, "status").ends_with("{stopped}Waiting for the teacher.\n")
     }
@@ -527,7 +476,7 @@ test "a class that's ready during a hold waits for 'resume', and closes then" wi
     expect send("bob", "ready") == "Waiting for the teacher.\n"
 
     told = send("teacher", "resume")
-    expect told.starts_with("The market closes within 60 seconds.\n\n--- Day 1, night ---")
+    expect told.starts_with("The market closes within 58 seconds.\n\n--- Day 1, night ---")
     expect told.contains("2          3    $27") and not told.contains(stopped)
     expect send("ann", "sell 5 at 5").ends_with("Your offers: sell 5 at $5.\n")
   })
@@ -575,23 +524,23 @@ const too_soon = "No: This period has only just opened. "
 
 test "'close' makes time run out, and the pause that follows runs on through a hold"
     with scenarios {
-  with_lesson(lesson => {
+  with_lesson(stopwatch => {
     _ = send("ann", "buy 50 at 100")
     close("gus")
-    lesson.wait_until(3s)
+    stopwatch.wait_until(3s)
     expect send("teacher", "close").ends_with(too_soon)
-    lesson.wait_until(10s)
+    stopwatch.wait_until(10s)
     expect send("teacher", "close").starts_with("Time is up.")
     night = receive("ann")
     expect night.contains("night: the price is $14")
     expect night.contains("ann       50     0   -$700   -$700")
     expect receive("bob").contains("night: the price is $8")
 
-    lesson.wait_until(11s)
+    stopwatch.wait_until(11s)
     expect send("teacher", "hold") == stopped
-    lesson.wait_until(12s)
+    stopwatch.wait_until(12s)
     expect send("bob", "ready").contains("No: Time ran out on the last period")
-    lesson.wait_until(16s)
+    stopwatch.wait_until(16s)
     expect send("bob", "ready").starts_with("bob is ready.")
 
     _ = send("teacher", "resume")
@@ -601,25 +550,25 @@ test "'close' makes time run out, and the pause that follows runs on through a h
 }
 
 test "a 'close' that's too soon leaves a hold on, and one that isn't ends it" with scenarios {
-  with_lesson(lesson => {
+  with_lesson(stopwatch => {
     _ = send("teacher", "hold")
-    lesson.wait_until(4.7s)
+    stopwatch.wait_until(4.7s)
     expect send("teacher", "close") == too_soon
     expect send("teacher", "status").contains(stopped)
-    lesson.wait_until(5.01s)
+    stopwatch.wait_until(5.01s)
     told = send("teacher", "close\nclose")
     expect told.count("--- Day") == 1 and told.ends_with(too_soon)
     expect told.contains("(period 2 of 4) ===\nThe market closes within 60 seconds.")
 
-    lesson.wait_until(65.1s)
+    stopwatch.wait_until(65.1s)
     expect receive("teacher").contains("--- Day 1, morning ---")
   })
 }
 
 test "a 'close' that races the last 'ready' closes just one period" with scenarios {
-  with_lesson(lesson => {
+  with_lesson(stopwatch => {
     all_ready(seven[..6])
-    lesson.wait_until(10s)
+    stopwatch.wait_until(10s)
     _ = simulate(
       only: [],
       () => tasks.all(() => send("gus", "ready"), () => send("teacher", "close")),
@@ -684,15 +633,13 @@ test "a teacher who keeps starting and ending games can't get a player disconnec
 
 // Slow readers
 
-const fell_behind = "You fell behind, so some news was skipped.\n"
-
 // Ann and the watcher read nothing while the teacher starts and ends that many games, or for three
-// minutes after. The scenario gets the line that takes ann's seat back.
+// minutes after. The scenario gets ann's key.
 fn with_flood(games: Int, scenario: fn(Str)) {
   with_class([], days: 3, turn_time: 10m, () => {
-    rejoin = join("ann")
-    for name in ["bob", "cat"] { _ = join(name) }
-    skip_news(seven[..3])
+    key = join("ann")
+    seat_players(["bob", "cat"])
+    skip_news()
     for _ in 0..games {
       expect send("teacher", "start").starts_with("The teacher started the game.")
       expect send("teacher", "end").starts_with("The teacher has ended the game.")
@@ -701,7 +648,7 @@ fn with_flood(games: Int, scenario: fn(Str)) {
 
     wait(3m)
     expect send("teacher", "status").ends_with("Seated: ann, bob, cat.\n")
-    scenario(rejoin)
+    scenario(key)
   })
 }
 
@@ -714,7 +661,7 @@ test "after 3,000 games that she didn't read, a player catches up and plays the 
     expect told.ends_with("\n{fell_behind}{send("ann", "status")}")
 
     _ = send("ann", "buy 50 at 100")
-    all_ready(seven[..3])
+    all_ready(trio)
     night = receive("ann")
     expect night.contains("Day 1, night: the price is $20")
     expect night.contains("ann       50     0  -$1,000  -$1,000")
@@ -722,9 +669,9 @@ test "after 3,000 games that she didn't read, a player catches up and plays the 
 }
 
 test "a player who is far behind can move her seat to a connection that isn't" with scenarios {
-  with_flood(3000, rejoin => {
+  with_flood(3000, key => {
     start_game(["bob", "cat", "phone"])
-    told = send("phone", rejoin)
+    told = send("phone", "rejoin {key}")
     expect told == "ann is back.\n{send("phone", "status")}"
 
     stalled = write_bytes("ann", "", 1s)
@@ -738,13 +685,13 @@ test "a player who is far behind can move her seat to a connection that isn't" w
 test "at each table, 'again' repeats the offers that stood at the teacher's 'close'"
     with scenarios {
   with_class(seven, days: 2, () => {
-    lesson = Lesson { started: checkpoint() }
+    stopwatch = Stopwatch.start()
     start_game(seven)
     _ = send("ann", "buy 20 at 100")
     _ = send("bob", "buy 10 at 60")
-    lesson.wait_until(10s)
+    stopwatch.wait_until(10s)
     _ = send("teacher", "close")
-    lesson.wait_until(20s)
+    stopwatch.wait_until(20s)
     for _ in 0..3 { all_ready(seven) }
     skip_news(seven)
     expect send("ann", "again") == "Your offers: buy 20 at $100.\n"
