@@ -9,6 +9,9 @@ import ../main
 pub const trio: List<Text> = ["ann", "bob", "cat"]
 pub const fell_behind = "You fell behind, so some news was skipped.\n"
 
+pub const too_late = "No: Time ran out on the last period, so that didn't count. "
+  + "If you mean it for this one, type it again in a moment.\n"
+
 // Servers
 
 pub fn with_server(options: Str = "--seed 7 --days 1", scenario: fn()) {
@@ -95,4 +98,57 @@ pub fn Stopwatch.elapsed(self) -> Duration { Duration.from_ms(checkpoint().at - 
 pub fn Stopwatch.wait_until(self, time: Duration) {
   expect @elapsed() <= time
   wait(time - @elapsed())
+}
+
+// A game without a class
+
+// Ann, bob and cat have started a game.
+pub fn with_game(options: Str = "--seed 7 --days 1", scenario: fn()) {
+  with_server(options, () => {
+    seat_players(trio)
+    start_game()
+    scenario()
+  })
+}
+
+// The scenario gets a stopwatch that runs from `start`, and cat's key.
+pub fn with_timed_game(turn_time: Duration, scenario: fn(Stopwatch, Str)) {
+  with_server("--seed 7 --days 1 --turn-time {turn_time}", () => {
+    seat_players(["ann", "bob"])
+    cat_key = join("cat")
+    skip_news()
+    stopwatch = Stopwatch.start()
+    start_game()
+    scenario(stopwatch, cat_key)
+  })
+}
+
+// Starts a game in which dan, who joined first, has made an offer. Returns his key.
+pub fn start_game_with_dan() -> Text {
+  key = join("dan")
+  seat_players(trio)
+  start_game()
+  _ = send("dan", "buy 7 at 33")
+  key
+}
+
+// Each player sends their line and then `ready`. Returns all that the watcher is told.
+pub fn play_period(ann: Str = "", bob: Str = "", cat: Str = "") -> Text {
+  _ = send("ann", "{ann}\nready")
+  _ = send("bob", "{bob}\nready")
+  _ = send("cat", "{cat}\nready")
+  receive("watcher")
+}
+
+// Returns all that the watcher is told.
+pub fn ann_and_bob_ready() -> Text {
+  for name in ["ann", "bob"] { _ = send(name, "ready") }
+  receive("watcher")
+}
+
+// Expects the watcher to see the next results at that time, and returns all that they're told.
+pub fn results_at(stopwatch: Stopwatch, time: Duration) -> Text {
+  reply = scenarios.write_bytes_until("watcher", "", 2m, told => told.contains("the price is"))
+  expect time <= stopwatch.elapsed() <= time + 200ms  // A read returns 100 ms after its text.
+  reply.bytes().utf8_lossy()
 }
