@@ -256,6 +256,29 @@ test "the standings rank the whole class, and the last results stay until the ne
   })
 }
 
+test "a class of three still has a table, a summary and a 'Table' column" with scenarios {
+  with_class(trio, days: 3, turn_time: 3m, () => {
+    expect send("ann", "teach x") == "No: You already have a seat.\n"
+    start_game()
+    expect send("ann", "buy 50 at 100") == "Your offers: buy 50 at $100.\n"
+    all_ready(trio)
+    expect results_in(receive("teacher")) == """
+
+      --- Day 1, night ---
+      Table  Players  Price  Without reservoirs  Bought  Sold
+        1          3    $20                  $8      50     0
+
+      """
+    expect send("teacher", "end").contains("""
+      Player   Profit  MWh bought  MWh sold  Table
+      1. bob       $0           0         0      1
+      1. cat       $0           0         0      1
+      3. ann  -$1,000          50         0      1
+      Table 1: The town paid $6,300. Without reservoirs it would have paid $2,520.
+      """)
+  })
+}
+
 test "what each table is told keeps the rules, given what its own players typed" with scenarios {
   names = numbered(13)
   with_class(names, () => {
@@ -517,6 +540,19 @@ test "the class can't drown out the teacher, and the teacher can't flood the cla
   })
 }
 
+test "'hold' and 'resume' share their announcements with the lobby that follows" with scenarios {
+  with_class(trio, days: 3, turn_time: 3m, () => {
+    start_game()
+    _ = send("teacher", "{"hold\nresume\n".repeat(30)}end")
+    skip_news(trio + ["dan"])
+
+    [key_line, news] = send("dan", "join dan").lines() else panic("dan wasn't told two lines")
+    expect key_line.contains("type: rejoin ") and news == "dan joined. Seated: ann, bob, cat, dan."
+    expect receive("ann") == ""
+    expect send("ann", "status").ends_with("Seated: ann, bob, cat, dan.\n")
+  })
+}
+
 // Cutting things short
 
 const too_soon = "No: This period has only just opened. "
@@ -575,6 +611,31 @@ test "a 'close' that races the last 'ready' closes just one period" with scenari
     )
     wait(1s)
     expect receive("watcher").count("--- Day") == 1
+  })
+}
+
+test "once everyone has quit, 'resume' closes nothing, and a second 'close' ends the game"
+    with scenarios {
+  with_class(trio, days: 3, turn_time: 3m, () => {
+    start_game()
+    _ = send("teacher", "hold")
+    for name in trio { _ = send(name, "quit") }
+    skip_news([])
+    expect send("teacher", "status").ends_with("\n{stopped}Every player has gone away.\n")
+    expect not send("teacher", "resume").contains("--- Day")
+
+    wait(6s)
+    expect results_in(send("teacher", "close")) == """
+
+      --- Day 1, night ---
+      Table  Players  Price  Without reservoirs  Bought  Sold
+        1          3     $8                  $8       0     0
+
+      """
+    wait(6s)
+    told = send("teacher", "close")
+    expect told.starts_with("No player came back, so the game ends here.\n\n=== The game is over")
+    expect told.ends_with("Nobody has a seat yet. The teacher can type 'start' for another game.\n")
   })
 }
 

@@ -30,6 +30,18 @@ test "a stranger who keeps joining and leaving is announced 60 times a minute" w
   })
 }
 
+test "a flood in a game's last period uses up the announcements of the lobby that follows"
+    with scenarios {
+  with_game(() => {
+    for _ in 0..3 { _ = play_period() }
+    _ = send("ann", "ready\ncancel\n".repeat(60))
+    expect play_period().contains("The game is over")
+
+    _ = join("dan")
+    expect receive("watcher") == ""
+  })
+}
+
 test "a flood ends with its period, and holds back no results" with scenarios {
   with_game(() => {
     _ = send("ann", "ready\ncancel\n".repeat(100))
@@ -145,6 +157,19 @@ test "the offers and 'ready' of a player who is far behind stand" with scenarios
     told = receive("dan")
     expect told.contains("{fell_behind}\n=== Day 1, morning") and told.contains("profit -$")
     expect not told.contains("the price is")
+  })
+}
+
+test "catching up leaves a player's offers and 'ready' as they were" with scenarios {
+  with_dan_far_behind(_ => {
+    status = receive("dan").cut_text(fell_behind).1 else panic("dan wasn't told of a gap")
+    expect status.starts_with("\n=== Day 1, night")
+    expect status.contains("\nYour offers: buy 7 at $33.\n")
+    expect status.ends_with("\nWaiting for 'ready' from ann, bob, cat.\n")
+
+    night = play_period()
+    expect night.contains("night: the price is $14")
+      and night.contains("dan        7     0    -$98")
   })
 }
 

@@ -2,7 +2,8 @@
 import tasks
 import server/scenarios { close, write_bytes }
 import ./helpers {
-  join, play_period, receive, seat_players, send, skip_news, start_game_with_dan, with_server,
+  ann_and_bob_ready, join, play_period, receive, seat_players, send, skip_news, start_game,
+  start_game_with_dan, trio, with_server,
 }
 
 test "everyone hears who takes a seat and who gives one up" with scenarios {
@@ -74,6 +75,34 @@ test "a key is new each time, and is no good once its seat has been given up" wi
     key = join("ann")
     expect key.size == 32 and key != old_key
     expect send("thief", "rejoin {old_key}").ends_with("No seat has that key.\n")
+  })
+}
+
+test "after a game, only a connected player's key still works, and its case doesn't matter"
+    with scenarios {
+  with_server(() => {
+    keys = trio.map(name => join(name))
+    skip_news()
+    start_game()
+    _ = send("cat", "quit")
+    for _ in 0..4 { _ = ann_and_bob_ready() }
+
+    for phone in ["cat-phone", "bob-phone"] { _ = receive(phone) }
+    refused = write_bytes("cat-phone", "rejoin {keys[2]}\n", 1s)
+    expect refused.bytes() == "No seat has that key.\n" and refused.is_closed()
+    expect send("bob-phone", "rejoin {keys[1].upper_ascii()}") == """
+      bob is back.
+
+      === The game is over ===
+      Player  Profit  MWh bought  MWh sold
+      1. ann      $0           0         0
+      1. bob      $0           0         0
+      1. cat      $0           0         0
+      The town paid $86,888. Without reservoirs it would have paid $86,888.
+      The weather came from seed 7.
+      Seated: ann, bob.
+
+      """
   })
 }
 

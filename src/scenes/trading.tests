@@ -45,6 +45,23 @@ test "a player builds up offers, and may withdraw them" with scenarios {
   })
 }
 
+test "a refused name or offer is told what would be accepted" with scenarios {
+  with_game("--seed 7", () => {
+    expect send("watcher", "join ann lee")
+      == "No: Type 'join NAME', with up to 16 letters, digits or underscores.\n"
+    expect send("ann", "buy 30 at 301")
+      == "No: Type 'buy 30 at 25' or 'sell 30 at 90': whole MWh, at $0 to $300.\n"
+    expect send("ann", "BUY 50 AT $100") == "Your offers: buy 50 at $100.\n"
+    _ = play_period()
+    skip_news()
+
+    expect send("ann", "sell 10 at 40") == "Your offers: sell 10 at $40.\n"
+    expect send("ann", "buy 10 at 40")
+      == "No: Each price that you'd buy at must be below each that you'd sell at.\n"
+    expect send("ann", "buy 10 at 39") == "Your offers: buy 10 at $39, sell 10 at $40.\n"
+  })
+}
+
 test "an offer that was withdrawn doesn't trade, and the others' offers still do" with scenarios {
   with_game(() => {
     names = ["ann", "bob", "cat"]
