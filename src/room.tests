@@ -419,8 +419,8 @@ test "a flood that began in the lobby gets one new allowance when the game start
   expect game?.count("bob is back.") == 60
 }
 
-// A class's teacher can move the game on, and so send more than that.
-test "whatever a class and its teacher repeat, a player who reads nothing isn't disconnected" (
+// A class's teacher can move the game on, and so send enough that news is skipped.
+test "a player who reads nothing of what a class and its teacher repeat stays connected" (
   routine: List<Step>,
 ) {
   var world = World.in_lobby(7, days: 1, is_class: true), tx = Tx.for_test()

@@ -530,7 +530,8 @@ test "a 'hold' that races the last 'ready' stops one period or the other, at bot
   })
 }
 
-test "the class can't drown out the teacher, and the teacher can't flood the class" with scenarios {
+test "'hold' and 'resume' are announced 60 times a minute, whatever a table has used"
+    with scenarios {
   with_lesson(_ => {
     _ = send("ann", "ready\ncancel\n".repeat(100))
     skip_news(seven)
@@ -674,21 +675,6 @@ test "'end' shows the standings without trading, and the next game's clock runs"
     expect again.ends_with("60 seconds.\nWaiting for 'ready' from ann, bob, cat, dan, eve, fay.\n")
     wait(1m)
     expect receive("ann").contains("night: the price is")
-  })
-}
-
-test "a teacher who keeps starting and ending games can't get a player disconnected"
-    with scenarios {
-  with_lesson(_ => {
-    // Ann is on a slow link, and reads nothing for these few seconds.
-    for _ in 0..20 {
-      expect not send("teacher", "end\nstart\n".repeat(20)).contains("No:")
-    }
-
-    expect not write_bytes("ann", "", 1s).is_closed()
-
-    _ = send("teacher", "end")
-    expect send("teacher", "start").starts_with("The teacher started the game.")
   })
 }
 

@@ -5,7 +5,8 @@ import ./helpers {
   start_game_with_dan, trio, with_game, with_server,
 }
 
-test "a player who floods the room can't knock the others off and play on alone" with scenarios {
+test "a player who floods the room is still answered, and the others are still awaited"
+    with scenarios {
   with_game(() => {
     // Bob and cat are on slow links, and read nothing for these few seconds.
     for _ in 0..16 { _ = send("ann", "ready\ncancel\n".repeat(500)) }
@@ -54,7 +55,7 @@ test "a flood ends with its period, and holds back no results" with scenarios {
 
 // Slow readers
 
-test "a stranger who comes and goes for an hour costs no player their seat" with scenarios {
+test "players who don't read an hour of joining and leaving keep their seats" with scenarios {
   with_server(() => {
     names = List.filled_by(5, seat => seat.zero_pad(16))
     for name in names { _ = join(name) }

@@ -86,24 +86,20 @@ fn status_at_new_second(connection: Str) -> Text {
   }
 }
 
-test "nobody else can tell that an offer was made" with scenarios {
-  with_game(() => {
-    other = each("bob", "watcher")
-    before = status_at_new_second(other)
-    _ = send("ann", "buy 30 at 25")
-    expect send(other, "status") == before
-  })
+fn expect_unnoticed_by(other: Str, anns_line: Str) {
+  before = status_at_new_second(other)
+  expect send("ann", anns_line) != ""
+  expect send(other, "status") == before
 }
 
-test "nobody else hears of an offer to sell, a withdrawal or a refusal" with scenarios {
+test "nobody else can tell that an offer was made, withdrawn or refused" with scenarios {
   with_game(() => {
-    _ = play_period(ann: "buy 50 at 100")
-    skip_news()
     other = each("bob", "watcher")
+    expect_unnoticed_by(other, "buy 30 at 25")
+    _ = play_period(ann: "cancel\nbuy 50 at 100")
+    skip_news()
     for line in ["sell 30 at 90", "sell 30 at 91", "buy 5 at 95", "sell 5 at 9x", "cancel"] {
-      before = status_at_new_second(other)
-      expect send("ann", "{line}") != ""
-      expect send(other, "status") == before
+      expect_unnoticed_by(other, line)
     }
   })
 }
