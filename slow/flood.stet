@@ -3,25 +3,12 @@
 // over three minutes, so the gate leaves it out. After `stet build`, run:
 //
 //     PROGRAM=tmp/main PORT=9000 stet run slow/flood.stet
-import exec
 import net
-import settings
 import tasks
+import ../test/driver { ask }
 
 const fell_behind = "You fell behind, so some news was skipped.\n"
 const all_awaited = "Waiting for 'ready' from ann, bob, cat.\n"
-
-// Sends a line, and returns what the client is told until that ends as expected.
-fn ask(client: net.Conn, line: Str, ending: Str) -> Text {
-  client.add("{line}\n".bytes)
-  var told = ""
-  while not told.ends_with(ending) {
-    told.add((client.next() else panic("the server hung up after '{line}'")).utf8_lossy())
-    if told.contains("No:") { panic("'{line}' was refused: {told.last_bytes(200)}") }
-  }
-
-  told
-}
 
 // Reads at most that many bytes at each interval, until it's canceled.
 fn keep_reading(client: net.Conn, bytes: Int, interval: Duration) {
@@ -31,28 +18,11 @@ fn keep_reading(client: net.Conn, bytes: Int, interval: Duration) {
   }
 }
 
-fn seat(port: net.Port, name: Str) -> net.Conn {
-  client = net.connect("127.0.0.1", port)
-  _ = ask(client, "join {name}", "{name}.\n")
-  client
-}
-
-fn flood(program: Str, port: net.Port, bytes_per_second: Int) {
-  options = "--listen 127.0.0.1:{port} --class --seed 7 --turn-time 10m"
-  command = exec.any_program(program, options.words().map(word => Text(word)))
-  :started(server) = exec.start(command, exec.Start { output: :pipe, error: :inherit })
-    else panic("the server didn't start")
-  output = Exec.stream(server, :output) else panic("the server has no output")
-  var printed = ""
-  while printed.count("\n") < 2 {
-    printed.add((output.next() else panic("the server stopped after: {printed}")).utf8_lossy())
-  }
-
-  key = printed.lines()[1].strip_prefix("teacher key: ") else panic("no key in: {printed}")
-  ann = seat(port, "ann")
-  others = [seat(port, "bob"), seat(port, "cat")]
-  teacher = net.connect("127.0.0.1", port)
-  _ = ask(teacher, "teach {key}", "You are the teacher.\n")
+fn flood(port_offset: Int, bytes_per_second: Int) {
+  server = driver.start("--class --seed 7 --turn-time 10m", port_offset)
+  ann = server.connect_player("ann")
+  others = [server.connect_player("bob"), server.connect_player("cat")]
+  teacher = server.connect_teacher()
 
   tasks.cancel_when(
     () => {
@@ -81,11 +51,12 @@ fn flood(program: Str, port: net.Port, bytes_per_second: Int) {
     panic("she didn't catch up: {told.last_bytes(2000)}")
   }
 
-  _ = exec.stop(server, :term, 10s)
+  server.stop()
 }
 
 fn main() {
-  program = Env.get("PROGRAM") else panic("PROGRAM isn't set")
-  port = settings.port("PORT") else panic("PORT isn't set")
-  _ = tasks.all(() => flood(program, port, 0), () => flood(program, port + 1, 100))
+  _ = tasks.all(
+    () => flood(port_offset: 0, bytes_per_second: 0),
+    () => flood(port_offset: 1, bytes_per_second: 100),
+  )
 }
