@@ -20,7 +20,7 @@ pub fn Audit.new(names: [Text]) -> Audit { Audit { accounts: names.map(name => A
 fn Account.stored_tenths(self) -> Int { 8 * @pumped - 10 * @generated }
 
 // Records the order, and returns false if the server has to refuse it.
-pub fn Audit.place(edit self, seat: Int, order: Order) -> Bool {
+pub fn Audit.add_order(edit self, seat: Int, order: Order) -> Bool {
   edit account = @accounts[seat]
   if not account.can_offer(account.orders + [order]) { return false }
 

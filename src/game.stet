@@ -97,7 +97,7 @@ pub fn Game.forecast(self, seat: Size) -> List<Conditions> {
   copy sky.forecast(@seating.place_of(seat), @period).first_items(@periods_left())
 }
 
-pub fn Game.place(edit self, seat: Size, side: Side, offer: Offer) {
+pub fn Game.add_offer(edit self, seat: Size, side: Side, offer: Offer) {
   require seat < @players.size
   claim succeeds == may_offer((old @players)[seat], side, offer)
   claim if fails { identical(self, old self) }
@@ -105,15 +105,15 @@ pub fn Game.place(edit self, seat: Size, side: Side, offer: Offer) {
     has_added((old @players)[seat].book, @players[seat].book, side, offer)
   }
 
-  claim differs_only_in_book(old self, self, seat)
+  claim differs_only_in_open_book(old self, self, seat)
 
-  @players[seat].place(side, offer)
+  @players[seat].add_offer(side, offer)
 }
 
 pub fn Game.cancel_offers(edit self, seat: Size) {
   require seat < @players.size
   claim @players[seat].book == Book {}
-  claim differs_only_in_book(old self, self, seat)
+  claim differs_only_in_open_book(old self, self, seat)
 
   @players[seat].cancel_offers()
 }
@@ -126,7 +126,7 @@ pub fn Game.repeat_offers(edit self, seat: Size) {
     @players[seat].book == four_periods_ago((old @players)[seat])
   }
 
-  claim differs_only_in_book(old self, self, seat)
+  claim differs_only_in_open_book(old self, self, seat)
 
   @players[seat].repeat_offers()
 }
@@ -141,9 +141,9 @@ pub fn Game.close_market(edit self) -> List<Report> {
   claim result.size == @seating.tables() and @period == old @period + 1
   claim every report in result { report.period == old @period }
 
-  // A table's market is held with its own players and weather, and with nothing else.
+  // A table's auction is run with its own players and weather, and with nothing else.
   claim every table, report in result {
-    report == hold_market((old self).weather_at(table), old @period, (old self).players_at(table))
+    report == run_auction((old self).weather_at(table), old @period, (old self).players_at(table))
   }
 
   // The market uses this period's weather, whatever anyone has traded.
@@ -170,7 +170,7 @@ pub fn Game.close_market(edit self) -> List<Report> {
 
   reports = List.filled_by(
     @seating.tables(),
-    table => hold_market(@weather_at(table), @period, @players_at(table)),
+    table => run_auction(@weather_at(table), @period, @players_at(table)),
   )
 
   for seat in 0..@players.size {
@@ -188,8 +188,8 @@ pub fn Game.close_market(edit self) -> List<Report> {
   reports
 }
 
-// One table's market. It isn't given the game, so nothing at another table can move it.
-fn hold_market(sky: Weather, period: Size, traders: [Player]) -> Report uses nothing {
+// One table's auction. It isn't given the game, so nothing at another table can move it.
+fn run_auction(sky: Weather, period: Size, traders: [Player]) -> Report uses nothing {
   require traders.size == sky.players
   claim result.period == period and result.conditions == sky.actual(period)
   claim is_sound(result, sky.players)
@@ -254,7 +254,7 @@ pub fn tables_are_apart(take one: Game, take other: Game, table: Size) -> ProofO
 // come out the same and leave the same game. This is only here to be proved.
 pub fn repeating_is_typing(take repeated: Game, take typed: Game, seat: Size) -> ProofOnly<Bool> {
   proved require seat < repeated.players.size and may_repeat(repeated.players[seat])
-  proved require differs_only_in_book(repeated, typed, seat)
+  proved require differs_only_in_open_book(repeated, typed, seat)
   proved require typed.players[seat].book == four_periods_ago(repeated.players[seat])
   claim succeeds and result
 
@@ -304,13 +304,13 @@ spec fn is_settled(before: Player, after: Player, price: Int, bought: Int, sold:
 }
 
 // The two games are the same, except perhaps for the offers that this seat has now.
-pub spec fn differs_only_in_book(one: Game, other: Game, seat: Int) -> Bool {
-  differs_only_in_offers(one, other, seat)
+pub spec fn differs_only_in_open_book(one: Game, other: Game, seat: Int) -> Bool {
+  differs_only_in_open_and_past_books(one, other, seat)
     and every at, owner in one.players { other.players[at].past_books == owner.past_books }
 }
 
 // The two games are the same, except perhaps for this seat's offers, past and present.
-pub spec fn differs_only_in_offers(one: Game, other: Game, seat: Int) -> Bool {
+pub spec fn differs_only_in_open_and_past_books(one: Game, other: Game, seat: Int) -> Bool {
   one.players.size == other.players.size
     and identical(other, Game { ..one, players: other.players })
     and every at, owner in one.players {

@@ -6,9 +6,9 @@ fn new_game(seed: Int, days: Days, players: seating.ClassSize = 3) -> Game {
 // pumps, the plants have to make 189, and only 180 costs less than $27.
 test "pumping raises the price, and everyone pays the same" {
   var game = new_game(7, days: 1)
-  game.place(0, :buy, Offer { quantity: 50, price: 100 })
-  game.place(1, :buy, Offer { quantity: 50, price: 30 })
-  game.place(2, :buy, Offer { quantity: 50, price: 26 })
+  game.add_offer(0, :buy, Offer { quantity: 50, price: 100 })
+  game.add_offer(1, :buy, Offer { quantity: 50, price: 30 })
+  game.add_offer(2, :buy, Offer { quantity: 50, price: 26 })
 
   report = game.close_market()[0]
   expect report.price_alone == 8 and report.price == 27
@@ -33,10 +33,13 @@ fn Report.offered_up_to(self, price: Int) -> Int {
 
 test "the supply curve pools the players' offers, and so doesn't say whose they are" {
   var game = new_game(7, days: 1)
-  for seat in 0..2 { game.place(seat, :buy, Offer { quantity: 50, price: 300 }) }
+  for seat in 0..2 {
+    game.add_offer(seat, :buy, Offer { quantity: 50, price: 300 })
+  }
+
   _ = game.close_market()
   for seat in 0..2 {
-    game.place(seat, :sell, Offer { quantity: 10 + seat, price: 60 })
+    game.add_offer(seat, :sell, Offer { quantity: 10 + seat, price: 60 })
   }
 
   expect game.close_market()[0].supply_curve.filter(source => source.ask.price == 60)
@@ -45,7 +48,7 @@ test "the supply curve pools the players' offers, and so doesn't say whose they 
 
 type Seat = Int where 0 <= it <= 2
 type Lot = Int where 1 <= it <= 60
-type Move = place(Seat, Side, Lot, Price) | cancel(Seat) | close
+type Move = offer(Seat, Side, Lot, Price) | cancel(Seat) | close
 
 test "no play changes the weather or leaves the town short" (
   seed: Int,
@@ -55,8 +58,8 @@ test "no play changes the weather or leaves the town short" (
   var game = new_game(seed, 1000, players), idle = new_game(seed, 1000, players)
   for move in moves {
     match move {
-      :place(seat, side, quantity, price) => {
-        game.place(seat, side, Offer { quantity, price }) catch _ {}  // It may be refused.
+      :offer(seat, side, quantity, price) => {
+        game.add_offer(seat, side, Offer { quantity, price }) catch _ {}  // It may be refused.
       }
       :cancel(seat) => game.cancel_offers(seat)
       :close => {
@@ -83,11 +86,11 @@ fn profit_of_habit(players: PlayerCount, nightly: Lot) -> Int {
   while not game.is_over() {
     for seat in 0..players {
       match weather.part_of(game.period) {
-        :night => game.place(seat, :buy, Offer { quantity: nightly, price: 300 })
+        :night => game.add_offer(seat, :buy, Offer { quantity: nightly, price: 300 })
         :morning | :afternoon => {}
         :evening => {
           quantity = game.players[seat].reservoir.turbine_limit()
-          game.place(seat, :sell, Offer { quantity, price: 0 })
+          game.add_offer(seat, :sell, Offer { quantity, price: 0 })
         }
       }
     }
@@ -120,8 +123,8 @@ test "each table of a class plays as a game of its size would alone" (
   for round in [opening, rounds[0], rounds[1], rounds[2]] {
     for (drawn, side, quantity, price) in round {
       seat = drawn % players
-      class.place(seat, side, Offer { quantity, price }) catch _ {}  // It may be refused.
-      alone[seat % tables].place(seat / tables, side, Offer { quantity, price }) catch _ {}
+      class.add_offer(seat, side, Offer { quantity, price }) catch _ {}  // It may be refused.
+      alone[seat % tables].add_offer(seat / tables, side, Offer { quantity, price }) catch _ {}
     }
 
     reports = class.close_market()
@@ -142,11 +145,11 @@ test "each table of a class plays as a game of its size would alone" (
 fn retyped(take game: Game, seat: Size, book: Book) -> Game? {
   game.cancel_offers(seat)
   for bid in book.bids {
-    game.place(seat, :buy, bid) catch _ { return none }
+    game.add_offer(seat, :buy, bid) catch _ { return none }
   }
 
   for ask in book.asks {
-    game.place(seat, :sell, ask) catch _ { return none }
+    game.add_offer(seat, :sell, ask) catch _ { return none }
   }
 
   game
@@ -174,8 +177,8 @@ test "a game goes the same whether yesterday's offers are repeated or typed agai
     }
 
     for (drawn, side, quantity, price) in if period == 0 { opening } else { round } {
-      typed.place(drawn % players, side, Offer { quantity, price }) catch _ { continue }
-      repeated.place(drawn % players, side, Offer { quantity, price })
+      typed.add_offer(drawn % players, side, Offer { quantity, price }) catch _ { continue }
+      repeated.add_offer(drawn % players, side, Offer { quantity, price })
     }
 
     closed.push(typed.players.map(owner => owner.book))

@@ -10,7 +10,7 @@ import ./talk
 import ./weather
 
 // Offers only change by a client's command, whose claims say who may change which.
-claim never uses game.Game.place except [room.Room.run]
+claim never uses game.Game.add_offer except [room.Room.run]
 claim never uses game.Game.cancel_offers except [room.Room.run]
 claim never uses game.Game.repeat_offers except [room.Room.run]
 
@@ -21,7 +21,7 @@ claim never uses talk.obey except [talk.handle_connection]
 // Only these close a market, and their claims say that it trades the offers as they stood.
 claim never uses game.Game.close_market except [room.Room.run, room.Room.check_time]
 
-// A forecast is only worked out for a status, which only goes to the seat's holder. The true
+// A forecast is only worked out for a status, which only goes to the seat's occupant. The true
 // weather is only looked at for a forecast, or to close a market.
 claim never uses weather.Weather.actual except [weather.Weather.forecast, game.Game.close_market]
 claim never uses weather.Weather.forecast except [game.Game.forecast]

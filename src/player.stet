@@ -48,7 +48,7 @@ pub fn Player.new(name: Str) -> Player {
   Player { name, past_books: Frozen.of(List.filled(periods_per_day, Book {})) }
 }
 
-pub fn Player.place(edit self, side: Side, offer: Offer) {
+pub fn Player.add_offer(edit self, side: Side, offer: Offer) {
   claim succeeds == may_offer(old self, side, offer)
   claim if fails { identical(self, old self) }
   claim if succeeds { has_added(old @book, @book, side, offer) }

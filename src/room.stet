@@ -9,7 +9,7 @@ import shared_state { SharedState, Table, Tx, Visitor }
 import tasks
 import ./command { Command, Mistake, Name }
 import ./display
-import ./game { Days, Game, differs_only_in_book, differs_only_in_offers }
+import ./game { Days, Game, differs_only_in_open_book, differs_only_in_open_and_past_books }
 import ./market { Book, Offer }
 import ./player { Side, four_periods_ago, has_added, has_no_past, may_offer, may_repeat }
 import ./seating { Seating, max_class_size }
@@ -104,11 +104,11 @@ pub type Room {
   ] { not has_moved_on(old self, self) }
 
   // Only these give a seat offers, and `run` says when.
-  claim every method except [run, place, repeat] { adds_no_offers(old self, self) }
+  claim every method except [run, add_offer, repeat] { adds_no_offers(old self, self) }
 
   // Only these methods hand out a seat or mark it ready, and `run` says for whom.
   claim every method except [run, join, rejoin] {
-    every seat in @seats { is_held_as_before(old @seats, seat) }
+    every seat in @seats { is_occupied_as_before(old @seats, seat) }
   }
 
   claim every method except [run, seal] {
@@ -136,7 +136,7 @@ pub type Room {
   // However much a player is sent, they keep their seat and their connection. Only these methods
   // take either away, and `run` and `disconnect` say whose.
   claim every method except [run, rejoin, quit, disconnect, vacate, dismiss] {
-    every holder: ClientId { keeps_seat(old self, self, holder) }
+    every occupant: ClientId { keeps_seat(old self, self, occupant) }
   }
 
 fn Room.visit_tables(edit self, edit visitor: Visitor) { @outboxes.visit(edit visitor) }
@@ -192,7 +192,11 @@ pub fn output_for(client: ClientId) -> tasks.Notify { output_added.derive(Int(cl
 
 pub fn Room.has_output(self, client: ClientId) -> Bool { @outboxes.at(client).text != "" }
 
-pub fn Room.is_closing(self, client: ClientId) -> Bool { @outboxes.at(client).is_last }
+pub fn Room.is_closing(self, client: ClientId) -> Bool {
+  claim result == spec_is_closing(self, client)
+
+  @outboxes.at(client).is_last
+}
 
 pub fn Room.take_outbox(edit self, client: ClientId) -> Outbox {
   edit outbox = @outboxes.at_to_edit(client)
@@ -293,7 +297,7 @@ pub fn Room.disconnect(edit self, edit tx: Tx, client: ClientId) {
   // were.
   claim identical(@game, old @game) and @timer == old @timer
   claim if @game is not none { has_same_readiness(old @seats, @seats) }
-  claim every holder: ClientId { holder == client or keeps_seat(old self, self, holder) }
+  claim every occupant: ClientId { occupant == client or keeps_seat(old self, self, occupant) }
 
   @outboxes.remove(client)
   if @seat_of(client) is some(seat) { @vacate(edit tx, client, seat) }
@@ -312,12 +316,16 @@ fn Room.vacate(edit self, edit tx: Tx, client: ClientId, seat: Size) {
 
 fn Room.seat_of(self, client: ClientId) -> Size? {
   claim (result is none) == every seat in @seats { seat.client != client }
-  claim if result is some(seat) { holds(self, client, seat) }
+  claim if result is some(seat) { occupies(self, client, seat) }
 
   @seats.find_where(seat => seat.client == client)
 }
 
-pub fn Room.has_seat(self, client: ClientId) -> Bool { @seat_of(client) is not none }
+pub fn Room.has_seat(self, client: ClientId) -> Bool {
+  claim result == spec_has_seat(self, client)
+
+  @seat_of(client) is not none
+}
 
 // A seat is only at a table during a class's game.
 fn Room.table_of(self, seat: Size) -> Size? {
@@ -345,7 +353,7 @@ fn Room.tell_status(edit self, edit tx: Tx, client: ClientId) {
 
 // All that this client may know of where things stand.
 fn Room.status(self, client: ClientId, now: MonotonicTime) -> Text {
-  claim before Game.forecast(_, seat) { holds(self, client, seat) }
+  claim before Game.forecast(_, seat) { occupies(self, client, seat) }
 
   current = @game else return @describe_lobby()
   var lines: List<Text> = [display.heading(current)]
@@ -357,7 +365,7 @@ fn Room.status(self, client: ClientId, now: MonotonicTime) -> Text {
 
   if @timer is some(timer) {
     lines.push(
-      if @is_held() { display.clock_stopped } else { display.time_left(timer.closes_at - now) }
+      if @is_on_hold() { display.clock_stopped } else { display.time_left(timer.closes_at - now) }
     )
   }
 
@@ -387,7 +395,7 @@ fn Room.awaited_at(self, table: Size) -> List<Name> {
 fn Room.describe_wait(self, table: Size?) -> Text {
   names = if table is some(own) { @awaited_at(own) } else { @awaited() }
   if not names.is_empty() { return "Waiting for 'ready' from {names.join(", ")}." }
-  if @is_held() and @are_all_ready() { return "Waiting for the teacher." }
+  if @is_on_hold() and @are_all_ready() { return "Waiting for the teacher." }
   if table is not none and @seats.size > max_players { return "Waiting for the other tables." }
   "Every player has gone away."
 }
@@ -400,15 +408,20 @@ fn Room.describe_wait_for(self, client: ClientId) -> Text {
 
 pub fn Room.run(edit self, edit tx: Tx, client: ClientId, command: Command, now: MonotonicTime) {
   // Once the server has decided to close a connection, no further line from it counts.
-  proved require not is_dismissed(self, client)
+  proved require not spec_is_closing(self, client)
 
-  // Only a seat's holder changes its offers, and only in the way that they asked.
-  claim before Game.place(_, seat, side, offer) {
-    holds(old self, client, seat) and command == :offer(side, offer)
+  // Only a seat's occupant changes its offers, and only in the way that they asked.
+  claim before Game.add_offer(_, seat, side, offer) {
+    occupies(old self, client, seat) and command == :offer(side, offer)
   }
 
-  claim before Game.cancel_offers(_, seat) { holds(old self, client, seat) and command == :cancel }
-  claim before Game.repeat_offers(_, seat) { holds(old self, client, seat) and command == :again }
+  claim before Game.cancel_offers(_, seat) {
+    occupies(old self, client, seat) and command == :cancel
+  }
+
+  claim before Game.repeat_offers(_, seat) {
+    occupies(old self, client, seat) and command == :again
+  }
 
   // No other command adds an offer, even for a market that it closes.
   claim command is :offer(_, _) | :again or adds_no_offers(old self, self)
@@ -416,10 +429,10 @@ pub fn Room.run(edit self, edit tx: Tx, client: ClientId, command: Command, now:
 
   // Nothing that's allowed is refused, and whether it's allowed depends on nobody else's offers.
   claim if command is :offer(side, offer) {
-    succeeds == may_place(old self, client, side, offer, now)
+    succeeds == may_add_offer(old self, client, side, offer, now)
   }
 
-  claim if command is :again { succeeds == may_place_again(old self, client, now) }
+  claim if command is :again { succeeds == may_repeat_offers(old self, client, now) }
   claim if command is :cancel { succeeds == is_playing(old self, client) }
   claim if command is :ready { succeeds == may_submit(old self, client, now) }
 
@@ -429,37 +442,37 @@ pub fn Room.run(edit self, edit tx: Tx, client: ClientId, command: Command, now:
   }
 
   // What comes in a pause leaves no trace, so it can't trade or close the market later.
-  claim if command is :offer(_, _) | :again | :ready and is_in_pause(old self, now) {
+  claim if command is :offer(_, _) | :again | :ready and spec_is_paused(old self, now) {
     fails and identical(self, old self)
   }
 
   // What's accepted is in that seat's book afterwards, and nothing else in the game has changed.
   claim if succeeds and command is :offer(side, offer) {
     any seat in 0..(old @seats).size {
-      holds(old self, client, seat)
+      occupies(old self, client, seat)
         and old @game is some(was)
         and @game is some(current)
-        and differs_only_in_book(was, current, seat)
+        and differs_only_in_open_book(was, current, seat)
         and has_added(was.players[seat].book, current.players[seat].book, side, offer)
     }
   }
 
   claim if succeeds and command is :again {
     any seat in 0..(old @seats).size {
-      holds(old self, client, seat)
+      occupies(old self, client, seat)
         and old @game is some(was)
         and @game is some(current)
-        and differs_only_in_book(was, current, seat)
+        and differs_only_in_open_book(was, current, seat)
         and current.players[seat].book == four_periods_ago(was.players[seat])
     }
   }
 
   claim if succeeds and command is :cancel {
     any seat in 0..(old @seats).size {
-      holds(old self, client, seat)
+      occupies(old self, client, seat)
         and old @game is some(was)
         and @game is some(current)
-        and differs_only_in_book(was, current, seat)
+        and differs_only_in_open_book(was, current, seat)
         and current.players[seat].book == Book {}
     }
   }
@@ -472,23 +485,23 @@ pub fn Room.run(edit self, edit tx: Tx, client: ClientId, command: Command, now:
     (old self).seat_of(client) is some(own) and only_unseals(old self, self, own)
   }
 
-  // Nobody comes to hold a seat except by joining, or by giving its key.
+  // Nobody comes to occupy a seat except by joining, or by giving its key.
   claim every seat in @seats {
-    is_held_as_before(old @seats, seat)
+    is_occupied_as_before(old @seats, seat)
       or (seat.client == client and command == :join(seat.name) and old @game is none)
       or (seat.client == client and command == :rejoin(seat.key) and was_there(old @seats, seat))
   }
 
   // A seat never goes to a connection that's about to be closed.
-  claim if is_seated(self, client) and not is_seated(old self, client) {
-    not is_dismissed(self, client)
+  claim if spec_has_seat(self, client) and not spec_has_seat(old self, client) {
+    not spec_is_closing(self, client)
   }
 
   // Nothing that's typed costs a player their seat or connection, but their `quit` or their key.
-  claim every holder: ClientId {
-    keeps_seat(old self, self, holder)
-      or (command == :quit and holder == client)
-      or (command is :rejoin(key) and is_key_of(old self, holder, key))
+  claim every occupant: ClientId {
+    keeps_seat(old self, self, occupant)
+      or (command == :quit and occupant == client)
+      or (command is :rejoin(key) and is_key_of(old self, occupant, key))
   }
 
   // Nobody says `ready` for another.
@@ -499,14 +512,14 @@ pub fn Room.run(edit self, edit tx: Tx, client: ClientId, command: Command, now:
   // Nobody quits for another.
   claim every seat in @seats {
     is_no_more_excused(old @seats, seat)
-      or (command == :quit and was_held_by(old @seats, seat, client))
+      or (command == :quit and was_occupied_by(old @seats, seat, client))
       or (command == :close and old @teacher == client and was_absent(old @seats, seat))
   }
 
   // Only the teacher closes a market on a player who is still awaited, whether or not they're
   // connected, or closes one during a hold.
   claim if has_moved_on(old self, self) {
-    (command is :ready | :quit and awaits_only(old self, client) and not is_stopped(old self))
+    (command is :ready | :quit and awaits_only(old self, client) and not spec_is_on_hold(old self))
       or (command is :resume and old @teacher == client and awaits_only(old self, client))
       or (command is :close | :end and old @teacher == client)
   }
@@ -534,7 +547,7 @@ pub fn Room.run(edit self, edit tx: Tx, client: ClientId, command: Command, now:
     :join(name) => @join(edit tx, client, name)
     :rejoin(key) => @rejoin(edit tx, client, key)
     :start => @start(edit tx, client)
-    :offer(side, offer) => @place(edit tx, client, side, offer, now)
+    :offer(side, offer) => @add_offer(edit tx, client, side, offer, now)
     :again => @repeat(edit tx, client, now)
     :cancel => @cancel(edit tx, client)
     :ready => @seal(edit tx, client, now)
@@ -583,8 +596,8 @@ fn Room.join(edit self, edit tx: Tx, client: ClientId, name: Name) {
 fn Room.rejoin(edit self, edit tx: Tx, client: ClientId, key: Str) {
   // Coming back leaves the offers and every `ready` as they were.
   claim identical(@game, old @game) and has_same_readiness(old @seats, @seats)
-  claim every holder: ClientId {
-    keeps_seat(old self, self, holder) or is_key_of(old self, holder, key)
+  claim every occupant: ClientId {
+    keeps_seat(old self, self, occupant) or is_key_of(old self, occupant, key)
   }
 
   @check_may_sit(client)
@@ -604,13 +617,13 @@ fn Room.rejoin(edit self, edit tx: Tx, client: ClientId, key: Str) {
 }
 
 fn Room.quit(edit self, edit tx: Tx, client: ClientId) {
-  claim every holder: ClientId { holder == client or keeps_seat(old self, self, holder) }
+  claim every occupant: ClientId { occupant == client or keeps_seat(old self, self, occupant) }
   claim every seat in @seats {
-    is_no_more_excused(old @seats, seat) or was_held_by(old @seats, seat, client)
+    is_no_more_excused(old @seats, seat) or was_occupied_by(old @seats, seat, client)
   }
 
   claim if has_moved_on(old self, self) {
-    awaits_only(old self, client) and not is_stopped(old self)
+    awaits_only(old self, client) and not spec_is_on_hold(old self)
   }
 
   @dismiss(edit tx, client, "Goodbye.")
@@ -661,7 +674,7 @@ fn Room.starter_name(self, client: ClientId) -> Text {
   @seats[seat].name
 }
 
-fn Room.place(
+fn Room.add_offer(
   edit self,
   edit tx: Tx,
   client: ClientId,
@@ -670,18 +683,18 @@ fn Room.place(
   now: MonotonicTime,
 ) {
   claim tells_only(old self, self, client)
-  claim succeeds == may_place(old self, client, side, offer, now)
+  claim succeeds == may_add_offer(old self, client, side, offer, now)
 
   seat = @seat_of(client) else fail Refusal.not_seated
   if @is_paused(now) { fail Refusal.too_late }
   edit current = @game else fail Refusal.no_game
-  current.place(seat, side, offer)
+  current.add_offer(seat, side, offer)
   @confirm_change(edit tx, client, seat, display.offers(current.players[seat].book))
 }
 
 fn Room.repeat(edit self, edit tx: Tx, client: ClientId, now: MonotonicTime) {
   claim tells_only(old self, self, client)
-  claim succeeds == may_place_again(old self, client, now)
+  claim succeeds == may_repeat_offers(old self, client, now)
 
   seat = @seat_of(client) else fail Refusal.not_seated
   is_paused = @is_paused(now)
@@ -715,7 +728,7 @@ fn Room.confirm_change(edit self, edit tx: Tx, client: ClientId, seat: Size, off
 fn Room.seal(edit self, edit tx: Tx, client: ClientId, now: MonotonicTime) {
   claim every seat in @seats { is_no_readier(old @seats, seat) or seat.client == client }
   claim if has_moved_on(old self, self) {
-    awaits_only(old self, client) and not is_stopped(old self)
+    awaits_only(old self, client) and not spec_is_on_hold(old self)
   }
 
   seat = @seat_of(client) else fail Refusal.not_seated
@@ -740,10 +753,16 @@ fn Room.describe_ready(self, seat: Size, table: Size?) -> Text {
 fn Room.grace(self) -> Duration { min(max_grace, @settings.turn_time / 4) }
 
 fn Room.is_paused(self, now: MonotonicTime) -> Bool {
+  claim result == spec_is_paused(self, now)
+
   @timer is some(timer) and now < timer.pause_ends_at
 }
 
-fn Room.is_held(self) -> Bool { @timer?.held_since is not none }
+fn Room.is_on_hold(self) -> Bool {
+  claim result == spec_is_on_hold(self)
+
+  @timer?.held_since is not none
+}
 
 fn Room.open_period(edit self, edit tx: Tx, pause: Duration = 0s) {
   claim every seat in @seats { not seat.is_ready }
@@ -769,7 +788,7 @@ fn Room.open_period(edit self, edit tx: Tx, pause: Duration = 0s) {
 fn Room.close_if_all_ready(edit self, edit tx: Tx) {
   claim every seat in @seats { not seat.is_ready or (old @seats).has(seat) }
 
-  if @is_held() { return }
+  if @is_on_hold() { return }
   if @are_all_ready() { @close_period(edit tx) }
 }
 
@@ -786,7 +805,7 @@ fn Room.close_period(edit self, edit tx: Tx, pause: Duration = 0s) {
   )
   if @is_class() {
     for table, text in results {
-      invariant every holder: ClientId { keeps_seat(old self, self, holder) }
+      invariant every occupant: ClientId { keeps_seat(old self, self, occupant) }
 
       @tell_table(edit tx, table, text)
     }
@@ -826,7 +845,7 @@ pub fn keep_time() {
 fn next_alarm() -> MonotonicTime? { shared_state.read(Shared, state => state.alarm()) }
 
 fn Room.alarm(self) -> MonotonicTime? {
-  if @is_held() { none } else { @timer?.alarm }
+  if @is_on_hold() { none } else { @timer?.alarm }
 }
 
 fn Room.check_time(edit self, edit tx: Tx, now: MonotonicTime) {
@@ -883,12 +902,13 @@ pub proof fn status_hides_offers(
   require identical(other, Room { ..one, game: other.game, outboxes: other.outboxes })
   require one.game is some(real)
     and other.game is some(changed)
-    and differs_only_in_offers(real, changed, seat)
-  require not holds(one, client, seat)
+    and differs_only_in_open_and_past_books(real, changed, seat)
+  require not occupies(one, client, seat)
   claim one.status(client, now) == other.status(client, now)
 }
 
-// Terms for the claims
+// Terms for the claims. `spec_f` says what the method `f` should return, and doesn't call it, so
+// that one slip can't change both.
 
 spec fn tells_only(before: Room, after: Room, client: ClientId) -> Bool {
   every other: ClientId {
@@ -910,23 +930,24 @@ spec fn only_unseals(before: Room, after: Room, seat: Int) -> Bool {
     }
 }
 
-spec fn holds(room: Room, client: ClientId, seat: Int) -> Bool {
+spec fn occupies(room: Room, client: ClientId, seat: Int) -> Bool {
   0 <= seat < room.seats.size and room.seats[seat].client == client
 }
 
-spec fn is_seated(room: Room, client: ClientId) -> Bool {
+spec fn spec_has_seat(room: Room, client: ClientId) -> Bool {
   any seat in room.seats { seat.client == client }
 }
 
 // The server has decided to close this connection.
-spec fn is_dismissed(room: Room, client: ClientId) -> Bool {
+spec fn spec_is_closing(room: Room, client: ClientId) -> Bool {
   room.outboxes.get(client) is some(outbox) and outbox.is_last
 }
 
 // If the client had a seat, it still has one, and hasn't been dismissed since.
 spec fn keeps_seat(before: Room, after: Room, client: ClientId) -> Bool {
-  if is_seated(before, client) {
-    is_seated(after, client) and (is_dismissed(before, client) or not is_dismissed(after, client))
+  if spec_has_seat(before, client) {
+    spec_has_seat(after, client)
+      and (spec_is_closing(before, client) or not spec_is_closing(after, client))
   }
 }
 
@@ -935,42 +956,42 @@ spec fn is_key_of(room: Room, client: ClientId, key: Str) -> Bool {
 }
 
 spec fn is_playing(room: Room, client: ClientId) -> Bool {
-  room.game is not none and is_seated(room, client)
+  room.game is not none and spec_has_seat(room, client)
 }
 
-spec fn is_in_pause(room: Room, now: MonotonicTime) -> Bool {
+spec fn spec_is_paused(room: Room, now: MonotonicTime) -> Bool {
   room.timer is some(timer) and now < timer.pause_ends_at
 }
 
 spec fn may_submit(room: Room, client: ClientId, now: MonotonicTime) -> Bool {
-  is_playing(room, client) and not is_in_pause(room, now)
+  is_playing(room, client) and not spec_is_paused(room, now)
 }
 
 spec fn may_start(room: Room, client: ClientId) -> Bool {
   room.game is none
     and room.seats.size >= 3
     and if room.settings.teacher_key is none {
-      is_seated(room, client)
+      spec_has_seat(room, client)
     } else {
       room.teacher == client
     }
 }
 
-spec fn may_place(
+spec fn may_add_offer(
   room: Room,
   client: ClientId,
   side: Side,
   offer: Offer,
   now: MonotonicTime,
 ) -> Bool {
-  not is_in_pause(room, now)
+  not spec_is_paused(room, now)
     and room.seat_of(client) is some(own)
     and room.game is some(current)
     and may_offer(current.players[own], side, offer)
 }
 
-spec fn may_place_again(room: Room, client: ClientId, now: MonotonicTime) -> Bool {
-  not is_in_pause(room, now)
+spec fn may_repeat_offers(room: Room, client: ClientId, now: MonotonicTime) -> Bool {
+  not spec_is_paused(room, now)
     and room.seat_of(client) is some(own)
     and room.game is some(current)
     and may_repeat(current.players[own])
@@ -990,8 +1011,8 @@ spec fn was_there(before: [Seat], seat: Seat) -> Bool {
   any was in before { was.name == seat.name and was.key == seat.key }
 }
 
-// Nobody holds the seat, or its holder already did, under the same name and key.
-spec fn is_held_as_before(before: [Seat], seat: Seat) -> Bool {
+// Nobody occupies the seat, or its occupant already did, under the same name and key.
+spec fn is_occupied_as_before(before: [Seat], seat: Seat) -> Bool {
   any was in before {
     was.name == seat.name
       and was.key == seat.key
@@ -1023,7 +1044,7 @@ spec fn was_absent(before: [Seat], seat: Seat) -> Bool {
   }
 }
 
-spec fn was_held_by(before: [Seat], seat: Seat, client: ClientId) -> Bool {
+spec fn was_occupied_by(before: [Seat], seat: Seat, client: ClientId) -> Bool {
   any was in before { was.name == seat.name and was.client == client }
 }
 
@@ -1040,7 +1061,7 @@ spec fn stays_open(before: Room, after: Room) -> Bool {
   before.game is not none and not has_moved_on(before, after)
 }
 
-spec fn is_stopped(room: Room) -> Bool {
+spec fn spec_is_on_hold(room: Room) -> Bool {
   room.timer is some(timer) and timer.held_since is not none
 }
 

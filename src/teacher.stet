@@ -19,7 +19,8 @@ fn Room.check_teacher(self, client: ClientId) {
 
 // The class's own announcements go by table, so these two have an allowance to themselves.
 fn Room.hold(edit self, edit tx: Tx, client: ClientId, now: MonotonicTime) {
-  claim succeeds == (old @teacher == client and old @timer is not none and not is_stopped(old self))
+  claim succeeds
+    == (old @teacher == client and old @timer is not none and not spec_is_on_hold(old self))
 
   // It stops the clock where it is, and closes no market.
   claim identical(@game, old @game) and @timer?.closes_at == old @timer?.closes_at
@@ -34,7 +35,7 @@ fn Room.hold(edit self, edit tx: Tx, client: ClientId, now: MonotonicTime) {
 }
 
 fn Room.resume(edit self, edit tx: Tx, client: ClientId, now: MonotonicTime) {
-  claim succeeds == (old @teacher == client and is_stopped(old self))
+  claim succeeds == (old @teacher == client and spec_is_on_hold(old self))
   claim if has_moved_on(old self, self) { old @teacher == client and awaits_only(old self, client) }
 
   // The time left is what it was at `hold`.
@@ -42,7 +43,7 @@ fn Room.resume(edit self, edit tx: Tx, client: ClientId, now: MonotonicTime) {
     old @timer is some(was)
       and was.held_since is some(since)
       and @timer?.closes_at == was.closes_at + (now - since)
-      and not is_stopped(self)
+      and not spec_is_on_hold(self)
   }
 
   @check_teacher(client)

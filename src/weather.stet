@@ -57,12 +57,13 @@ fn Weather.gust(self, period: Size) -> Int {
   rng.between(0, 50)
 }
 
-// What one player expects of the day that begins with this period. It's rougher further ahead.
-// The errors are drawn afresh each period, or two forecasts could be solved for the truth.
-pub fn Weather.forecast(self, seat: Size, period: Size) -> List<Conditions> uses nothing {
-  require seat < @players
+// What the player in this place at the table expects of the day that begins with this period. It's
+// rougher further ahead. The errors are drawn afresh each period, or two forecasts could be solved
+// for the truth.
+pub fn Weather.forecast(self, place: Size, period: Size) -> List<Conditions> uses nothing {
+  require place < @players
 
-  var rng = @stream(period, @table * streams_per_table + first_forecast_stream + seat)
+  var rng = @stream(period, @table * streams_per_table + first_forecast_stream + place)
   var day = List<Conditions>()
   for ahead in 0..periods_per_day {
     truth = @actual(period + ahead)

@@ -35,9 +35,11 @@ fn audit_game(seed: Int, players: weather.PlayerCount, moves: [(Period, Seat, Mo
 fn type_move(edit audit: Audit, seat: Int, move: Move) {
   (line, is_allowed) = match move {
     :buy(quantity, price) =>
-      ("buy {quantity} at {price}", audit.place(seat, Order { is_buy: true, quantity, price }))
-    :sell(quantity, price) =>
-      ("sell {quantity} at {price}", audit.place(seat, Order { is_buy: false, quantity, price }))
+      ("buy {quantity} at {price}", audit.add_order(seat, Order { is_buy: true, quantity, price }))
+    :sell(quantity, price) => (
+      "sell {quantity} at {price}",
+      audit.add_order(seat, Order { is_buy: false, quantity, price }),
+    )
     :again => ("again", audit.again(seat))
     :cancel => {
       audit.cancel(seat)

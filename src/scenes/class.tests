@@ -110,7 +110,7 @@ fn all_ready(names: [Text]) {
   for name in names { expect not send(name, "ready").contains("No:") }
 }
 
-fn place_night_bids() {
+fn make_night_bids() {
   for (name, price) in [("ann", 100), ("bob", 100), ("dan", 30), ("fay", 26)] {
     expect send(name, "buy 50 at {price}") == "Your offers: buy 50 at ${price}.\n"
   }
@@ -185,7 +185,7 @@ test "players get their own table's results, watchers a summary, and anyone can 
   with_class(seven, () => {
     expect send("ann", "table 1") == no_results
     start_game(seven)
-    place_night_bids()
+    make_night_bids()
     all_ready(["bob", "dan", "fay"])
     expect send("teacher", "table 1").ends_with(no_results)
 
@@ -216,7 +216,7 @@ test "the standings rank the whole class, and the last results stay until the ne
     with scenarios {
   with_class(seven, () => {
     start_game(seven)
-    place_night_bids()
+    make_night_bids()
     all_ready(seven)
     for price in [44, 20] {
       skip_news(seven)
@@ -295,7 +295,7 @@ test "what each table is told keeps the rules, given what its own players typed"
           price: 7 * seat + 10,
         }
 
-        is_allowed = audits[seat % 3].place(seat / 3, order)
+        is_allowed = audits[seat % 3].add_order(seat / 3, order)
         line = "{if order.is_buy { "buy" } else { "sell" }} {order.quantity} at {order.price}"
         expect send(name, line).contains("No:") == not is_allowed
       }
@@ -312,7 +312,7 @@ test "what each table is told keeps the rules, given what its own players typed"
 test "a table that's ready waits for the others, who hear nothing of it" with scenarios {
   with_class(seven, () => {
     start_game(seven)
-    place_night_bids()
+    make_night_bids()
     all_ready(["bob", "dan", "fay"])
     expect receive("ann") == ""
     expect receive("bob") == """
@@ -487,7 +487,7 @@ test "a class that's ready during a hold waits for 'resume', and closes then" wi
     stopwatch.wait_until(2.5s)
     _ = send("teacher", "hold")
     skip_news(seven)
-    place_night_bids()
+    make_night_bids()
     all_ready(seven[..6])
     expect send("bob", "status").ends_with("{stopped}Waiting for the other tables.\n")
     _ = send("gus", each("ready", "quit"))
@@ -642,7 +642,7 @@ test "once everyone has quit, 'resume' closes nothing, and a second 'close' ends
 
 test "'end' shows the standings without trading, and the next game's clock runs" with scenarios {
   with_lesson(_ => {
-    place_night_bids()
+    make_night_bids()
     all_ready(seven)
     _ = send("ann", "sell 40 at 0\nready")
     _ = send("teacher", "hold")

@@ -59,7 +59,7 @@ test "a player who is cut off comes back to the same offers" with scenarios {
   })
 }
 
-test "a wrong key closes the connection, and nobody can hold two seats" with scenarios {
+test "a wrong key closes the connection, and nobody can have two seats" with scenarios {
   with_server(() => {
     key = start_game_with_dan()
     reply = write_bytes("thief", "rejoin {"0".repeat(32)}\nrejoin {key}\n", 1s)

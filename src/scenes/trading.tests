@@ -167,7 +167,7 @@ test "a day of trading, from the first pump to the standings and a new game" wit
   })
 }
 
-test "changing an offer after 'ready' holds the market open" with scenarios {
+test "changing an offer after 'ready' keeps the market open" with scenarios {
   with_game(() => {
     expect send("ann", "ready\n{each("cancel", "buy 5 at 5")}").contains("Type 'ready' again")
     _ = send("bob", "ready")
@@ -199,11 +199,11 @@ test "an offer that races the last 'ready' is filled once, in the period that to
       () => tasks.all(() => send("ann", "buy 10 at 300"), () => send("cat", "ready")),
     )
 
-    // Either it held the night open, or it's for the morning.
-    held_open = reply.contains("Type 'ready' again")
-    expect receive("watcher").contains("night: the price is") == not held_open
+    // Either it kept the night open, or it's for the morning.
+    kept_open = reply.contains("Type 'ready' again")
+    expect receive("watcher").contains("night: the price is") == not kept_open
     next = play_period()
-    expect next.contains(if held_open { "night: the price is" } else { "morning: the price is" })
+    expect next.contains(if kept_open { "night: the price is" } else { "morning: the price is" })
     expect next.contains("ann       10") and play_period().contains("ann        0")
   })
 }
