@@ -1,6 +1,9 @@
 // The state that all connections share: who is here, who has a seat, the game, and what each client
 // has yet to be sent. A change runs on a draft, so one that's refused leaves the room as it was.
-part teacher
+part room/teacher
+part room/status
+part room/announcements
+part room/outbox
 
 import codec
 import rate_limit { Window, WindowLimit }
@@ -16,22 +19,13 @@ import ./seating { Seating, max_class_size }
 import ./weather { max_players, min_players }
 
 const seed_count = 1 << 62  // too many for a player to search for the one that fits the weather
-const max_outbox_size = 256 << 10  // Past this, news is skipped or a watcher is disconnected.
-const announcement_limit = WindowLimit { n: 60, per: 1m }  // far more than six people cause
-const reminder_time = 30s  // before the market closes
+const reminder_time = 30s   // before the market closes
 const max_grace = 5s
-const output_added = tasks.Notify.new()
 const alarm_set = tasks.Notify.new()
 
 pub shared port Shared = SharedState<Room>
 
 pub type ClientId = distinct Int
-
-pub data Outbox {
-  text: Text = "",
-  is_last: Bool = false,      // The connection ends once the text has been sent.
-  is_skipping: Bool = false,  // Its player gets no more news until the text has been sent.
-}
 
 // Only a class has a teacher's key.
 pub data Settings { days: Days, seed: Int?, turn_time: Duration, teacher_key: Text? = none }
@@ -186,101 +180,6 @@ pub Refusal is Shown {
   }
 }
 
-// Output
-
-pub fn output_for(client: ClientId) -> tasks.Notify { output_added.derive(Int(client)) }
-
-pub fn Room.has_output(self, client: ClientId) -> Bool { @outboxes.at(client).text != "" }
-
-pub fn Room.is_closing(self, client: ClientId) -> Bool {
-  claim result == spec_is_closing(self, client)
-
-  @outboxes.at(client).is_last
-}
-
-pub fn Room.take_outbox(edit self, client: ClientId) -> Outbox {
-  edit outbox = @outboxes.at_to_edit(client)
-  text = replace(edit outbox.text, "")
-  Outbox { ..outbox, text }
-}
-
-// Sends a message, unless the client is too far behind. Then a player misses it, and anyone else is
-// disconnected.
-pub fn Room.tell(edit self, edit tx: Tx, client: ClientId, message: Str) {
-  claim tells_only(old self, self, client)
-
-  outbox = @outboxes.at(client)  // Editing it would copy its text, even for a skipped message.
-  if outbox.is_last or outbox.is_skipping { return }
-
-  if outbox.text.size + message.size <= max_outbox_size {
-    @enqueue(edit tx, client, message)
-  } else if @has_seat(client) {
-    @outboxes.at_to_edit(client).is_skipping = true
-  } else {
-    @dismiss(edit tx, client, "You fell too far behind.")
-  }
-}
-
-// Sends a message, however far behind the client is.
-fn Room.enqueue(edit self, edit tx: Tx, client: ClientId, message: Str) {
-  edit outbox = @outboxes.at_to_edit(client)
-  if outbox.is_last { return }
-  outbox.text.add("{message}\n")
-  tx.wake_all(output_for(client))
-}
-
-// Starts the news again, for a player who has been sent all that came before the gap.
-pub fn Room.catch_up(edit self, edit tx: Tx, client: ClientId) {
-  @outboxes.at_to_edit(client).is_skipping = false
-  @tell(edit tx, client, "You fell behind, so some news was skipped.")
-  @tell_status(edit tx, client)
-}
-
-fn Room.tell_everyone(edit self, edit tx: Tx, message: Str) {
-  for client in @outboxes.keys() { @tell(edit tx, client, message) }
-}
-
-fn Room.tell_table(edit self, edit tx: Tx, table: Size, message: Str) {
-  for seat in 0..@seats.size {
-    if @table_of(seat) == table and @seats[seat].client is some(client) {
-      @tell(edit tx, client, message)
-    }
-  }
-}
-
-fn Room.tell_watchers(edit self, edit tx: Tx, message: Str) {
-  for client in @outboxes.keys() {
-    if @seat_of(client) is none { @tell(edit tx, client, message) }
-  }
-}
-
-// Tells everyone what a client did, or if it was at a table, just that table and the watchers. A
-// client can do such things as fast as it likes, so past a limit only that client is told, or it
-// could flood the others until they missed news.
-fn Room.announce(
-  edit self,
-  edit tx: Tx,
-  client: ClientId,
-  news: Str,
-  table: Size? = none,
-  news_for_watchers: Str? = none,
-) {
-  edit allowance = @announcements.get_or_insert(table, Window.new())
-  if allowance.try_take(announcement_limit, Clock.monotonic()) is not :allowed {
-    if @outboxes.has(client) { @tell(edit tx, client, news) }
-    return
-  }
-
-  own = table else return @tell_everyone(edit tx, news)
-  @tell_table(edit tx, own, news)
-  @tell_watchers(edit tx, news_for_watchers else news)
-}
-
-fn Room.dismiss(edit self, edit tx: Tx, client: ClientId, message: Str) {
-  @enqueue(edit tx, client, message)
-  @outboxes.at_to_edit(client).is_last = true
-}
-
 // Coming and going
 
 pub fn Room.connect(edit self, edit tx: Tx) -> ClientId {
@@ -332,47 +231,6 @@ fn Room.table_of(self, seat: Size) -> Size? {
   if @is_class() and @game is some(current) { current.seating.table_of(seat) } else { none }
 }
 
-fn Room.describe_seats(self) -> Text {
-  if @seats.is_empty() { return "Nobody has a seat yet." }
-  "Seated: {@seats.map(seat => seat.name).join(", ")}."
-}
-
-fn Room.describe_lobby(self) -> Text {
-  standings = @last_standings else return @describe_seats()
-  "{standings}\n{@describe_seats()}"
-}
-
-// A status holds secrets, so this is the only way to send one.
-fn Room.tell_status(edit self, edit tx: Tx, client: ClientId) {
-  claim before Room.status(_, reader, _) { reader == client }
-  claim tells_only(old self, self, client)
-  claim identical(self, Room { ..old self, outboxes: @outboxes })
-
-  @tell(edit tx, client, @status(client, Clock.monotonic()))
-}
-
-// All that this client may know of where things stand.
-fn Room.status(self, client: ClientId, now: MonotonicTime) -> Text {
-  claim before Game.forecast(_, seat) { occupies(self, client, seat) }
-
-  current = @game else return @describe_lobby()
-  var lines: List<Text> = [display.heading(current)]
-  if @seat_of(client) is some(seat) {
-    day = current.forecast(seat)
-    table_size = current.seating.size_of(current.seating.table_of(seat))
-    lines.push(display.briefing(current.players[seat], current.period, table_size, day))
-  }
-
-  if @timer is some(timer) {
-    lines.push(
-      if @is_on_hold() { display.clock_stopped } else { display.time_left(timer.closes_at - now) }
-    )
-  }
-
-  lines.push(@describe_wait_for(client))
-  lines.join("\n")
-}
-
 fn Seat.is_awaited(self) -> Bool { not @is_excused and not @is_ready }
 
 fn Room.awaited(self) -> List<Name> {
@@ -389,19 +247,6 @@ fn Room.awaited_at(self, table: Size) -> List<Name> {
   }
 
   names
-}
-
-// Names whoever is awaited at that table, or with none, at any.
-fn Room.describe_wait(self, table: Size?) -> Text {
-  names = if table is some(own) { @awaited_at(own) } else { @awaited() }
-  if not names.is_empty() { return "Waiting for 'ready' from {names.join(", ")}." }
-  if @is_on_hold() and @are_all_ready() { return "Waiting for the teacher." }
-  if table is not none and @seats.size > max_players { return "Waiting for the other tables." }
-  "Every player has gone away."
-}
-
-fn Room.describe_wait_for(self, client: ClientId) -> Text {
-  @describe_wait(if @seat_of(client) is some(seat) { @table_of(seat) } else { none })
 }
 
 // Commands
@@ -742,11 +587,6 @@ fn Room.seal(edit self, edit tx: Tx, client: ClientId, now: MonotonicTime) {
   @close_if_all_ready(edit tx)
 }
 
-fn Room.describe_ready(self, seat: Size, table: Size?) -> Text {
-  wait = if @awaited().is_empty() { "" } else { " {@describe_wait(table)}" }
-  "{@seats[seat].name} is ready.{wait}"
-}
-
 // Periods
 
 // How long after a period opens a command may still have been meant for the last one.
@@ -891,30 +731,8 @@ fn Room.run_out_of_time(edit self, edit tx: Tx) {
   @close_period(edit tx, pause: @grace())
 }
 
-// Asking doesn't help either: what a seat has offered makes no difference to anyone else's status.
-pub proof fn status_hides_offers(
-  one: Room,
-  other: Room,
-  seat: Size,
-  client: ClientId,
-  now: MonotonicTime,
-) {
-  require identical(other, Room { ..one, game: other.game, outboxes: other.outboxes })
-  require one.game is some(real)
-    and other.game is some(changed)
-    and differs_only_in_open_and_past_books(real, changed, seat)
-  require not occupies(one, client, seat)
-  claim one.status(client, now) == other.status(client, now)
-}
-
 // Terms for the claims. `spec_f` says what the method `f` should return, and doesn't call it, so
 // that one slip can't change both.
-
-spec fn tells_only(before: Room, after: Room, client: ClientId) -> Bool {
-  every other: ClientId {
-    other == client or identical(after.outboxes.get(other), before.outboxes.get(other))
-  }
-}
 
 // Apart from the game and the outboxes, all that has changed is that this seat isn't ready.
 spec fn only_unseals(before: Room, after: Room, seat: Int) -> Bool {
@@ -936,11 +754,6 @@ spec fn occupies(room: Room, client: ClientId, seat: Int) -> Bool {
 
 spec fn spec_has_seat(room: Room, client: ClientId) -> Bool {
   any seat in room.seats { seat.client == client }
-}
-
-// The server has decided to close this connection.
-spec fn spec_is_closing(room: Room, client: ClientId) -> Bool {
-  room.outboxes.get(client) is some(outbox) and outbox.is_last
 }
 
 // If the client had a seat, it still has one, and hasn't been dismissed since.
