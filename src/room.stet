@@ -1,5 +1,8 @@
 // The state that all connections share: who is here, who has a seat, the game, and what each client
 // has yet to be sent. A change runs on a draft, so one that's refused leaves the room as it was.
+part room/seats
+part room/trading
+part room/waiting
 part room/teacher
 part room/status
 part room/announcements
@@ -29,16 +32,6 @@ pub type ClientId = distinct Int
 
 // Only a class has a teacher's key.
 pub data Settings { days: Days, seed: Int?, turn_time: Duration, teacher_key: Text? = none }
-
-// During a game, a seat is kept for a player who has gone away, and has no client. Whoever
-// knows its key may take it.
-data Seat {
-  name: Name,
-  key: Text,
-  client: ClientId?,
-  is_ready: Bool = false,
-  is_excused: Bool = false,  // Nobody waits for them, since they quit or were away past a deadline.
-}
 
 // The clock of the period that's open.
 type Timer {
@@ -178,75 +171,6 @@ pub Refusal is Shown {
       :no_results => "There are no results for that table."
     }
   }
-}
-
-// Coming and going
-
-pub fn Room.connect(edit self, edit tx: Tx) -> ClientId {
-  client = ClientId(@next_client)
-  @next_client += 1
-  @outboxes.put(client, Outbox {})
-  @tell(edit tx, client, display.welcome)
-  @tell_status(edit tx, client)
-  client
-}
-
-pub fn Room.disconnect(edit self, edit tx: Tx, client: ClientId) {
-  // A lost connection closes no market, and leaves the offers, the time and every `ready` as they
-  // were.
-  claim identical(@game, old @game) and @timer == old @timer
-  claim if @game is not none { has_same_readiness(old @seats, @seats) }
-  claim every occupant: ClientId { occupant == client or keeps_seat(old self, self, occupant) }
-
-  @outboxes.remove(client)
-  if @seat_of(client) is some(seat) { @vacate(edit tx, client, seat) }
-}
-
-fn Room.vacate(edit self, edit tx: Tx, client: ClientId, seat: Size) {
-  name = @seats[seat].name
-  if @game is none {
-    _ = @seats.remove(seat)
-    return @announce(edit tx, client, "{name} left. {@describe_seats()}")
-  }
-
-  @seats[seat].client = none
-  @announce(edit tx, client, "{name} has gone away.", @table_of(seat))
-}
-
-fn Room.seat_of(self, client: ClientId) -> Size? {
-  claim (result is none) == every seat in @seats { seat.client != client }
-  claim if result is some(seat) { occupies(self, client, seat) }
-
-  @seats.find_where(seat => seat.client == client)
-}
-
-pub fn Room.has_seat(self, client: ClientId) -> Bool {
-  claim result == spec_has_seat(self, client)
-
-  @seat_of(client) is not none
-}
-
-// A seat is only at a table during a class's game.
-fn Room.table_of(self, seat: Size) -> Size? {
-  if @is_class() and @game is some(current) { current.seating.table_of(seat) } else { none }
-}
-
-fn Seat.is_awaited(self) -> Bool { not @is_excused and not @is_ready }
-
-fn Room.awaited(self) -> List<Name> {
-  @seats.filter(seat => seat.is_awaited()).map(seat => seat.name)
-}
-
-fn Room.are_all_ready(self) -> Bool { @awaited().is_empty() and @seats.any(seat => seat.is_ready) }
-
-fn Room.awaited_at(self, table: Size) -> List<Name> {
-  dealt = Seating { seats: @seats.size }
-  var names = List<Name>()
-  for at, seat in @seats {
-    if dealt.table_of(at) == table and seat.is_awaited() { names.push(seat.name) }
-  }
-
-  names
 }
 
 // Commands
@@ -411,75 +335,6 @@ pub fn Room.run(edit self, edit tx: Tx, client: ClientId, command: Command, now:
   }
 }
 
-fn Room.check_may_sit(self, client: ClientId) {
-  if @seat_of(client) is not none { fail Refusal.already_seated }
-  if @teacher == client { fail Refusal.is_teacher }
-}
-
-fn Room.join(edit self, edit tx: Tx, client: ClientId, name: Name) {
-  // The new seat's key is 16 random bytes, so nobody can work it out.
-  claim if succeeds {
-    any Random.bytes(count) returned secret {
-      count == 16 and @seats == old @seats + [Seat { name, key: codec.hex(secret), client }]
-    }
-  }
-
-  @check_may_sit(client)
-  if @game is not none { fail Refusal.game_under_way }
-  max_seats = if @is_class() { max_class_size } else { max_players }
-  if @seats.size >= max_seats { fail Refusal.seats_taken(max_seats) }
-  if @seats.any(seat => seat.name == name) { fail Refusal.name_taken }
-
-  key = codec.hex(Random.bytes(16))
-  @seats.push(Seat { name, key, client })
-
-  // The key is only told once, so it mustn't be skipped.
-  @enqueue(edit tx, client, "If you're cut off in a game, connect again and type: rejoin {key}")
-  @announce(edit tx, client, "{name} joined. {@describe_seats()}")
-}
-
-fn Room.rejoin(edit self, edit tx: Tx, client: ClientId, key: Str) {
-  // Coming back leaves the offers and every `ready` as they were.
-  claim identical(@game, old @game) and has_same_readiness(old @seats, @seats)
-  claim every occupant: ClientId {
-    keeps_seat(old self, self, occupant) or is_key_of(old self, occupant, key)
-  }
-
-  @check_may_sit(client)
-  seat = @seats.find_where(each => sha256.constant_time_eq(each.key, key))
-    else return @dismiss(edit tx, client, "No seat has that key.")
-
-  @seats[seat].is_excused = false
-
-  // The server may not have noticed yet that the old connection is dead.
-  if replace(edit @seats[seat].client, client) is some(previous) {
-    @dismiss(edit tx, previous, "Your seat has moved to another connection.")
-  }
-
-  if edit @timer is some(timer) { timer.is_deserted = false }
-  @announce(edit tx, client, "{@seats[seat].name} is back.", @table_of(seat))
-  @tell_status(edit tx, client)
-}
-
-fn Room.quit(edit self, edit tx: Tx, client: ClientId) {
-  claim every occupant: ClientId { occupant == client or keeps_seat(old self, self, occupant) }
-  claim every seat in @seats {
-    is_no_more_excused(old @seats, seat) or was_occupied_by(old @seats, seat, client)
-  }
-
-  claim if has_moved_on(old self, self) {
-    awaits_only(old self, client) and not spec_is_on_hold(old self)
-  }
-
-  @dismiss(edit tx, client, "Goodbye.")
-  seat = @seat_of(client) else return
-  @vacate(edit tx, client, seat)
-  if @game is none { return }
-
-  @seats[seat].is_excused = true
-  @close_if_all_ready(edit tx)
-}
-
 fn Room.start(edit self, edit tx: Tx, client: ClientId) {
   claim if succeeds and @settings.teacher_key is not none { @teacher == client }
   claim if fails { identical(self, old self) }
@@ -519,74 +374,6 @@ fn Room.starter_name(self, client: ClientId) -> Text {
   @seats[seat].name
 }
 
-fn Room.add_offer(
-  edit self,
-  edit tx: Tx,
-  client: ClientId,
-  side: Side,
-  offer: Offer,
-  now: MonotonicTime,
-) {
-  claim tells_only(old self, self, client)
-  claim succeeds == may_add_offer(old self, client, side, offer, now)
-
-  seat = @seat_of(client) else fail Refusal.not_seated
-  if @is_paused(now) { fail Refusal.too_late }
-  edit current = @game else fail Refusal.no_game
-  current.add_offer(seat, side, offer)
-  @confirm_change(edit tx, client, seat, display.offers(current.players[seat].book))
-}
-
-fn Room.repeat(edit self, edit tx: Tx, client: ClientId, now: MonotonicTime) {
-  claim tells_only(old self, self, client)
-  claim succeeds == may_repeat_offers(old self, client, now)
-
-  seat = @seat_of(client) else fail Refusal.not_seated
-  is_paused = @is_paused(now)
-  edit current = @game else fail Refusal.no_game
-
-  // With nothing to repeat, it would be no use to type it again after the pause.
-  if is_paused and current.players[seat].yesterday() != Book {} { fail Refusal.too_late }
-  current.repeat_offers(seat)
-  @confirm_change(edit tx, client, seat, display.offers(current.players[seat].book))
-}
-
-fn Room.cancel(edit self, edit tx: Tx, client: ClientId) {
-  claim tells_only(old self, self, client)
-  claim succeeds == is_playing(old self, client)
-
-  seat = @seat_of(client) else fail Refusal.not_seated
-  edit current = @game else fail Refusal.no_game
-  current.cancel_offers(seat)
-  @confirm_change(edit tx, client, seat, display.offers(current.players[seat].book))
-}
-
-// A change unseals the offers, so that the others can't close the market halfway through it.
-fn Room.confirm_change(edit self, edit tx: Tx, client: ClientId, seat: Size, offers: Str) {
-  was_ready = replace(edit @seats[seat].is_ready, false)
-  @tell(edit tx, client, offers)
-  if was_ready {
-    @tell(edit tx, client, "Type 'ready' again when you're done.")
-  }
-}
-
-fn Room.seal(edit self, edit tx: Tx, client: ClientId, now: MonotonicTime) {
-  claim every seat in @seats { is_no_readier(old @seats, seat) or seat.client == client }
-  claim if has_moved_on(old self, self) {
-    awaits_only(old self, client) and not spec_is_on_hold(old self)
-  }
-
-  seat = @seat_of(client) else fail Refusal.not_seated
-  if @game is none { fail Refusal.no_game }
-  if @is_paused(now) { fail Refusal.too_late }
-  table = @table_of(seat)
-  if @seats[seat].is_ready { return @tell(edit tx, client, @describe_wait(table)) }
-
-  @seats[seat].is_ready = true
-  @announce(edit tx, client, @describe_ready(seat, table), table, @describe_ready(seat, none))
-  @close_if_all_ready(edit tx)
-}
-
 // Periods
 
 // How long after a period opens a command may still have been meant for the last one.
@@ -623,13 +410,6 @@ fn Room.open_period(edit self, edit tx: Tx, pause: Duration = 0s) {
   tx.wake_all(alarm_set)
 
   for client in @outboxes.keys() { @tell_status(edit tx, client) }
-}
-
-fn Room.close_if_all_ready(edit self, edit tx: Tx) {
-  claim every seat in @seats { not seat.is_ready or (old @seats).has(seat) }
-
-  if @is_on_hold() { return }
-  if @are_all_ready() { @close_period(edit tx) }
 }
 
 // The next period, if there is one, begins with the pause.
@@ -734,50 +514,8 @@ fn Room.run_out_of_time(edit self, edit tx: Tx) {
 // Terms for the claims. `spec_f` says what the method `f` should return, and doesn't call it, so
 // that one slip can't change both.
 
-// Apart from the game and the outboxes, all that has changed is that this seat isn't ready.
-spec fn only_unseals(before: Room, after: Room, seat: Int) -> Bool {
-  identical(after, Room {
-    ..before,
-    game: after.game,
-    outboxes: after.outboxes,
-    seats: after.seats,
-  })
-    and after.seats.size == before.seats.size
-    and every at, was in before.seats {
-      after.seats[at] == Seat { ..was, is_ready: was.is_ready and at != seat }
-    }
-}
-
-spec fn occupies(room: Room, client: ClientId, seat: Int) -> Bool {
-  0 <= seat < room.seats.size and room.seats[seat].client == client
-}
-
-spec fn spec_has_seat(room: Room, client: ClientId) -> Bool {
-  any seat in room.seats { seat.client == client }
-}
-
-// If the client had a seat, it still has one, and hasn't been dismissed since.
-spec fn keeps_seat(before: Room, after: Room, client: ClientId) -> Bool {
-  if spec_has_seat(before, client) {
-    spec_has_seat(after, client)
-      and (spec_is_closing(before, client) or not spec_is_closing(after, client))
-  }
-}
-
-spec fn is_key_of(room: Room, client: ClientId, key: Str) -> Bool {
-  any seat in room.seats { seat.client == client and seat.key == key }
-}
-
-spec fn is_playing(room: Room, client: ClientId) -> Bool {
-  room.game is not none and spec_has_seat(room, client)
-}
-
 spec fn spec_is_paused(room: Room, now: MonotonicTime) -> Bool {
   room.timer is some(timer) and now < timer.pause_ends_at
-}
-
-spec fn may_submit(room: Room, client: ClientId, now: MonotonicTime) -> Bool {
-  is_playing(room, client) and not spec_is_paused(room, now)
 }
 
 spec fn may_start(room: Room, client: ClientId) -> Bool {
@@ -790,84 +528,9 @@ spec fn may_start(room: Room, client: ClientId) -> Bool {
     }
 }
 
-spec fn may_add_offer(
-  room: Room,
-  client: ClientId,
-  side: Side,
-  offer: Offer,
-  now: MonotonicTime,
-) -> Bool {
-  not spec_is_paused(room, now)
-    and room.seat_of(client) is some(own)
-    and room.game is some(current)
-    and may_offer(current.players[own], side, offer)
-}
-
-spec fn may_repeat_offers(room: Room, client: ClientId, now: MonotonicTime) -> Bool {
-  not spec_is_paused(room, now)
-    and room.seat_of(client) is some(own)
-    and room.game is some(current)
-    and may_repeat(current.players[own])
-}
-
-// Each seat has no offers, or just those that it had.
-spec fn adds_no_offers(before: Room, after: Room) -> Bool {
-  if after.game is some(current) {
-    every seat, owner in current.players {
-      owner.book == Book {}
-        or (before.game is some(was) and was.players.get(seat)?.book == owner.book)
-    }
-  }
-}
-
-spec fn was_there(before: [Seat], seat: Seat) -> Bool {
-  any was in before { was.name == seat.name and was.key == seat.key }
-}
-
-// Nobody occupies the seat, or its occupant already did, under the same name and key.
-spec fn is_occupied_as_before(before: [Seat], seat: Seat) -> Bool {
-  any was in before {
-    was.name == seat.name
-      and was.key == seat.key
-      and (seat.client is none or seat.client == was.client)
-  }
-}
-
-spec fn is_no_readier(before: [Seat], seat: Seat) -> Bool {
-  not seat.is_ready or any was in before { was.name == seat.name and was.is_ready }
-}
-
-spec fn is_no_more_excused(before: [Seat], seat: Seat) -> Bool {
-  not seat.is_excused or any was in before { was.name == seat.name and was.is_excused }
-}
-
-// If a market has closed, those who were away and not ready are excused. Nobody else's excuse has
-// changed.
-spec fn excuses_just_the_absent(before: Room, after: Room) -> Bool {
-  after.seats.size == before.seats.size and every at, was in before.seats {
-    after.seats[at].is_excused
-      == (was.is_excused
-        or (has_moved_on(before, after) and was.client is none and not was.is_ready))
-  }
-}
-
-spec fn was_absent(before: [Seat], seat: Seat) -> Bool {
-  any was in before {
-    was.name == seat.name and was.client is none and not was.is_ready
-  }
-}
-
-spec fn was_occupied_by(before: [Seat], seat: Seat, client: ClientId) -> Bool {
-  any was in before { was.name == seat.name and was.client == client }
-}
-
 // A market was open, and has closed.
 spec fn has_moved_on(before: Room, after: Room) -> Bool {
   before.game is some(was) and after.game?.period != was.period
-}
-
-spec fn awaits_only(room: Room, client: ClientId) -> Bool {
-  every seat in room.seats { seat.is_ready or seat.is_excused or seat.client == client }
 }
 
 spec fn stays_open(before: Room, after: Room) -> Bool {
@@ -881,8 +544,4 @@ spec fn spec_is_on_hold(room: Room) -> Bool {
 spec fn has_same_clock(before: Room, after: Room) -> Bool {
   after.timer?.closes_at == before.timer?.closes_at
     and after.timer?.held_since == before.timer?.held_since
-}
-
-spec fn has_same_readiness(before: [Seat], after: [Seat]) -> Bool {
-  after.size == before.size and every at, was in before { after[at].is_ready == was.is_ready }
 }
