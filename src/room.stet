@@ -3,6 +3,8 @@
 part room/seats
 part room/trading
 part room/waiting
+part room/periods
+part room/clock
 part room/teacher
 part room/status
 part room/announcements
@@ -21,28 +23,12 @@ import ./player { Side, four_periods_ago, has_added, has_no_past, may_offer, may
 import ./seating { Seating, max_class_size }
 import ./weather { max_players, min_players }
 
-const seed_count = 1 << 62  // too many for a player to search for the one that fits the weather
-const reminder_time = 30s   // before the market closes
-const max_grace = 5s
-const alarm_set = tasks.Notify.new()
-
 pub shared port Shared = SharedState<Room>
 
 pub type ClientId = distinct Int
 
 // Only a class has a teacher's key.
 pub data Settings { days: Days, seed: Int?, turn_time: Duration, teacher_key: Text? = none }
-
-// The clock of the period that's open.
-type Timer {
-  pause_ends_at: MonotonicTime,  // Until then, an offer may have been meant for the last period.
-  grace_ends_at: MonotonicTime,  // Until then, so may the teacher's `close`.
-  closes_at: MonotonicTime,
-  alarm: MonotonicTime,  // when the reminder is due, and after that when the market closes
-  is_deserted: Bool,  // No player has been connected since the period opened.
-  held_since: MonotonicTime? = none,  // The alarm and the closing time are put off at `resume`.
-}
-  claim @alarm <= @closes_at
 
 pub type Room {
   settings: Settings,
@@ -335,213 +321,5 @@ pub fn Room.run(edit self, edit tx: Tx, client: ClientId, command: Command, now:
   }
 }
 
-fn Room.start(edit self, edit tx: Tx, client: ClientId) {
-  claim if succeeds and @settings.teacher_key is not none { @teacher == client }
-  claim if fails { identical(self, old self) }
-
-  // No offers are carried into a new game.
-  claim if succeeds {
-    @game is some(started)
-      and every owner in started.players { owner.book == Book {} and has_no_past(owner) }
-  }
-
-  starter = @starter_name(client)
-  if @game is not none { fail Refusal.already_started }
-  if @seats.size < min_players { fail Refusal.too_few_players }
-
-  seed = @settings.seed else Random.below(seed_count)
-  current = Game.new(seed, @settings.days, @seats.map(each => Text(each.name)))
-  @game = current
-  @last_results = []
-  @tell_everyone(edit tx, "{starter} started the game.\n{display.first_steps}")
-  if @is_class() {
-    for table in 0..current.seating.tables() {
-      @tell_table(edit tx, table, display.table_mates(table, current.players_at(table)))
-    }
-  }
-
-  @open_period(edit tx)
-}
-
-// Refuses anyone who may not start a game.
-fn Room.starter_name(self, client: ClientId) -> Text {
-  if @is_class() {
-    @check_teacher(client)
-    return "The teacher"
-  }
-
-  seat = @seat_of(client) else fail Refusal.not_seated
-  @seats[seat].name
-}
-
-// Periods
-
-// How long after a period opens a command may still have been meant for the last one.
-fn Room.grace(self) -> Duration { min(max_grace, @settings.turn_time / 4) }
-
-fn Room.is_paused(self, now: MonotonicTime) -> Bool {
-  claim result == spec_is_paused(self, now)
-
-  @timer is some(timer) and now < timer.pause_ends_at
-}
-
-fn Room.is_on_hold(self) -> Bool {
-  claim result == spec_is_on_hold(self)
-
-  @timer?.held_since is not none
-}
-
-fn Room.open_period(edit self, edit tx: Tx, pause: Duration = 0s) {
-  claim every seat in @seats { not seat.is_ready }
-
-  for edit seat in @seats { seat.is_ready = false }
-  @announcements.clear()  // Fast play isn't a flood.
-
-  now = Clock.monotonic()
-  closes_at = now + @settings.turn_time
-  @timer = Timer {
-    pause_ends_at: now + pause,
-    grace_ends_at: now + @grace(),
-    closes_at,
-    alarm: if @settings.turn_time > reminder_time { closes_at - reminder_time } else { closes_at },
-    is_deserted: @seats.all(seat => seat.client is none),
-  }
-
-  tx.wake_all(alarm_set)
-
-  for client in @outboxes.keys() { @tell_status(edit tx, client) }
-}
-
-// The next period, if there is one, begins with the pause.
-fn Room.close_period(edit self, edit tx: Tx, pause: Duration = 0s) {
-  claim every seat in @seats { not seat.is_ready or (old @seats).has(seat) }
-
-  edit current = @game else panic("a period is only open during a game")
-  reports = current.close_market()
-  is_over = current.is_over()
-  results = List.filled_by(
-    reports.size,
-    table => display.results(current.players_at(table), reports[table]),
-  )
-  if @is_class() {
-    for table, text in results {
-      invariant every occupant: ClientId { keeps_seat(old self, self, occupant) }
-
-      @tell_table(edit tx, table, text)
-    }
-
-    @tell_watchers(edit tx, display.summary(reports))
-    @last_results = results
-  } else {
-    @tell_everyone(edit tx, results[0])
-  }
-
-  if is_over { @end_game(edit tx) } else { @open_period(edit tx, pause) }
-}
-
-fn Room.end_game(edit self, edit tx: Tx) {
-  finished = @game.take() else panic("only a game that has started can end")
-  @timer = none
-  @seats.retain(seat => seat.client is not none)
-  standings = display.standings(finished, has_tables: @is_class())
-  @tell_everyone(edit tx, standings)
-  @last_standings = standings
-  starter = if @is_class() { "The teacher" } else { "A player" }
-  @tell_everyone(edit tx, "{@describe_seats()} {starter} can type 'start' for another game.")
-}
-
-// Time
-
-// Runs until the server stops, so that a player who doesn't answer can't hold up the others.
-pub fn keep_time() {
-  while not tasks.is_canceled() {
-    alarm = next_alarm()
-    timeout = if alarm is some(due) { due - Clock.monotonic() } else { forever }
-    _ = alarm_set.wait_until(timeout, () => next_alarm() != alarm)
-    shared_state.change(Shared, (state, tx) => state.check_time(edit tx, Clock.monotonic()))
-  }
-}
-
-fn next_alarm() -> MonotonicTime? { shared_state.read(Shared, state => state.alarm()) }
-
-fn Room.alarm(self) -> MonotonicTime? {
-  if @is_on_hold() { none } else { @timer?.alarm }
-}
-
-fn Room.check_time(edit self, edit tx: Tx, now: MonotonicTime) {
-  // The clock closes a market just when its time is up, whoever has come or gone.
-  claim if old @game is not none and old @timer is some(was) {
-    has_moved_on(old self, self) == (now >= was.closes_at and was.held_since is none)
-  }
-
-  // Time runs out on the offers as they stood.
-  claim never uses Game.close_market except [Room.run_out_of_time]
-  claim before Room.run_out_of_time(room, _) { room.game == old @game }
-
-  // The wait for a player ends just when time runs out while they're away and not ready.
-  claim if @game is not none { excuses_just_the_absent(old self, self) }
-
-  edit timer = @timer else return
-  if timer.held_since is not none or now < timer.alarm { return }
-
-  if now < timer.closes_at {
-    timer.alarm = timer.closes_at
-    reminder = display.time_left(timer.closes_at - now)
-    for client in @outboxes.keys() {
-      @tell(edit tx, client, "{reminder} {@describe_wait_for(client)}")
-    }
-  } else {
-    @run_out_of_time(edit tx)
-  }
-}
-
-fn Room.run_out_of_time(edit self, edit tx: Tx) {
-  claim before Game.close_market(closing) { old @game == closing }
-
-  if @timer is some(timer) and timer.is_deserted {
-    @tell_everyone(edit tx, "No player came back, so the game ends here.")
-    return @end_game(edit tx)
-  }
-
-  @tell_everyone(edit tx, "Time is up. The offers stand as they are.")
-  for edit seat in @seats {
-    if seat.client is none and not seat.is_ready { seat.is_excused = true }
-  }
-
-  @close_period(edit tx, pause: @grace())
-}
-
 // Terms for the claims. `spec_f` says what the method `f` should return, and doesn't call it, so
 // that one slip can't change both.
-
-spec fn spec_is_paused(room: Room, now: MonotonicTime) -> Bool {
-  room.timer is some(timer) and now < timer.pause_ends_at
-}
-
-spec fn may_start(room: Room, client: ClientId) -> Bool {
-  room.game is none
-    and room.seats.size >= 3
-    and if room.settings.teacher_key is none {
-      spec_has_seat(room, client)
-    } else {
-      room.teacher == client
-    }
-}
-
-// A market was open, and has closed.
-spec fn has_moved_on(before: Room, after: Room) -> Bool {
-  before.game is some(was) and after.game?.period != was.period
-}
-
-spec fn stays_open(before: Room, after: Room) -> Bool {
-  before.game is not none and not has_moved_on(before, after)
-}
-
-spec fn spec_is_on_hold(room: Room) -> Bool {
-  room.timer is some(timer) and timer.held_since is not none
-}
-
-spec fn has_same_clock(before: Room, after: Room) -> Bool {
-  after.timer?.closes_at == before.timer?.closes_at
-    and after.timer?.held_since == before.timer?.held_since
-}
