@@ -23,7 +23,7 @@ import ./command { Command, Mistake, Name }
 import ./display
 import ./game { Days, Game, differs_only_in_open_book, differs_only_in_open_and_past_books }
 import ./market { Book, Offer }
-import ./player { Side, four_periods_ago, has_added, has_no_past, may_offer, may_repeat }
+import ./player { Player, Side, four_periods_ago, has_added, has_no_past, may_offer, may_repeat }
 import ./seating { Seating, max_class_size }
 import ./weather { max_players, min_players }
 

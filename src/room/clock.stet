@@ -104,3 +104,8 @@ spec fn has_same_clock(before: Room, after: Room) -> Bool {
   after.timer?.closes_at == before.timer?.closes_at
     and after.timer?.held_since == before.timer?.held_since
 }
+
+// Such a command has to leave no trace, so that it can't trade or close the market later.
+spec fn is_too_late(room: Room, command: Command, now: MonotonicTime) -> Bool {
+  command is :offer(_, _) | :again | :ready and spec_is_paused(room, now)
+}

@@ -103,6 +103,7 @@ fn Room.end_game(edit self, edit tx: Tx) {
 
 // Terms for the claims
 
+// It doesn't depend on how much any player has left to read.
 spec fn may_start(room: Room, client: ClientId) -> Bool {
   room.game is none
     and room.seats.size >= 3
@@ -120,4 +121,12 @@ spec fn has_moved_on(before: Room, after: Room) -> Bool {
 
 spec fn stays_open(before: Room, after: Room) -> Bool {
   before.game is not none and not has_moved_on(before, after)
+}
+
+// Only the teacher closes a market on a player who is still awaited, whether or not they're
+// connected, or closes one during a hold.
+spec fn may_finish_period(room: Room, client: ClientId, command: Command) -> Bool {
+  (command is :ready | :quit and awaits_only(room, client) and not spec_is_on_hold(room))
+    or (command is :resume and room.teacher == client and awaits_only(room, client))
+    or (command is :close | :end and room.teacher == client)
 }

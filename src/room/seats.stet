@@ -167,3 +167,36 @@ spec fn is_occupied_as_before(before: [Seat], seat: Seat) -> Bool {
 spec fn was_occupied_by(before: [Seat], seat: Seat, client: ClientId) -> Bool {
   any was in before { was.name == seat.name and was.client == client }
 }
+
+spec fn gives_seats_only_by_join_or_key(
+  before: Room,
+  after: Room,
+  client: ClientId,
+  command: Command,
+) -> Bool {
+  every seat in after.seats {
+    is_occupied_as_before(before.seats, seat)
+      or (seat.client == client and command == :join(seat.name) and before.game is none)
+      or (seat.client == client and command == :rejoin(seat.key) and was_there(before.seats, seat))
+  }
+}
+
+spec fn gives_no_seat_to_closing_client(before: Room, after: Room, client: ClientId) -> Bool {
+  if spec_has_seat(after, client) and not spec_has_seat(before, client) {
+    not spec_is_closing(after, client)
+  }
+}
+
+// Nothing that's typed costs a player their seat or connection, but their `quit` or their key.
+spec fn takes_seats_only_by_quit_or_key(
+  before: Room,
+  after: Room,
+  client: ClientId,
+  command: Command,
+) -> Bool {
+  every occupant: ClientId {
+    keeps_seat(before, after, occupant)
+      or (command == :quit and occupant == client)
+      or (command is :rejoin(key) and is_key_of(before, occupant, key))
+  }
+}

@@ -88,3 +88,44 @@ fn Room.end_early(edit self, edit tx: Tx, client: ClientId) {
   @tell_everyone(edit tx, "The teacher has ended the game.")
   @end_game(edit tx)
 }
+
+// Terms for the claims
+
+spec fn makes_teacher_only_by_key(
+  before: Room,
+  after: Room,
+  client: ClientId,
+  command: Command,
+) -> Bool {
+  after.teacher == before.teacher
+    or (after.teacher == client and command is :teach(key) and after.settings.teacher_key == key)
+}
+
+spec fn only_teacher_starts_class(
+  before: Room,
+  after: Room,
+  client: ClientId,
+  command: Command,
+) -> Bool {
+  if after.settings.teacher_key is not none and before.game is none and after.game is not none {
+    command is :start and before.teacher == client
+  }
+}
+
+// Nobody else stops the clock or moves the closing time.
+spec fn only_teacher_moves_clock(
+  before: Room,
+  after: Room,
+  client: ClientId,
+  command: Command,
+) -> Bool {
+  if stays_open(before, after) and not has_same_clock(before, after) {
+    command is :hold | :resume and before.teacher == client
+  }
+}
+
+// The command is one for a class, and the server isn't running one.
+spec fn lacks_class(room: Room, command: Command) -> Bool {
+  room.settings.teacher_key is none
+    and command is :teach(_) | :hold | :resume | :close | :end | :table(_)
+}

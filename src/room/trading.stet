@@ -54,6 +54,24 @@ fn Room.confirm_change(edit self, edit tx: Tx, client: ClientId, seat: Size, off
 
 // Terms for the claims
 
+// Nobody else is sent anything about one of these, whether or not it's accepted.
+spec fn edits_offers(command: Command) -> Bool { command is :offer(_, _) | :again | :cancel }
+
+// Whether an edit is allowed depends on nobody else's offers.
+spec fn may_edit_offers(
+  room: Room,
+  client: ClientId,
+  command: Command,
+  now: MonotonicTime,
+) -> Bool {
+  match command {
+    :offer(side, offer) => may_add_offer(room, client, side, offer, now)
+    :again => may_repeat_offers(room, client, now)
+    :cancel => is_playing(room, client)
+    else => false
+  }
+}
+
 spec fn is_playing(room: Room, client: ClientId) -> Bool {
   room.game is not none and spec_has_seat(room, client)
 }
@@ -78,6 +96,26 @@ spec fn may_repeat_offers(room: Room, client: ClientId, now: MonotonicTime) -> B
     and may_repeat(current.players[own])
 }
 
+// The client's book is what they asked for, and nothing else in the game has changed.
+spec fn edits_book_as_asked(before: Room, after: Room, client: ClientId, command: Command) -> Bool {
+  any seat in 0..before.seats.size {
+    occupies(before, client, seat)
+      and before.game is some(was)
+      and after.game is some(current)
+      and differs_only_in_open_book(was, current, seat)
+      and is_book_asked_for(was.players[seat], command, current.players[seat].book)
+  }
+}
+
+spec fn is_book_asked_for(owner: Player, command: Command, book: Book) -> Bool {
+  match command {
+    :offer(side, offer) => has_added(owner.book, book, side, offer)
+    :again => book == four_periods_ago(owner)
+    :cancel => book == Book {}
+    else => false
+  }
+}
+
 // Each seat has no offers, or just those that it had.
 spec fn adds_no_offers(before: Room, after: Room) -> Bool {
   if after.game is some(current) {
@@ -88,16 +126,18 @@ spec fn adds_no_offers(before: Room, after: Room) -> Bool {
   }
 }
 
-// Apart from the game and the outboxes, all that has changed is that this seat isn't ready.
-spec fn only_unseals(before: Room, after: Room, seat: Int) -> Bool {
-  identical(after, Room {
-    ..before,
-    game: after.game,
-    outboxes: after.outboxes,
-    seats: after.seats,
-  })
+// Apart from the game and the outboxes, all that has changed is that the client's seat isn't ready.
+// Others can see who is awaited, so an offer has to do the same to that whatever its terms are.
+spec fn only_unseals(before: Room, after: Room, client: ClientId) -> Bool {
+  before.seat_of(client) is some(own)
+    and identical(after, Room {
+      ..before,
+      game: after.game,
+      outboxes: after.outboxes,
+      seats: after.seats,
+    })
     and after.seats.size == before.seats.size
     and every at, was in before.seats {
-      after.seats[at] == Seat { ..was, is_ready: was.is_ready and at != seat }
+      after.seats[at] == Seat { ..was, is_ready: was.is_ready and at != own }
     }
 }

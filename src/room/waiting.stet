@@ -80,3 +80,24 @@ spec fn excuses_just_the_absent(before: Room, after: Room) -> Bool {
         or (has_moved_on(before, after) and was.client is none and not was.is_ready))
   }
 }
+
+// Nobody says `ready` for another.
+spec fn readies_only_sender(before: Room, after: Room, client: ClientId, command: Command) -> Bool {
+  every seat in after.seats {
+    is_no_readier(before.seats, seat) or (seat.client == client and command == :ready)
+  }
+}
+
+// Nobody quits for another.
+spec fn excuses_only_by_quit_or_close(
+  before: Room,
+  after: Room,
+  client: ClientId,
+  command: Command,
+) -> Bool {
+  every seat in after.seats {
+    is_no_more_excused(before.seats, seat)
+      or (command == :quit and was_occupied_by(before.seats, seat, client))
+      or (command == :close and before.teacher == client and was_absent(before.seats, seat))
+  }
+}
