@@ -44,7 +44,7 @@ pub type Room {
   timer: Timer? = none,
   last_results: List<Text> = [],  // by table
   last_standings: Text? = none,
-  announcements: Map<Size?, Window> = Map(),  // by table, so that one can't use up another's
+  announcements: Map<Audience, Window> = Map(),  // how much of its allowance each has used
 }
   // During a game, each seat belongs to the reservoir that has its name.
   claim if @game is some(current) {

@@ -24,10 +24,8 @@ pub fn Room.has_seat(self, client: ClientId) -> Bool {
   @seat_of(client) is not none
 }
 
-// A seat is only at a table during a class's game.
-fn Room.table_of(self, seat: Size) -> Size? {
-  if @is_class() and @game is some(current) { current.seating.table_of(seat) } else { none }
-}
+// A game without a class has one table.
+fn Room.seating(self) -> Seating { @game?.seating else panic("only a game has tables") }
 
 pub fn Room.connect(edit self, edit tx: Tx) -> ClientId {
   client = ClientId(@next_client)
@@ -53,11 +51,11 @@ fn Room.vacate(edit self, edit tx: Tx, client: ClientId, seat: Size) {
   name = @seats[seat].name
   if @game is none {
     _ = @seats.remove(seat)
-    return @announce(edit tx, client, "{name} left. {@describe_seats()}")
+    return @announce(edit tx, client, :everyone, "{name} left. {@describe_seats()}")
   }
 
   @seats[seat].client = none
-  @announce(edit tx, client, "{name} has gone away.", @table_of(seat))
+  @announce(edit tx, client, @audience_of(seat), "{name} has gone away.")
 }
 
 fn Room.check_may_sit(self, client: ClientId) {
@@ -84,7 +82,7 @@ fn Room.join(edit self, edit tx: Tx, client: ClientId, name: Name) {
 
   // The key is only told once, so it mustn't be skipped.
   @enqueue(edit tx, client, "If you're cut off in a game, connect again and type: rejoin {key}")
-  @announce(edit tx, client, "{name} joined. {@describe_seats()}")
+  @announce(edit tx, client, :everyone, "{name} joined. {@describe_seats()}")
 }
 
 fn Room.rejoin(edit self, edit tx: Tx, client: ClientId, key: Str) {
@@ -106,7 +104,7 @@ fn Room.rejoin(edit self, edit tx: Tx, client: ClientId, key: Str) {
   }
 
   if edit @timer is some(timer) { timer.is_deserted = false }
-  @announce(edit tx, client, "{@seats[seat].name} is back.", @table_of(seat))
+  @announce(edit tx, client, @audience_of(seat), "{@seats[seat].name} is back.")
   @tell_status(edit tx, client)
 }
 

@@ -42,25 +42,36 @@ fn Room.describe_seats(self) -> Text {
   "Seated: {@seats.map(seat => seat.name).join(", ")}."
 }
 
-// Names whoever is awaited at that table, or with none, at any.
-fn Room.describe_wait(self, table: Size?) -> Text {
-  names = if table is some(own) { @awaited_at(own) } else { @awaited() }
-  if not names.is_empty() { return "Waiting for 'ready' from {names.join(", ")}." }
-  if @is_on_hold() and @are_all_ready() { return "Waiting for the teacher." }
-  if table is not none and @seats.size > max_players { return "Waiting for the other tables." }
-  "Every player has gone away."
-}
-
 fn Room.describe_wait_for(self, client: ClientId) -> Text {
-  @describe_wait(if @seat_of(client) is some(seat) { @table_of(seat) } else { none })
+  if @seat_of(client) is some(seat) { @describe_wait_at(seat) } else { @describe_whole_wait() }
 }
 
-fn Room.describe_ready(self, seat: Size, table: Size?) -> Text {
-  wait = if @awaited().is_empty() { "" } else { " {@describe_wait(table)}" }
-  "{@seats[seat].name} is ready.{wait}"
+// What the game is waiting for, at any table.
+fn Room.describe_whole_wait(self) -> Text {
+  names = @awaited()
+  if not names.is_empty() { return waiting_for(names) }
+  if @awaits_teacher() { "Waiting for the teacher." } else { "Every player has gone away." }
 }
 
-// Asking doesn't help either: what a seat has offered makes no difference to anyone else's status.
+// A player is only told the names at their own table.
+fn Room.describe_wait_at(self, seat: Size) -> Text {
+  seating = @seating()
+  names = @awaited_at(seating.table_of(seat))
+  if not names.is_empty() { return waiting_for(names) }
+  if seating.tables() > 1 and not @awaits_teacher() { return "Waiting for the other tables." }
+  @describe_whole_wait()
+}
+
+fn waiting_for(names: [Name]) -> Text { "Waiting for 'ready' from {names.join(", ")}." }
+
+// The news that this seat is ready, for its table and for the watchers.
+fn Room.describe_ready(self, seat: Size) -> (Text, Text) {
+  news = "{@seats[seat].name} is ready."
+  if @awaited().is_empty() { return (news, news) }
+  ("{news} {@describe_wait_at(seat)}", "{news} {@describe_whole_wait()}")
+}
+
+// What a seat has offered makes no difference to anyone else's status.
 pub proof fn status_hides_offers(
   one: Room,
   other: Room,

@@ -17,7 +17,8 @@ fn Room.check_teacher(self, client: ClientId) {
   if @teacher != client { fail Refusal.not_teacher }
 }
 
-// The class's own announcements go by table, so these two have an allowance to themselves.
+// `hold` and `resume` are announced to everyone. So no table's flood can silence them, but they
+// share their allowance with the lobby that follows the game.
 fn Room.hold(edit self, edit tx: Tx, client: ClientId, now: MonotonicTime) {
   claim succeeds
     == (old @teacher == client and old @timer is not none and not spec_is_on_hold(old self))
@@ -31,7 +32,7 @@ fn Room.hold(edit self, edit tx: Tx, client: ClientId, now: MonotonicTime) {
   if timer.held_since is not none { fail Refusal.already_held }
 
   timer.held_since = now
-  @announce(edit tx, client, display.clock_stopped)
+  @announce(edit tx, client, :everyone, display.clock_stopped)
 }
 
 fn Room.resume(edit self, edit tx: Tx, client: ClientId, now: MonotonicTime) {
@@ -52,7 +53,7 @@ fn Room.resume(edit self, edit tx: Tx, client: ClientId, now: MonotonicTime) {
   timer.closes_at += now - since
   timer.alarm += now - since
   tx.wake_all(alarm_set)
-  @announce(edit tx, client, display.time_left(timer.closes_at - now))
+  @announce(edit tx, client, :everyone, display.time_left(timer.closes_at - now))
   @close_if_all_ready(edit tx)
 }
 

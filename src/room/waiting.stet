@@ -8,16 +8,18 @@ fn Room.awaited(self) -> List<Name> {
 }
 
 fn Room.awaited_at(self, table: Size) -> List<Name> {
-  dealt = Seating { seats: @seats.size }
+  seating = @seating()
   var names = List<Name>()
   for at, seat in @seats {
-    if dealt.table_of(at) == table and seat.is_awaited() { names.push(seat.name) }
+    if seating.table_of(at) == table and seat.is_awaited() { names.push(seat.name) }
   }
 
   names
 }
 
 fn Room.are_all_ready(self) -> Bool { @awaited().is_empty() and @seats.any(seat => seat.is_ready) }
+
+fn Room.awaits_teacher(self) -> Bool { @is_on_hold() and @are_all_ready() }
 
 fn Room.seal(edit self, edit tx: Tx, client: ClientId, now: MonotonicTime) {
   claim every seat in @seats { is_no_readier(old @seats, seat) or seat.client == client }
@@ -28,11 +30,11 @@ fn Room.seal(edit self, edit tx: Tx, client: ClientId, now: MonotonicTime) {
   seat = @seat_of(client) else fail Refusal.not_seated
   if @game is none { fail Refusal.no_game }
   if @is_paused(now) { fail Refusal.too_late }
-  table = @table_of(seat)
-  if @seats[seat].is_ready { return @tell(edit tx, client, @describe_wait(table)) }
+  if @seats[seat].is_ready { return @tell(edit tx, client, @describe_wait_at(seat)) }
 
   @seats[seat].is_ready = true
-  @announce(edit tx, client, @describe_ready(seat, table), table, @describe_ready(seat, none))
+  (news, news_for_watchers) = @describe_ready(seat)
+  @announce(edit tx, client, @audience_of(seat), news, news_for_watchers)
   @close_if_all_ready(edit tx)
 }
 
