@@ -24,6 +24,7 @@ pub type Player {
     every ask in @book.asks { bid.price < ask.price }
   }
 
+  // The claims say 4 where the code says `periods_per_day`, so that one slip can't change both.
   claim @past_books.value.size == 4
   claim every past in @past_books.value {
     every bid in past.bids {
@@ -140,6 +141,7 @@ pub spec fn may_repeat(owner: Player) -> Bool {
     and would_sell(book, max_price) <= owner.reservoir.turbine_limit()
 }
 
+// What `Player.yesterday` should return. Like the claims on Player, it has a 4 of its own.
 pub spec fn four_periods_ago(owner: Player) -> Book {
   owner.past_books.value[owner.past_books.value.size - 4]
 }

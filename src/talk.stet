@@ -9,6 +9,10 @@ import ./room { ClientId, Shared }
 
 const max_line_size = 256
 
+// How long a client may leave the server stuck sending to them.
+const no_write_limit: Duration? = forever
+const default_write_limit: Duration? = none  // The listener then uses its own, of 60 seconds.
+
 pub const options: listener.Options = listener.Options {
   max_connections: 500,
   idle_timeout: forever,  // People think, and some only watch. TCP keepalive drops a dead client.
@@ -36,11 +40,14 @@ pub fn handle_connection(edit connection: listener.Connection) {
   loop {
     outbox = shared_state.change(Shared, (state, _) => state.take_outbox(visit.client))
 
-    // A player may take any time to read. Anyone else has the listener's limit.
+    // Reading slowly mustn't cost a player their seat.
     has_seat = shared_state.read(Shared, state => state.has_seat(visit.client))
-    connection.write_timeout = if has_seat { forever } else { none }
+    connection.write_timeout = if has_seat { no_write_limit } else { default_write_limit }
     connection.send(outbox.text)
     if outbox.is_last { return }
+
+    // The send waits for a slow reader, so only now has the player caught up. Any sooner, their
+    // status would go stale in the outbox while they were still reading what came before it.
     if outbox.is_skipping {
       shared_state.change(Shared, (state, tx) => state.catch_up(edit tx, visit.client))
     }

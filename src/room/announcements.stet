@@ -3,8 +3,7 @@ part of room
 
 const announcement_limit = WindowLimit { n: 60, per: 1m }  // far more than six people cause
 
-// Who hears an announcement. Each audience has one allowance, so that no table can use up
-// another's.
+// Who hears an announcement. Each audience has its own allowance, which no other can use up.
 type Audience =
   | everyone     // for the lobby, a game without a class, and the teacher's `hold` and `resume`
   | table(Size)  // for a class's game: that table's players, and the watchers

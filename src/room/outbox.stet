@@ -31,7 +31,9 @@ pub fn Room.take_outbox(edit self, client: ClientId) -> Outbox {
 pub fn Room.tell(edit self, edit tx: Tx, client: ClientId, message: Str) {
   claim tells_only(old self, self, client)
 
-  outbox = @outboxes.at(client)  // Editing it would copy its text, even for a skipped message.
+  // Editing an outbox copies its text, so a message that won't be sent is dropped before that. For
+  // a closing connection this is only a shortcut, since `enqueue` would drop it too.
+  outbox = @outboxes.at(client)
   if outbox.is_last or outbox.is_skipping { return }
 
   if outbox.text.size + message.size <= max_outbox_size {
@@ -46,13 +48,20 @@ pub fn Room.tell(edit self, edit tx: Tx, client: ClientId, message: Str) {
 // Sends a message, however far behind the client is.
 fn Room.enqueue(edit self, edit tx: Tx, client: ClientId, message: Str) {
   edit outbox = @outboxes.at_to_edit(client)
+
+  // Nothing follows a connection's last message, even from a caller that doesn't go through `tell`.
   if outbox.is_last { return }
+
   outbox.text.add("{message}\n")
   tx.wake_all(output_for(client))
 }
 
 // Starts the news again, for a player who has been sent all that came before the gap.
 pub fn Room.catch_up(edit self, edit tx: Tx, client: ClientId) {
+  // Their offers and their `ready` stand, as does all else but their own outbox.
+  claim tells_only(old self, self, client)
+  claim identical(self, Room { ..old self, outboxes: @outboxes })
+
   @outboxes.at_to_edit(client).is_skipping = false
   @tell(edit tx, client, "You fell behind, so some news was skipped.")
   @tell_status(edit tx, client)

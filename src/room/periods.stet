@@ -76,6 +76,8 @@ fn Room.close_period(edit self, edit tx: Tx, pause: Duration = 0s) {
   )
   if @is_class() {
     for table, text in results {
+      // Room's claims say that closing a period costs nobody their seat. The prover needs this to
+      // carry that through a loop that edits the room.
       invariant every occupant: ClientId { keeps_seat(old self, self, occupant) }
 
       @tell_table(edit tx, table, text)
