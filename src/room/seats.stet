@@ -71,6 +71,12 @@ fn Room.join(edit self, edit tx: Tx, client: ClientId, name: Name) {
     }
   }
 
+  // It only hands out a seat with this name, to this client, and between games.
+  claim every seat in @seats {
+    is_occupied_as_before(old @seats, seat)
+      or (seat.client == client and seat.name == name and old @game is none)
+  }
+
   @check_may_sit(client)
   if @game is not none { fail Refusal.game_under_way }
   max_seats = if @is_class() { max_class_size } else { max_players }
@@ -90,6 +96,12 @@ fn Room.rejoin(edit self, edit tx: Tx, client: ClientId, key: Str) {
   claim identical(@game, old @game) and has_same_readiness(old @seats, @seats)
   claim every occupant: ClientId {
     keeps_seat(old self, self, occupant) or is_key_of(old self, occupant, key)
+  }
+
+  // It only hands over a seat that has this key, and only to this client.
+  claim every seat in @seats {
+    is_occupied_as_before(old @seats, seat)
+      or (seat.client == client and seat.key == key and was_there(old @seats, seat))
   }
 
   @check_may_sit(client)
