@@ -34,7 +34,7 @@
 - If no player has been connected since a period opened, the game ends when its time runs out, or at the teacher's `close`.
 
 ### Seats and connections
-- A server runs one game at a time, and saves nothing.
+- A key is made from 16 random bytes.
 - A name is up to 16 letters, digits or underscores. Names, commands and keys are read in lower case.
 - A mistyped command is answered with a line that begins `No:`, and the connection stays open. A line over 256 bytes closes it, and so does a wrong key. Once the server has decided to close a connection, no further line from it counts.
 - A player who disconnects before a game loses the seat. During one, the seat, its offers and any `ready` are kept, even after `quit`. When it ends, the players who are connected keep their seats for the next, and the others' keys stop working.
@@ -44,10 +44,12 @@
 
 ### News
 - Joining, leaving, coming back, `ready`, `hold` and `resume` are announced at most 60 times a minute, counted afresh as each period opens. In a class's game each table has its own 60. The rest share one count, so a teacher's `hold` and `resume` can use up that of the lobby that follows. Past the limit they still take effect, and `status` shows them, but only whoever did it is told.
+- A teacher's `start` and `end` have no such limit, so they can make a slow player miss news.
 - A class's watchers, and so its teacher, can get 600 announcements a minute from the tables. If several tables flood at once, one on a slow link can fall too far behind and have to connect again.
 - How far behind a client is counts the text that's waiting its turn, and not what the server is already sending or the network holds. A player has caught up once the network has taken all that came before the gap. Until then, the replies to their own commands are skipped too, but never a seat's key or a connection's last message.
 
 ### A class
+- Without `--class`, the commands for a class are refused as unknown.
 - A seated player's `teach` is refused whatever the key, and so is the teacher's `rejoin`. Neither closes the connection. A teacher who is replaced isn't told.
 - A class of six or fewer still has a table number, a summary and a "Table" column. Table 1 has the forecasts of a game of its size without `--class`.
 - During a hold, when someone is ready and nobody in the class is awaited, players and watchers alike get "Waiting for the teacher."

@@ -1,45 +1,33 @@
 # Pump Tonight, Sell Tomorrow
 
-A sealed-bid market game for three to six players, or for a class of up to 60. Each owns a reservoir, buys cheap power to pump water uphill, and sells it back when the town needs it. Everyone's offers move the one market price, so a plan stops paying when everyone has it.
+This is a market game for a teacher or a group of friends who want to feel how stored energy is traded. Each player owns a reservoir, buys cheap power to pump water uphill, and sells it back when the town needs it. Offers are secret, and together they set the one market price, so a plan stops paying when everyone has it. The highest profit wins.
 
-## Running it
+One person hosts the server, and the others connect with any line-by-line client, such as `nc`. A game takes three to six players, or a class of up to 60.
+
+## A first game
+
+Build the server with the Stet toolchain, and start it:
 
     stet build
-    tmp/main --listen 127.0.0.1:9000
+    tmp/main --listen 127.0.0.1:9000 --seed 7
 
-| Option | Default | |
-|-|-|-|
-| `--listen HOST:PORT` | required | Use `0.0.0.0:9000` to let other machines in. Nothing is encrypted, and anyone who can connect may take a free seat. |
-| `--days N` | 3 | A day is night, morning, afternoon and evening. At most 1000. |
-| `--seed N` | new for each game | Applies to every game, for a rematch: the same seed and number of players bring the same weather and forecasts. A game's seed is printed when it ends. |
-| `--turn-time TIME` | `3m` | How long a market waits for players who aren't ready. At least `1s`. |
-| `--class` | off | Lets a teacher run the games, at as many tables as it takes. See [Running a class](#running-a-class). |
+Open three more terminals, one for each player, and run this in each:
 
-Whoever knows the seed, or has played it, can learn the weather and everyone's forecasts. So leave out `--seed` if those should be secret.
+    nc 127.0.0.1 9000
 
-A server holds 500 connections, and keeps no room for its players or a teacher. If others fill it, whoever is cut off can't get back in.
+Then type these lines in order, each in its player's terminal:
 
-One person can take many seats, and only a restart removes a player who stays connected.
-
-## Playing
-
-Connect with any line-by-line client, such as `nc 127.0.0.1 9000`. Whoever doesn't join, such as a teacher, watches.
-
-| Type | To |
+| Terminal | Type |
 |-|-|
-| `join ann` | take a seat, and get its key |
-| `start` | begin the game, once three to six have a seat |
-| `buy 30 at 25` | pump up to 30 MWh, if the price is $25 or less |
-| `sell 30 at 90` | generate up to 30 MWh, if the price is $90 or more |
-| `again` | replace your offers with those you had at this time yesterday |
-| `cancel` | withdraw all your offers |
-| `ready` | seal your offers, or pass if you have none |
-| `rejoin KEY` | take your seat back after losing the connection |
-| `status`, `help`, `quit` | see where things stand, read the rules, or disconnect |
+| ann | `join ann` |
+| bob | `join bob` |
+| cat | `join cat` |
+| ann | `start` |
+| ann | `buy 50 at 100`, and then `ready` |
+| bob | `buy 50 at 30`, and then `ready` |
+| cat | `buy 50 at 26`, and then `ready` |
 
-A reservoir starts empty, holds 80 MWh, and trades up to 50 MWh in a period. Each 10 MWh pumped gives back 8, and water left at the end earns nothing. You can make several offers, in whole MWh at $0 to $300, and they last for one period.
-
-Before each period you get your own rough forecast of the next four. When everyone is ready, or time is up, all see the supply curve and the profits. Here is part of the first night of `--seed 7`, after ann typed `buy 50 at 100`, bob `buy 50 at 30` and cat `buy 50 at 26`:
+After `start`, each player sees their own forecast, and has three minutes to make offers for the first night. Once all three are ready, the market closes and everyone sees the results. Here the supply curve's dearest rows are left out.
 
     --- Day 1, night: the price is $27 ---
     Supply curve  MWh  Total  Offer
@@ -59,6 +47,46 @@ Before each period you get your own rough forecast of the next four. When everyo
       bob       50     0  -$1,350  -$1,350  40.0 [~~~~~~~~~~          ]
       cat        0     0       $0       $0   0.0 [                    ]
 
+Pumping raised the price from $8 to $27. Both ann and bob paid that price, whatever they had bid, and cat's bid was too low to buy anything. The morning is now open, and ann and bob each have 40 MWh to sell. Press Ctrl-C in the server's terminal when you're done.
+
+## Hosting
+
+| Option | Default | What it does |
+|-|-|-|
+| `--listen HOST:PORT` | required | Players connect here. Use `0.0.0.0:9000` to let other machines in. |
+| `--days N` | 3 | A game lasts this many days, up to 1000. A day has four periods: night, morning, afternoon and evening. |
+| `--seed N` | new for each game | Every game uses this seed, for a rematch. The same seed and number of players bring the same weather and forecasts. A game's seed is printed when it ends. |
+| `--turn-time TIME` | `3m` | A market waits this long for players who aren't ready. It has to be at least `1s`. |
+| `--class` | off | A teacher runs the games, at as many tables as it takes. See [Running a class](#running-a-class). |
+
+A host should know these limits:
+
+- Nothing is encrypted, and anyone who can connect may take a free seat. One person can take many seats, and only a restart removes a player who stays connected.
+- The server runs one game at a time and saves nothing, so a restart loses the game.
+- Whoever knows the seed, or has played it, can learn the weather and everyone's forecasts. So leave out `--seed` if those should be secret.
+- The server takes 500 connections, and keeps no room for its players or a teacher. If others fill it, whoever is cut off can't get back in.
+- A link that dies silently can slow the game for many minutes. See [If you're cut off](#if-youre-cut-off).
+
+## Playing
+
+Whoever connects and doesn't join is a watcher.
+
+| Type | To |
+|-|-|
+| `join ann` | take a seat, and get its key |
+| `start` | begin the game, once three to six have a seat |
+| `buy 30 at 25` | pump up to 30 MWh, if the price is $25 or less |
+| `sell 30 at 90` | generate up to 30 MWh, if the price is $90 or more |
+| `again` | replace your offers with those you had at this time yesterday |
+| `cancel` | withdraw all your offers |
+| `ready` | seal your offers, or pass if you have none |
+| `rejoin KEY` | take your seat back after losing the connection |
+| `status`, `help`, `quit` | see where things stand, read the rules, or disconnect |
+
+A reservoir starts empty, stores 80 MWh, and trades up to 50 MWh in a period. Each 10 MWh pumped gives back 8, and water left at the end earns nothing. You can make several offers, in whole MWh at $0 to $300, and they last for one period.
+
+Before each period you get your own rough forecast of the next four. When everyone is ready, or time is up, the market closes, and all see the supply curve and the profits. From the end of a game until the next one starts, `status` and each new connection show its standings.
+
 ### Repeating yesterday's offers
 
 `again` makes the offers that you had when the same part of the previous day closed, whether or not they traded. They replace any that you have now, and take back your `ready`. From then on they're ordinary offers, and whatever you have when the period closes is what tomorrow's `again` repeats. They stay with your seat when you `rejoin`, and aren't carried into the next game.
@@ -67,15 +95,13 @@ If you had no offers then, or your reservoir now lacks the room or the water for
 
 ### If you're too late
 
-When a market closes because time is up, the next period refuses `buy`, `sell`, `again` and `ready` for its first 5 seconds, or for the first quarter of the turn if that's shorter, in case they were meant for the last one. There's no such pause when a game starts, or after a market that closed on `ready`. Any other offer counts for the period that's open when it arrives, whichever you meant it for.
+When a market closes because time is up, the next period begins with a pause. It lasts 5 seconds, or a quarter of the turn if that's shorter. During it, `buy`, `sell`, `again` and `ready` are refused, in case they were meant for the last period. There's no such pause when a game starts, or after a market that closed on `ready`. Any other offer counts for the period that's open when it arrives, whichever you meant it for.
 
 ### If you're cut off
 
 Connect again and type `rejoin KEY`. You're shown your status, and not the results that you missed. The others wait for you until time runs out on a period while you're away and not ready, and after that nobody does until you come back. A `ready` that you gave before the drop stands, so then it's the next market that waits. Nobody waits for a player who typed `quit`, until they come back.
 
 That counts from when the server learns of the loss. If a link dies silently, as when Wi-Fi goes out, its player is awaited like one who is thinking until TCP gives up, which can take many minutes. Every market until then waits out its time, and then one more does. The player can `rejoin` at any time, and a class's teacher can `close` each market.
-
-From the end of a game until the next one starts, `status` and each new connection show its standings.
 
 ### If you read slowly
 
@@ -110,74 +136,41 @@ Until the next game starts, anyone can type `table 2` for that table's latest re
 
 ## What's proved
 
-**The market,** at each table, for any offers and any weather:
+`stet prove` proves these for any offers and any weather.
 
-- Power bought equals power sold in every period, counting the town, the wind and the plants.
+**The market**
+- At each table, power bought equals power sold in every period, and the town gets all that it needs.
 - Nobody buys above their bid or sells below their offer, and an offer that beats the price is filled in full.
-- The town gets all that it needs, however hard the players pump.
-- When a market closes, just what a player traded goes through their pump or turbine, and is paid for at the one price.
-- A reservoir never overflows or goes below empty.
-- Pumping always costs more energy than the water gives back, even counting what's still stored.
-- The auction takes the lowest price that clears the offers that it's given.
-- A game's wind, demand and forecasts follow from its seed and number of players, whatever anyone trades.
+- A player's water and money change by just what they traded, at the one price.
+- A reservoir never overflows or goes below empty, and pumping always costs more energy than the water gives back.
+- Trading never changes the wind, the demand or the forecasts.
 
-**Your offers:**
+**Offers and seats**
+- Only you can make, repeat or withdraw your seat's offers, or say `ready` for it. Each command does just what it says to your offers, and the market trades them as they stood.
+- Outside a pause, an offer is accepted just when your reservoir can honor it with your others, and you couldn't buy from yourself. In a pause it's refused, and changes nothing.
+- Changing your offers sends nothing to anyone else, and their terms make no difference to anyone's `status` but yours. Others can still see that you've taken back a `ready`.
+- Your forecast is only worked out for your own status.
+- A seat is only had by joining or by giving its key. No amount of news takes it from you, and no command does but your `quit` or one that gives your key.
 
-- An offer, an `again` or a `ready` that comes in a pause is refused, and changes nothing. When a pause begins and ends is only tested.
-- Outside a pause, your offer is accepted just when it's within your reservoir's limit, along with your others, and couldn't have you buy from yourself. It's then held as you gave it.
-- `cancel` withdraws all your offers and nobody else's. No offer outlasts its period.
-- `again` gives you just the offers that you had when the market closed four periods ago, in the same order, and changes nobody else's. A game starts with none to repeat.
-- Outside a pause, `again` is accepted just when you had offers then, and your reservoir can honor them all now.
-- A market comes out the same whether you repeated your offers or typed the same ones.
-- Only whoever holds a seat can place or withdraw its offers, or say `again` or `ready` for it.
-- Your offers are repeated only on an `again` that was read from your connection. No other command repeats them, and nor does a lost connection or the clock. However a market closes, it trades the offers as they stood.
-- Nobody gets a seat except by joining before a game, or by giving that seat's key. A key is made from 16 random bytes.
-- No amount of news, and no command but your `quit` or one that gives your key, takes your seat or has your connection closed. That the connection has no time limit for reading is only tested.
-- No command counts from a connection that the server has decided to close, so no seat goes to one.
+**Time**
+- Only the teacher can move a period's closing time, or finish the period early while a player is awaited.
+- Losing your connection or coming back closes no market, and changes nobody's offers or `ready`.
 
-**Your time:**
-
-- Once a period has opened, no lost connection and no command but the teacher's `resume` moves its closing time.
-- Whenever the server checks the clock, it finishes the period if time is up and there's no hold, and otherwise leaves it open.
-- Losing your connection or coming back closes no market, and leaves everyone's offers and `ready` as they were.
-- No command but the teacher's `close` or `end` finishes a period while it's waiting for another player, whether or not they're connected.
-- Later markets stop waiting for you only if you `quit`, or if you're away and not ready when time runs out or the teacher types `close`. Coming back undoes that.
-
-**A class:**
-
-- It's dealt round the fewest tables that hold it. Each has three to six players, and each player has one place.
+**A class**
+- Each table has three to six players, and all the tables' markets close together.
 - Nothing offered at one table changes another table's price, water or profits.
-- Every table's market closes together, for the same period.
-- Between games, the teacher's `start` begins one whenever three have a seat. How far behind a player is in reading has no bearing on that, or on whether `hold`, `resume`, `close` or `end` is accepted.
-- Nobody becomes the teacher except by giving the key, and the teacher has no seat.
-- No command from anyone else starts a game, stops or restarts its clock, or finishes a period during a hold or while another player is awaited.
-- `resume` puts off the closing time by just as long as the hold lasted, and ending a game trades nothing. That `resume` and `end` do no more than that is only tested.
-- Without `--class`, the commands for a class are refused, and change nothing.
+- Nobody becomes the teacher without the key, and nobody else can start a game or stop its clock.
 
-**Your secrets:**
-
-- Placing, repeating or withdrawing an offer sends nothing to anyone else. What you've offered makes no difference to anyone else's `status`, or to whether their offers are accepted. But any change takes back your `ready`, and others can see that.
-- A seat's forecast is only worked out for its holder's status, which is addressed to nobody else.
-
-These proofs begin at a command that has been parsed. They end at the numbers in a market's results, and at the queue of text for each client. They say nothing of how long a reply takes, or of whether the seed could be worked out from the weather.
-
-They say when a period may finish, but not what follows. That its market then trades, and that a game runs to its last evening unless the teacher ends it or every player has gone, is only tested.
+The proofs begin at a command that has been parsed. They end at the numbers in a market's results, and at the text that's queued for each client. They say nothing of how long a reply takes, or of whether the seed could be worked out from the weather. `stet prove --list-claims` lists every claim in full.
 
 ## What's only tested
 
-- Reading typed lines, printing the results, and carrying text over the right connection. Generated games of three to six are audited from the typed and printed text alone, which also checks the reservoir's limits, the supply curve, the standings and the town's bill.
-- That no other message gives away an offer, a forecast or a key. Generated play runs in two worlds that differ in a secret, and everyone else has to be told the same in both.
-- Which reason a refused `again` is given, and whom a class is said to be waiting for.
-- That the results show no bids, and don't say who made an offer that didn't sell.
-- The limits on announcements. A teacher's `start` and `end` have none.
-- What a slow reader is sent: whole messages, a line at each gap in the news, and no more than the limit allows. slow/flood.stet floods one over real sockets, and is run by hand.
-- That in a class, each table is told its own results and announcements, and what the summary and the standings show. In two worlds that differ in one table's trades, another table has to be told the same.
-- That the seats are dealt like cards, and that the teacher's key is new for each run.
-- That the last standings are shown between games, however the game ended.
-- That ties are shared in proportion.
-- That a game uses `--seed` or else a fresh one, and that each player's forecast is different and near the truth.
-- That a market closes as soon as nobody is awaited or time is up, and that a lost connection holds up only one. A referee with a stopwatch follows generated play, and checks this, the pause, holds and the wait before `close` to the millisecond.
-- The plants' offers, and the price without reservoirs.
-- That a seat's or the teacher's right key is accepted, and the rest of seats, timers, limits, lost connections, slow clients, and players who act at the same time.
+`stet test --scripts` tests the rest, including these:
 
-Overflow and indexes that aren't proved safe are checked at run time.
+- **The text.** Reading typed lines, printing the results and standings, and carrying them over the right connection are tested. An auditor checks generated games from the typed and printed text alone.
+- **Other secrets.** That no other message gives away an offer, a forecast or a key is tested by playing in two worlds that differ in a secret.
+- **The course of a game.** That a market closes as soon as it should, that it then trades, and that a game runs to its last evening are tested. A referee with a stopwatch checks the closing times, pauses and holds of generated play.
+- **The market's details.** The sharing of ties, the plants' offers, the price without reservoirs and the roughness of forecasts are tested by examples and generated cases.
+- **Connections.** That a right key works, the limits on announcements, what a slow reader is sent, and that a player has no time limit for reading are tested, as are players who act at once. slow/flood.stet floods a slow reader over real sockets, and is run by hand.
+
+Overflow and indexes that aren't proved safe are checked at run time. [NOTES.md](NOTES.md) has the finer rules, and [AGENTS.md](AGENTS.md) says where things are in the code.
