@@ -141,19 +141,19 @@ Until the next game starts, anyone can type `table 2` for that table's latest re
 **The market**
 - At each table, power bought equals power sold in every period, and the town gets all that it needs.
 - Nobody buys above their bid or sells below their offer, and an offer that beats the price is filled in full.
-- A player's water and money change by just what they traded, at the one price.
+- When a market closes, a player's water and money change by just what they traded, at the one price.
 - A reservoir never overflows or goes below empty, and pumping always costs more energy than the water gives back.
 - Trading never changes the wind, the demand or the forecasts.
 
 **Offers and seats**
-- Only you can make, repeat or withdraw your seat's offers, or say `ready` for it. Each command does just what it says to your offers, and the market trades them as they stood.
+- Only you can make, repeat or withdraw your seat's offers, or say `ready` for it. An offer, `again` or `cancel` that's accepted leaves you with just the offers that you asked for, and the market trades them as they stood.
 - Outside a pause, an offer is accepted just when your reservoir can honor it with your others, and you couldn't buy from yourself. In a pause it's refused, and changes nothing.
 - Changing your offers sends nothing to anyone else, and their terms make no difference to anyone's `status` but yours. Others can still see that you've taken back a `ready`.
 - Your forecast is only worked out for your own status.
 - A seat is only had by joining or by giving its key. No amount of news takes it from you, and no command does but your `quit` or one that gives your key.
 
 **Time**
-- Only the teacher can move a period's closing time, or finish the period early while a player is awaited.
+- Only the teacher can move a period's closing time, or type anything that finishes the period while another player is awaited.
 - Losing your connection or coming back closes no market, and changes nobody's offers or `ready`.
 
 **A class**
